@@ -1,0 +1,75 @@
+// A component's options, and the combinations of them that it permits.
+
+pub data Option { name: Text, values: List<Text> }
+pub data Choice { option: Text, value: Text }
+
+// Choices that can't all be made together.
+pub data Ban { choices: List<Choice>, reason: Text }
+
+pub data Options { offered: List<Option> = [], bans: List<Ban> = [] }
+
+// A combination has one choice for each option, in the order of the options.
+pub fn Options.permits(self, combination: [Choice]) -> Bool {
+  answers(combination, @offered) and not @bans.any(ban => includes(combination, ban.choices))
+}
+
+pub fn includes(combination: [Choice], choices: [Choice]) -> Bool {
+  choices.all(choice => combination.has(choice))
+}
+
+fn answers(combination: [Choice], options: [Option]) -> Bool {
+  if combination.size != options.size { return false }
+  for at, option in options {
+    choice = combination[at]
+    if choice.option != option.name or not option.values.has(choice.value) { return false }
+  }
+
+  true
+}
+
+pub fn Options.permitted(self) -> List<List<Choice>> {
+  claim every combination in result { @permits(combination) }
+
+  @combinations().filter(combination => @permits(combination))
+}
+
+// Every combination, banned or not. The last option changes fastest.
+pub fn Options.combinations(self) -> List<List<Choice>> {
+  var found: List<List<Choice>> = [[]]
+  for option in @offered {
+    found = found.flat_map(start => {
+      option.values.map(value => start + [Choice { option: option.name, value }])
+    })
+  }
+
+  found
+}
+
+// Says why a combination isn't permitted, if a ban is the cause.
+pub fn Options.objection(self, combination: [Choice]) -> Text? {
+  @bans.first_where(ban => includes(combination, ban.choices))?.reason
+}
+
+// A child keeps its parent's options and bans. It narrows an option by declaring it again.
+pub fn Options.extended(self, own: Options) -> Options {
+  claim every ban in @bans { result.bans.has(ban) }
+
+  inherited =
+    @offered.map(option => own.offered.first_where(it => it.name == option.name) else option)
+  added = own.offered.filter(option => not @offered.any(it => it.name == option.name))
+  Options { offered: inherited + added, bans: @bans + own.bans }
+}
+
+// The harm: nobody is handed a value that the component lacks, or a pairing that it forbids.
+pub proof fn permitted_is_safe_to_use(options: Options, combination: [Choice]) {
+  require options.permits(combination)
+  claim every choice in combination {
+    any option in options.offered {
+      option.name == choice.option and option.values.has(choice.value)
+    }
+  }
+
+  claim every ban in options.bans {
+    any choice in ban.choices { not combination.has(choice) }
+  }
+}
