@@ -26,3 +26,36 @@ test "a color reads back as it was written" (red: u8, green: u8, blue: u8, alpha
   color = colors.rgb(red, green, blue).with_alpha(alpha)
   expect colors.parse(written(color)) == color
 }
+
+// The color as it shows on a white page.
+pub fn on_white(color: Color) -> Color { mixed(white, color, Int(color.alpha())) }
+
+// What a fill usually turns into under the pointer: a little darker, or lighter if it's very dark.
+pub fn hover_shade(fill: Color) -> Color {
+  if is_transparent(fill) { return black.with_alpha(15) }
+  (lightness, _, _) = fill.to_oklab()
+  shade = if lightness < 0.35 {
+    mixed(fill, white, 41)
+  } else {
+    mixed(fill, black, if lightness > 0.9 { 15 } else { 36 })
+  }
+
+  shade.with_alpha(fill.alpha())
+}
+
+// `share` is how much of `top` there is, out of 255.
+fn mixed(base: Color, top: Color, share: Int) -> Color {
+  colors.rgb(
+    mixed_channel(base.red(), top.red(), share),
+    mixed_channel(base.green(), top.green(), share),
+    mixed_channel(base.blue(), top.blue(), share),
+  )
+}
+
+fn mixed_channel(base: Int, top: Int, share: Int) -> u8 {
+  u8((base * (255 - share) + top * share + 127) / 255)
+}
+
+expect on_white(transparent) == white and on_white(hex("#00000080")) == hex("#7f7f7f")
+expect hover_shade(hex("#ff0000")) == hex("#db0000")
+expect hover_shade(black) == hex("#292929") and hover_shade(white) == hex("#f0f0f0")

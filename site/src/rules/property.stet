@@ -1,5 +1,6 @@
 // The properties that make up a button's look, and the values that each can have.
 import colors { Color }
+import ./paint
 
 pub table State | label: Str | selector: Str {
   rest          | "At rest"  | ""
@@ -26,6 +27,24 @@ pub type Value = color(Color) | number(Amount) | keyword(Keyword)
 pub fn Value.is_like(self, other: Value) -> Bool {
   (self, other) is (:color(_), :color(_)) | (:number(_), :number(_)) | (:keyword(_), :keyword(_))
 }
+
+// A value's short form, such as "#2563eb", "8" or "serif", which the catalog and links use.
+pub fn Value.short(self) -> Text {
+  match self {
+    :color(color) => paint.written(color)
+    :number(amount) => "{amount}"
+    :keyword(keyword) => keyword.name
+  }
+}
+
+pub fn Value.read(short: Str) -> Value? {
+  if short.to_int() is some(number) { return :number(try Amount.of(number)) }
+  if Keyword.from_name(short) is some(keyword) { return :keyword(keyword) }
+  :color(try colors.parse(short))
+}
+
+expect ["#2563eb", "transparent", "8", "serif"].all(short => Value.read(short)?.short() == short)
+expect Value.read("1000") is none and Value.read("wavy") is none
 
 pub type Unit = pixels | percent | hundredths_of_em | plain
 pub type Kind = color | number(least: Amount, most: Amount, unit: Unit) | keyword(List<Keyword>)
