@@ -1,0 +1,35 @@
+// A component, with all that it inherits.
+import ./cascade { Rule, Styles }
+import ./family { Family }
+import ./options { Choice, Options }
+
+pub type Status = supported | retired
+
+// `ancestors` starts at the parent. `uses` counts the places that use a combination, which is
+// known by its values, as in "primary medium rounded".
+pub data Component {
+  name: Text,
+  family: Family,
+  about: Text,
+  status: Status = :supported,
+  ancestors: List<Text> = [],
+  options: Options = Options {},
+  styles: Styles = Styles {},
+  uses: List<(Text, u16)> = [],
+}
+
+// Builds a component from what it says for itself and what its parent gives it.
+pub fn extend(parent: Component, own: Component) -> Component {
+  rules = own.styles.rules.map(rule => Rule { ..rule, owner: own.name })
+  Component {
+    ..own,
+    ancestors: [parent.name] + parent.ancestors,
+    options: parent.options.extended(own.options),
+    styles: parent.styles.extended(Styles { ..own.styles, rules }),
+  }
+}
+
+pub fn Component.uses_of(self, combination: [Choice]) -> Int {
+  values = combination.map(choice => choice.value).join(" ")
+  @uses.sum(((used, count)) => if used == values { Int(count) } else { 0 })
+}

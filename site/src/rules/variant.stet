@@ -1,0 +1,52 @@
+// A variant is a component with all of its options chosen. Everything that the page offers is one.
+import ./component { Component }
+import ./look { Look }
+import ./options { Choice }
+
+// Only this file can build a Variant, since other files may only read its fields.
+pub type Variant {
+  pub readonly component: Frozen<Component>,
+  pub readonly combination: List<Choice>,
+  pub readonly look: Look,
+  pub readonly uses: Int,
+  pub readonly id: Text,
+}
+  // Only combinations of options that a component permits are offered.
+  claim @component.options.permits(@combination)
+
+// Fails if the component's styles are broken.
+pub fn all_of(component: Component) -> List<Variant> {
+  shared = Frozen.of(component)
+  var variants = List<Variant>()
+  for combination in component.options.permitted() {
+    variants.push(Variant {
+      component: shared,
+      combination,
+      look: component.styles.look(combination),
+      uses: component.uses_of(combination),
+      id: id_of(component.name, combination),
+    })
+  }
+
+  variants
+}
+
+pub fn id_of(component_name: Str, combination: [Choice]) -> Text {
+  component_name + combination.map(choice => ".{choice.value}").join("")
+}
+
+pub fn Variant.is_retired(self) -> Bool { @component.status == :retired }
+
+// The choices that a caller has to make. An option with just one value is already settled.
+pub fn Variant.open_choices(self) -> List<Choice> {
+  @combination.filter(choice => {
+    @component.options.offered.any(
+      option => option.name == choice.option and option.values.size > 1
+    )
+  })
+}
+
+// Such as "primary medium rounded".
+pub fn Variant.summary(self) -> Text { @open_choices().map(choice => choice.value).join(" ") }
+
+pub fn Variant.title(self) -> Text { "{@component.name} {@summary()}".trim() }
