@@ -2,8 +2,18 @@
 import ../rules/component { Component }
 import ../rules/variant { Variant }
 import ./atlas
+import ./bedrock
+import ./billboard
+import ./console
+import ./till
 
-pub const components: List<Component> = [atlas.button, atlas.dialog_action, atlas.chip]
+pub const components: List<Component> = [
+  atlas.button, atlas.dialog_action, atlas.chip,
+  till.pay_button, till.quick_buy, till.wallet_button,
+  billboard.cta, billboard.story_link,
+  console.tool_button, console.command_button,
+  bedrock.btn, bedrock.btn_compat,
+]
 
 pub fn variants() -> List<Variant> {
   components.flat_map(component => {

@@ -8,8 +8,14 @@ fn found(id: Str) -> Variant {
 test "each component has as many variants as its options and bans leave" {
   counts = components.map(it => (it.name, variants().count(v => v.component.name == it.name)))
 
-  // Button has 4 × 3 × 2, less 3 ghost pills and 2 large dangers.
-  expect counts == [("Button", 19), ("DialogAction", 5), ("Chip", 2)]
+  expect counts == [
+    ("Button", 4 * 3 * 2 - 3 - 2), ("DialogAction", 3 * 2 - 1), ("Chip", 2),
+    ("PayButton", 2 * 2 * 2 - 2), ("QuickBuy", 2), ("WalletButton", 2 * 2),
+    ("Cta", 3 * 3 * 2 * 2 - 4 - 6), ("StoryLink", 2 * 2),
+    // One combination breaks both of ToolButton's bans, and CommandButton inherits them.
+    ("ToolButton", 3 * 3 * 3 - 3 - 3 + 1), ("CommandButton", 2 * 2 * 2 - 2),
+    ("Btn", 4 * 3 - 1), ("BtnCompat", 4 * 3 - 1),
+  ]
 }
 
 test "no two variants share an id" {
@@ -35,4 +41,11 @@ test "a chip takes something from each of its three generations" {
   expect chip.title() == "Chip selected" and chip.component.ancestors == ["Button", "Pressable"]
   expect (chip.look.ring_width, chip.look.height, chip.look.fill) == (2, 32, hex("#dbeafe"))
   expect chip.uses == 22
+}
+
+test "a fork's shared value reaches all that its parent derives from it" {
+  pay = found("PayButton.primary.medium.rounded.flat")
+  expect pay.look.fill == hex("#15803d") and pay.look.ring_color == hex("#15803d")
+  expect pay.component.styles.trace(pay.combination, :ring_color).through
+    == ["focus", "action", "green-700"]
 }
