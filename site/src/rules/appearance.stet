@@ -1,0 +1,63 @@
+// What the eye gets from a button at rest. Different styles can give the same appearance.
+import colors { Color }
+import ./look { Look }
+import ./paint
+import ./property { Keyword }
+
+pub data Border { width: Int, color: Color }
+pub type Corners = rounded(Int) | pill
+
+pub data Lettering {
+  typeface: Keyword,
+  size: Int,
+  weight: Int,
+  tracking: Int,
+  letter_case: Keyword,
+}
+
+// `inset` is the distance from the button's side to its label.
+pub data Appearance {
+  fill: Color,
+  ink: Color,
+  border: Border?,
+  corners: Corners,
+  height: Int,
+  inset: Int,
+  lettering: Lettering,
+  shadow: Keyword,
+}
+
+pub fn of(look: Look) -> Appearance {
+  Appearance {
+    fill: seen(look.fill),
+    ink: seen(look.ink),
+    border: visible_border(look),
+    corners: if 2 * Int(look.radius) >= look.height { :pill } else { :rounded(look.radius) },
+    height: look.height,
+    inset: Int(look.padding) + look.border_width,
+    lettering: Lettering {
+      typeface: look.typeface,
+      size: look.font_size,
+      weight: look.weight,
+      tracking: look.tracking,
+      letter_case: look.letter_case,
+    },
+    shadow: look.shadow,
+  }
+}
+
+// Transparent red looks just like transparent black.
+fn seen(color: Color) -> Color {
+  if paint.is_transparent(color) { paint.transparent } else { color }
+}
+
+// The fill runs under the border, so a border that's transparent or matches it only adds room.
+fn visible_border(look: Look) -> Border? {
+  color = look.border_color
+  blends_in = paint.is_transparent(color) or (paint.is_opaque(color) and color == look.fill)
+  if look.border_width == 0 or blends_in {
+    none
+  } else {
+    Border { width: look.border_width, color }
+  }
+}

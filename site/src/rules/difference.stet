@@ -1,0 +1,95 @@
+// How different two appearances are, in points. One point is about a pixel of height.
+import colors { Color }
+import ./appearance { Appearance, Lettering }
+import ./paint
+import ./property { Keyword }
+
+pub table Aspect | label: Str {
+  fill           | "fill"
+  ink            | "text color"
+  border         | "border"
+  corners        | "corners"
+  size           | "size"
+  lettering      | "lettering"
+  shadow         | "shadow"
+}
+
+pub type Points = Int where 0 <= it <= 999
+pub data Gap { aspect: Aspect, points: Points }
+
+pub fn between(a: Appearance, b: Appearance) -> Int {
+  // Only buttons that look the same are no distance apart.
+  claim result >= 0 and (result == 0) == (a == b)
+
+  Aspect.all.sum(aspect => Int(points(aspect, a, b)))
+}
+
+// What the difference is made of, with the largest part first.
+pub fn gaps(a: Appearance, b: Appearance) -> List<Gap> {
+  Aspect.all
+    .map(aspect => Gap { aspect, points: points(aspect, a, b) })
+    .filter(gap => gap.points > 0)
+    .sorted_by(gap => -Int(gap.points))
+}
+
+// However slight a difference is, it costs a point.
+fn points(aspect: Aspect, a: Appearance, b: Appearance) -> Points {
+  if is_same(aspect, a, b) { 0 } else { estimate(aspect, a, b).round().to_int_clamped(1, 999) }
+}
+
+fn is_same(aspect: Aspect, a: Appearance, b: Appearance) -> Bool {
+  match aspect {
+    :fill => a.fill == b.fill
+    :ink => a.ink == b.ink
+    :border => a.border == b.border
+    :corners => a.corners == b.corners
+    :size => a.height == b.height and a.inset == b.inset
+    :lettering => a.lettering == b.lettering
+    :shadow => a.shadow == b.shadow
+  }
+}
+
+// The weights were chosen by eye. The fill covers the most pixels, so it counts the most.
+fn estimate(aspect: Aspect, a: Appearance, b: Appearance) -> F64 {
+  match aspect {
+    :fill => 150.0 * color_distance(a.fill, b.fill)
+    :ink => 40.0 * color_distance(a.ink, b.ink)
+    :border => {
+      3.0 * apart(a.border?.width else 0, b.border?.width else 0)
+        + 20.0 * color_distance(a.border?.color else a.fill, b.border?.color else b.fill)
+    }
+    :corners => 0.75 * apart(radius(a), radius(b))
+    :size => apart(a.height, b.height) + 0.5 * apart(a.inset, b.inset)
+    :lettering => lettering_distance(a.lettering, b.lettering)
+    :shadow => F64(shadow_distance(a.shadow, b.shadow))
+  }
+}
+
+fn lettering_distance(a: Lettering, b: Lettering) -> F64 {
+  changes = [a.typeface != b.typeface, a.letter_case != b.letter_case].count(changed => changed)
+  10.0 * F64(changes)
+    + 1.5 * apart(a.size, b.size)
+    + apart(a.weight, b.weight) / 50.0
+    + 0.4 * apart(a.tracking, b.tracking)
+}
+
+table shadow_distance(a: Keyword, b: Keyword) -> Int {
+  :hard | _     => 10
+  _     | :hard => 10
+  :soft | _     => 3
+  _     | :soft => 3
+  _     | _     => 6
+}
+
+fn radius(appearance: Appearance) -> Int {
+  if appearance.corners is :rounded(pixels) { pixels } else { appearance.height / 2 }
+}
+
+fn apart(a: Int, b: Int) -> F64 { F64((a - b).abs()) }
+
+// Equal steps in Oklab look about equal. Black is 1 from white.
+fn color_distance(first: Color, second: Color) -> F64 {
+  (l1, a1, b1) = paint.on_white(first).to_oklab()
+  (l2, a2, b2) = paint.on_white(second).to_oklab()
+  ((l1 - l2) * (l1 - l2) + (a1 - a2) * (a1 - a2) + (b1 - b2) * (b1 - b2)).sqrt()
+}

@@ -1,0 +1,39 @@
+import ./look { Look }
+import ./paint { hex }
+
+const plain = Look { fill: paint.white, height: 40, padding: 16, radius: 6 }
+
+fn from_plain(look: Look) -> Int {
+  (a, b) = (appearance.of(plain), appearance.of(look))
+  expect between(a, b) == between(b, a)
+  expect between(a, b) == gaps(a, b).sum(gap => Int(gap.points))
+  between(a, b)
+}
+
+test "each aspect has its weight" {
+  expect from_plain(Look { ..plain, fill: paint.black }) == 150
+  expect from_plain(Look { ..plain, ink: paint.white }) == 40
+  expect from_plain(Look { ..plain, padding: 14, border_width: 2, border_color: paint.black }) == 26
+  expect from_plain(Look { ..plain, radius: 10 }) == 3
+  expect from_plain(Look { ..plain, height: 44, padding: 22 }) == 7
+  expect from_plain(Look { ..plain, font_size: 16, weight: 600, tracking: 5 }) == 9
+  expect from_plain(Look { ..plain, typeface: :mono, letter_case: :uppercase }) == 20
+  expect from_plain(Look { ..plain, shadow: :soft }) == 3
+  expect from_plain(Look { ..plain, shadow: :raised }) == 6
+  expect from_plain(Look { ..plain, shadow: :hard }) == 10
+}
+
+test "a pill's radius counts as half its height" {
+  expect from_plain(Look { ..plain, radius: 999 }) == 11
+}
+
+test "a difference too slight to see still costs a point" {
+  expect from_plain(Look { ..plain, fill: hex("#fffffe") }) == 1
+  expect from_plain(Look { ..plain, fill: paint.transparent }) == 1
+}
+
+test "the largest gap comes first" {
+  other = appearance.of(Look { ..plain, radius: 10, height: 48 })
+  expect gaps(appearance.of(plain), other)
+    == [Gap { aspect: :size, points: 8 }, Gap { aspect: :corners, points: 3 }]
+}
