@@ -1,0 +1,140 @@
+// The search: variants that look the same fold together, and the folds are ranked.
+import ./appearance { Appearance }
+import ./difference
+import ./look { Look }
+import ./overrides
+import ./variant { Variant }
+
+// How much existing use counts. `points` is the head start for each tier of popularity.
+pub table Weighting | label: Str     | points: Int {
+  ties_only         | "Only in ties" | 0
+  a_little          | "A little"     | 1
+  a_lot             | "A lot"        | 4
+}
+
+pub table popularity(uses: Int) -> Int {
+  ..=0     => 0
+  1..=9    => 1
+  10..=49  => 2
+  50..=199 => 3
+  else     => 4
+}
+
+// The variants that share an appearance, with the one to reach for first. `uses` leaves out the
+// retired ones, since their popularity is no reason to use them again.
+pub type Fold {
+  pub readonly appearance: Appearance,
+  pub readonly variants: List<Variant>,
+  pub readonly difference: Int,
+  pub readonly uses: Int,
+}
+  claim every variant in @variants { appearance.of(variant.look) == @appearance }
+  claim every later in 0..@variants.size {
+    every earlier in 0..later {
+      not @variants[earlier].is_retired() or @variants[later].is_retired()
+    }
+  }
+
+pub fn Fold.lead(self) -> read Variant { @variants[0] }
+
+pub fn Fold.head_start(self, weighting: Weighting) -> Int { popularity(@uses) * weighting.points }
+
+pub fn rank(variants: [Variant], sample: Look, weighting: Weighting) -> List<Fold> {
+  // Nothing is left out, and nothing is added.
+  claim every variant in variants {
+    any fold in result { fold.variants.has(variant) }
+  }
+
+  claim every fold in result {
+    every variant in fold.variants { variants.has(variant) }
+  }
+
+  claim every fold in result {
+    fold.difference == difference.between(fold.appearance, appearance.of(sample))
+  }
+
+  claim every later in 0..result.size {
+    every earlier in 0..later {
+      result[earlier].appearance != result[later].appearance
+        and may_come_before(result[earlier], result[later], weighting)
+    }
+  }
+
+  distinct = appearances(variants)
+  var folds = List<Fold>()
+  for at, shared in distinct {
+    invariant folds.size == at and every i in 0..at { folds[i].appearance == distinct[i] }
+
+    folds.push(fold_of(shared, variants, sample))
+  }
+
+  folds.sort_by(
+    fold => (fold.difference != 0, fold.difference - fold.head_start(weighting), -fold.uses)
+  )
+  folds
+}
+
+// These are the harms that a ranking could do.
+spec fn may_come_before(upper: Fold, lower: Fold, weighting: Weighting) -> Bool {
+  // Nothing comes before an exact match.
+  (lower.difference != 0 or upper.difference == 0)
+    // Use never makes up for more than 0, 4 or 16 points.
+    and upper.difference <= lower.difference + 4 * weighting.points
+    // Only more use can make up for any.
+    and (upper.difference <= lower.difference or upper.uses > lower.uses)
+    and (upper.difference != lower.difference or upper.uses >= lower.uses)
+}
+
+fn appearances(variants: [Variant]) -> List<Appearance> {
+  claim every variant in variants { result.has(appearance.of(variant.look)) }
+  claim every later in 0..result.size {
+    every earlier in 0..later { result[earlier] != result[later] }
+  }
+
+  var found = List<Appearance>()
+  for variant in variants {
+    seen = appearance.of(variant.look)
+    if not found.has(seen) { found.push(seen) }
+  }
+
+  found
+}
+
+fn fold_of(shared: Appearance, variants: [Variant], sample: Look) -> Fold {
+  claim result.appearance == shared
+  claim result.difference == difference.between(shared, appearance.of(sample))
+  claim every variant in variants {
+    if appearance.of(variant.look) == shared { result.variants.has(variant) }
+  }
+
+  claim every variant in result.variants { variants.has(variant) }
+
+  var alike = variants.filter(variant => appearance.of(variant.look) == shared)
+  alike.sort_by(
+    variant => (variant.is_retired(), overrides.needed(variant.look, sample).size, -variant.uses)
+  )
+  Fold {
+    appearance: shared,
+    difference: difference.between(shared, appearance.of(sample)),
+    uses: alike.sum(variant => if variant.is_retired() { 0 } else { variant.uses }),
+    variants: alike,
+  }
+}
+
+// A retired component never ranks above a supported one with the same appearance.
+pub proof fn retired_never_outranks(variants: [Variant], sample: Look, weighting: Weighting) {
+  spec folds = rank(variants, sample, weighting)
+  claim every i, retired_fold in folds {
+    every j, supported_fold in folds {
+      every m, retired in retired_fold.variants {
+        every n, supported in supported_fold.variants {
+          if retired.component.status == :retired
+              and supported.component.status == :supported
+              and appearance.of(retired.look) == appearance.of(supported.look) {
+            i == j and n < m
+          }
+        }
+      }
+    }
+  }
+}
