@@ -1,0 +1,21 @@
+// How a variant is named, wherever it's shown.
+import ../rules/component { Component }
+import ../rules/family { Family }
+import ../rules/variant { Variant }
+
+pub view VariantName(variant: Variant) {
+  <span class="variant-name">
+    <strong>{variant.component.name}</strong>
+    " "
+    <span class="muted">{variant.summary()}</span>
+  </span>
+}
+
+pub view Badges(component: Component) {
+  <FamilyBadge family={component.family}/>
+  if component.status == :retired { <span class="badge warning">"Retired"</span> }
+}
+
+pub view FamilyBadge(family: Family) {
+  <span class="badge hue-{Int(family) + 1}">{family.label}</span>
+}

@@ -1,0 +1,58 @@
+// The ranked results, with a card for each appearance.
+import ../rules/appearance
+import ../rules/difference
+import ../rules/ranking { Fold }
+import ../state/sample
+import ../state/search
+import ./names { Badges, VariantName }
+import ./specimen { Specimen }
+
+const page_size = 12
+
+pub view Results() {
+  var limit = page_size
+  live shown = search.folds[..min(@limit, search.folds.size)]
+
+  <ol class="results" aria-label="Results">
+    for place, fold in @shown key fold.lead().id { <Card place={place + 1} fold={fold}/> }
+  </ol>
+  if @limit < search.folds.size {
+    <button class="more" on.click={@limit += page_size}>"Show more"</button>
+  }
+}
+
+view Card(place: Int, fold: Fold) {
+  lead = fold.lead()
+  twins = fold.variants.size - 1
+
+  <li class="result" class.folded={twins > 0}>
+    <div class="artboard">
+      <span class="place">"{place}"</span>
+      <Specimen look={lead.look}/>
+    </div>
+    <div class="about">
+      <h3><VariantName variant={lead}/></h3>
+      <Difference fold={fold}/>
+      <p class="facts">
+        <Badges component={lead.component.value}/>
+        <span class="uses">{fold.uses.with_noun("use", "uses")}</span>
+        if twins > 0 {
+          <span class="twins">"+{twins.with_noun("lookalike", "lookalikes")}"</span>
+        }
+      </p>
+    </div>
+  </li>
+}
+
+view Difference(fold: Fold) {
+  gaps = difference.gaps(fold.appearance, appearance.of(sample.look))
+
+  <p class="difference">
+    if gaps.is_empty() {
+      <strong class="success">"Looks the same"</strong>
+    } else {
+      <strong>"{fold.difference.with_noun("point", "points")} off"</strong>
+      " in {gaps.map(gap => gap.aspect.label).join(", ")}"
+    }
+  </p>
+}
