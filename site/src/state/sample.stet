@@ -1,5 +1,50 @@
-// The sample that's being matched.
+// The sample that's being matched, and its history.
+import extra/undo
 import ../catalog/designs { Design }
+import ../rules/adjusting
+import ../rules/look { Look }
+import ../rules/property { Property, Value }
 
-pub var look = Design.sign_up.look()
-pub var label = Text(Design.sign_up.label)
+pub const max_label_length = 24
+
+// The label is only there to preview with, and isn't matched.
+pub data Sample { look: Look, label: Text }
+
+pub fn of(design: Design) -> Sample { Sample { look: design.look(), label: design.label } }
+
+pub var current = of(:sign_up)
+pub var history = undo.History<Sample>.new()
+
+type Field = label | property(Property)
+
+// A run of changes to one field, such as a slider's drag, is a single step to undo.
+var last_changed: Field? = none
+
+pub live look = @current.look
+pub live label: Text = if @current.label.is_blank() { "Button" } else { @current.label }
+
+pub fn adjust(property: Property, value: Value) {
+  next = Sample { ..@current, look: adjusting.adjusted(@current.look, property, value) }
+  change(next, :property(property))
+}
+
+pub fn set_label(text: Str) { change(Sample { ..@current, label: text }, :label) }
+
+pub fn start_from(next: Sample) { change(next, none) }
+
+fn change(next: Sample, field: Field?) {
+  if next == @current { return }
+  if field is none or field != @last_changed { @history.record(@current) }
+  @current = next
+  @last_changed = field
+}
+
+pub fn step_back() {
+  @history.undo(edit @current)
+  @last_changed = none
+}
+
+pub fn step_forward() {
+  @history.redo(edit @current)
+  @last_changed = none
+}
