@@ -1,11 +1,7 @@
 import test_tabs { BrowserTab, css, open_tab }
+import ./steps { enter }
 
 with test_tabs
-
-fn enter(tab: BrowserTab, field: Str, text: Str) {
-  tab.type(field, text)
-  tab.press("enter")
-}
 
 fn best(tab: BrowserTab) -> Text {
   "{tab.texts(css(".result h3"))[0]}: {tab.texts(css(".result .difference"))[0]}"

@@ -35,7 +35,7 @@ view Card(place: Int, fold: Fold) {
       <Difference fold={fold}/>
       <p class="facts">
         <Badges component={lead.component.value}/>
-        <span class="uses">{fold.uses.with_noun("use", "uses")}</span>
+        <Uses fold={fold}/>
         if twins > 0 {
           <span class="twins">"+{twins.with_noun("lookalike", "lookalikes")}"</span>
         }
@@ -55,4 +55,21 @@ view Difference(fold: Fold) {
       " in {gaps.map(gap => gap.aspect.label).join(", ")}"
     }
   </p>
+}
+
+view Uses(fold: Fold) {
+  if fold.lead().is_retired() {
+    uses = fold.variants.sum(variant => variant.uses)
+    <span class="uses" data-tip="A retired button's uses don't improve its rank.">
+      {uses.with_noun("old use", "old uses")}
+    </span>
+  } else {
+    <span class="uses" data-tip={why_ranked(fold.head_start(search.weighting))}>
+      {fold.uses.with_noun("use", "uses")}
+    </span>
+  }
+}
+
+fn why_ranked(head_start: Int) -> Text {
+  "Uses of supported components. They earn a head start of {head_start.with_noun("point", "points")}."
 }

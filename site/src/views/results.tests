@@ -1,4 +1,5 @@
-import test_tabs { css, open_tab }
+import test_tabs { css, open_tab, role }
+import ./steps { enter }
 
 with test_tabs
 
@@ -19,4 +20,50 @@ test "results come a dozen at a time" {
   expect tab.count(css(".result")) == 12
   tab.click("Show more")
   expect tab.count(css(".result")) == 24
+}
+
+test "the verdict counts the overrides, down to none" {
+  tab = open_tab("/")
+  expect tab.texts(css(".verdict h2")) == ["You very nearly have this button."]
+  expect tab.texts(css(".advice"))
+    == ["Use Atlas's Button primary medium rounded. It matches exactly with 2 overrides."]
+  tab.click("Delete")
+  expect tab.texts(css(".verdict h2")) == ["You already have this button."]
+  expect tab.texts(css(".advice"))
+    == ["Use Atlas's DialogAction danger normal just as it is. It matches in every state."]
+}
+
+test "a closer button that's retired is ranked, but isn't recommended" {
+  tab = open_tab("/")
+  enter(tab, "Fill", "#337ab7")
+  tab.type("Height", "34")
+  tab.type("Side padding", "13")
+  tab.type("Corner radius", "4")
+  expect tab.texts(css(".result h3"))[0] == "Btn primary md"
+  expect tab.texts(css(".result .uses"))[0] == "121 old uses"
+  expect tab.is_visible("Btn primary md looks closer, but it's retired.")
+  expect tab.has_text(css(".advice"), "Button primary small rounded")
+}
+
+test "use lifts a result over a slightly closer one, unless it only counts in ties" {
+  tab = open_tab("/")
+
+  // The small one is 16 points off with 85 uses, and the large one is 15 off with 38.
+  (small, large) = ("Button primary small rounded", "Button primary large rounded")
+  expect tab.texts(css(".result h3"))[3..5] == [small, large]
+  tab.click("Only in ties")
+  expect tab.texts(css(".result h3"))[3..5] == [large, small]
+}
+
+test "families can be left out, even all of them" {
+  tab = open_tab("/")
+  expect tab.has_text(css(".tally"), "118 permitted combinations fold into")
+  for family in ["Atlas", "Till", "Billboard", "Console"] { tab.click(role(:checkbox, family)) }
+  expect tab.has_text(css(".tally"), "22 permitted combinations fold into 22 appearances.")
+  expect tab.texts(css(".result h3"))[0] == "BtnCompat primary md"
+  expect tab.is_visible("No supported button is being searched.")
+  tab.click(role(:checkbox, "Bedrock"))
+  expect tab.count(css(".result")) == 0
+  tab.click("Search every family")
+  expect tab.count(css(".result")) == 12 and tab.is_checked(role(:checkbox, "Till"))
 }

@@ -1,0 +1,38 @@
+// Which families are searched, and how the results are ranked.
+import ../rules/family { Family }
+import ../rules/ranking { Weighting }
+import ../state/search
+
+pub view Filters() {
+  <div class="filters">
+    <div class="families" role="group" aria-label="Families to search">
+      for family in Family.all {
+        <label data-tip={family.purpose}>
+          <input
+            type="checkbox"
+            checked={search.families.has(family)}
+            on.change={search.toggle(family)}
+          />
+          {family.label}
+        </label>
+      }
+    </div>
+    <div class="weighting">
+      <span class="muted">"Existing use counts"</span>
+      <div class="segmented" role="group" aria-label="Existing use counts">
+        for weighting in Weighting.all {
+          <button
+            aria-pressed={weighting == search.weighting}
+            on.click={search.set_weighting(weighting)}
+          >
+            {weighting.label}
+          </button>
+        }
+      </div>
+    </div>
+    <p class="tally muted">
+      "{search.searched.size} permitted combinations fold into {search.folds.size} appearances. "
+      "A point of difference is about a pixel of height."
+    </p>
+  </div>
+}
