@@ -1,0 +1,36 @@
+import ../catalog/atlas
+import ./look { Look }
+import ./paint
+
+test "each override is written in its own state's block" {
+  sample = Look {
+    fill: paint.white,
+    tracking: 8,
+    shadow: :hard,
+    hover_fill: paint.black,
+    grayscale: 40,
+  }
+
+  expect stylesheet(overrides.needed(Look {}, sample)) == """
+    .adjusted \{
+      background-color: #ffffff;
+      box-shadow: 3px 3px 0 #111827;
+      letter-spacing: 0.08em;
+    }
+
+    .adjusted:hover \{
+      background-color: #000000;
+    }
+
+    .adjusted:disabled \{
+      filter: grayscale(40%);
+    }
+    """
+  expect stylesheet([]) == ""
+}
+
+test "a tag has only the options that are left to choose" {
+  chip = variant.all_of(atlas.chip)[0]
+  expect tag(chip, "A < B", true) == "<Chip state=\"idle\" class=\"adjusted\">\n  A &lt; B\n</Chip>"
+  expect tag(chip, "Go", false) == "<Chip state=\"idle\">\n  Go\n</Chip>"
+}
