@@ -32,16 +32,15 @@ figcaption { margin: 0; color: #57534e; font-size: 0.75rem; }
 .controls { flex: 1; min-height: 0; margin: 0; padding: 0.5rem 1.25rem 1rem; overflow-y: auto; }
 
 .label {
-  display: grid;
-  grid-template-columns: 6.25rem minmax(0, 1fr);
+  display: flex;
   align-items: center;
   column-gap: 0.5rem;
   min-height: 2.125rem;
   font-size: 0.8125rem;
 }
 
-.label span { color: var(--muted-foreground); font-weight: 400; }
-.label input { height: 1.75rem; min-height: 0; padding: 0 0.5rem; font-size: inherit; }
+.label span { flex: none; width: 6.25rem; color: var(--muted-foreground); font-weight: 400; }
+.label input { flex: 1; min-width: 0; height: 1.75rem; min-height: 0; padding: 0 0.5rem; font-size: inherit; }
 
 h3 { margin: 0.75rem 0 0.125rem; font: 600 0.8125rem var(--font-sans); }
 .hint { margin: 0; color: var(--muted-foreground); font-size: 0.75rem; text-align: end; }

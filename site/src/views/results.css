@@ -37,6 +37,8 @@
   font: 600 0.8125rem var(--font-mono);
 }
 
+.corner { position: absolute; z-index: 1; inset: 0.375rem 0.375rem auto auto; }
+
 .about { display: flex; flex: 1; flex-direction: column; gap: 0.25rem; padding: 0.75rem 0.875rem; }
 .about > * { margin: 0; }
 h3 { font: inherit; }

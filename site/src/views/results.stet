@@ -5,6 +5,7 @@ import ../rules/ranking { Fold }
 import ../state/sample
 import ../state/search
 import ./names { Badges, VariantName }
+import ./pin { PinButton }
 import ./specimen { Specimen }
 
 const page_size = 12
@@ -30,6 +31,7 @@ view Card(place: Int, fold: Fold) {
       <span class="place">"{place}"</span>
       <Specimen look={lead.look}/>
     </div>
+    <div class="corner"><PinButton variant={lead}/></div>
     <div class="about">
       <h3><VariantName variant={lead}/></h3>
       <Difference fold={fold}/>

@@ -1,0 +1,40 @@
+// The finalists: the variants that have been pinned, or else the top results.
+import ../rules/ranking
+import ../rules/variant { Variant }
+import ./sample
+import ./search
+
+pub const capacity = 4
+const default_count = 3
+
+pub var pinned_ids = List<Text>()
+pub var is_open = false
+
+// They're ranked as the results are, so here too a retired one follows its supported lookalike.
+live pinned: List<Variant> = ranking.rank(
+  search.variants.filter(variant => @pinned_ids.has(variant.id)),
+  sample.look,
+  search.weighting,
+).flat_map(fold => fold.variants)
+
+live top: List<Variant> =
+  search.folds[..min(default_count, search.folds.size)].map(fold => fold.lead())
+
+pub live finalists = if @pinned.is_empty() { @top } else { @pinned }
+
+// Returns false if the tray is full.
+pub fn toggle_pin(variant: Variant) -> Bool {
+  if @pinned_ids.has(variant.id) {
+    @pinned_ids.retain(id => id != variant.id)
+  } else if @pinned_ids.size < capacity {
+    @pinned_ids.push(variant.id)
+  } else {
+    return false
+  }
+
+  true
+}
+
+pub fn unpin_all() { @pinned_ids.clear() }
+
+pub fn toggle_open() { @is_open = not @is_open }

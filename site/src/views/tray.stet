@@ -1,0 +1,146 @@
+// The tray, which sets the finalists beside the sample in every state.
+import fields
+import icons { Icon }
+import extra/data_table
+import widgets/toasts
+import ../rules/code
+import ../rules/overrides
+import ../rules/property { State }
+import ../rules/variant { Variant }
+import ../state/sample
+import ../state/tray
+import ./names { Badges, VariantName }
+import ./pin { PinButton }
+import ./specimen { Specimen }
+import ./values { OverrideList }
+
+pub view Tray() {
+  var is_overridden = false
+
+  <section class="tray" class.open={tray.is_open} aria-label="Tray">
+    <header>
+      <h2>"Finalists"</h2>
+      <p class="muted">
+        if tray.pinned_ids.is_empty() {
+          "The top results, until you pin your own"
+        } else {
+          "{tray.pinned_ids.size} of {tray.capacity} pinned "
+          <button class="link" on.click={tray.unpin_all()}>"Unpin all"</button>
+        }
+      </p>
+      if tray.is_open {
+        <label>
+          <input type="checkbox" role="switch" checked={edit @is_overridden}/>"Apply the overrides"
+        </label>
+      } else {
+        <Thumbnails/>
+      }
+      <button class="primary" aria-expanded={tray.is_open} on.click={tray.toggle_open()}>
+        <Icon name={if tray.is_open { icons.chevron_down } else { icons.chevron_up }}/>
+        if tray.is_open { "Close tray" } else { "Compare states" }
+      </button>
+    </header>
+    if tray.is_open { <Comparison is_overridden={@is_overridden}/> }
+  </section>
+}
+
+view Thumbnails() {
+  <div class="thumbnails wide-only">
+    for variant in tray.finalists key variant.id {
+      <span class="artboard" data-tip={variant.title()}>
+        <span><Specimen look={variant.look}/></span>
+      </span>
+    }
+  </div>
+}
+
+// The last line has no state, and lists the overrides.
+data Line { title: Text, state: State? }
+Line is fields.Fields
+
+const lines: List<Line> = State.all.map(state => Line { title: state.label, state })
+  + [Line { title: "Overrides", state: none }]
+
+fn finalist(id: Str) -> Variant? { tray.finalists.first_where(variant => variant.id == id) }
+
+view Comparison(is_overridden: Bool) {
+  live columns = [
+    data_table.column("title", "State", sortable: false),
+    data_table.column("sample", "Your sample", has_data: false),
+  ] + tray.finalists.map(variant => data_table.column(variant.id, variant.title(), has_data: false))
+  live table = data_table.table(lines, line => line.title, @columns)
+
+  <data_table.Table
+    table={@table}
+    label="Finalists in each state"
+    class="comparison pin-first"
+    cards={false}
+  >
+    view header(index, column) {
+      if finalist(column.field) is some(variant) {
+        <th scope="col"><Heading variant={variant}/></th>
+      } else {
+        <data_table.Header table={@table} index={index} column={column}/>
+      }
+    }
+    view cell(line, field) {
+      match (finalist(field), line.state) {
+        (some(variant), some(state)) => <FinalistInState
+          variant={variant}
+          state={state}
+          is_overridden={is_overridden}
+        />
+        (some(variant), none) => <Needs variant={variant}/>
+        (none, _) if field == "title" => "{line.title}"
+        (none, some(state)) => <div class="artboard wanted">
+          <Specimen look={sample.look} state={state}/>
+        </div>
+        (none, none) => {}
+      }
+    }
+  </data_table.Table>
+}
+
+view Heading(variant: Variant) {
+  <div class="heading">
+    <div>
+      <VariantName variant={variant}/>
+      <div class="badges"><Badges component={variant.component.value}/></div>
+    </div>
+    <PinButton variant={variant}/>
+  </div>
+}
+
+view FinalistInState(variant: Variant, state: State, is_overridden: Bool) {
+  needed = overrides.needed(variant.look, sample.look)
+  look = if is_overridden { overrides.applied(variant.look, needed) } else { variant.look }
+
+  <div class="artboard finalist"><Specimen look={look} state={state}/></div>
+}
+
+view Needs(variant: Variant) {
+  needed = overrides.needed(variant.look, sample.look)
+
+  <div class="needs">
+    <OverrideList overrides={needed}/>
+    if not needed.is_empty() {
+      <button
+        class="small"
+        aria-label="Copy CSS for {variant.title()}"
+        on.click={copy_css(code.stylesheet(needed))}
+      >
+        <Icon name={icons.clipboard}/>"Copy CSS"
+      </button>
+    }
+  </div>
+}
+
+action copy_css(css: Text) {
+  queue if running
+
+  if await Clipboard.write(css) {
+    toasts.show("The CSS is copied.", kind: :success)
+  } else {
+    toasts.show("This browser wouldn't copy the CSS.", kind: :error)
+  }
+}
