@@ -1,7 +1,9 @@
 import widgets/toasts
 import widgets/tooltips
+import ./state/inspection
 import ./views/editor { Editor }
 import ./views/filters { Filters }
+import ./views/inspector { Inspector }
 import ./views/results { Results }
 import ./views/tray { Tray }
 import ./views/verdict { Verdict }
@@ -14,6 +16,7 @@ view Page() {
       <div class="content"><Verdict/><Filters/><Results/></div>
       <Tray/>
     </main>
+    if inspection.inspected is some(variant) { <Inspector variant={variant}/> }
     <toasts.ToastList/>
     <tooltips.Tooltips/>
   </div>

@@ -17,6 +17,10 @@ pub fn includes(combination: [Choice], choices: [Choice]) -> Bool {
   choices.all(choice => combination.has(choice))
 }
 
+pub fn with_choice(combination: [Choice], choice: Choice) -> List<Choice> {
+  combination.map(made => if made.option == choice.option { choice } else { made })
+}
+
 fn answers(combination: [Choice], options: [Option]) -> Bool {
   if combination.size != options.size { return false }
   for at, option in options {

@@ -43,6 +43,12 @@
 .about > * { margin: 0; }
 h3 { font: inherit; }
 
+/* The title's button covers the whole card. */
+h3 button { position: static; text-align: start; }
+h3 button::after { content: ""; position: absolute; inset: 0; }
+.result:hover { border-color: var(--input); }
+.uses { z-index: 1; }
+
 .difference { color: var(--muted-foreground); font-size: 0.8125rem; }
 .difference strong:not(.success) { color: var(--foreground); }
 

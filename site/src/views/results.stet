@@ -2,6 +2,7 @@
 import ../rules/appearance
 import ../rules/difference
 import ../rules/ranking { Fold }
+import ../state/inspection
 import ../state/sample
 import ../state/search
 import ./names { Badges, VariantName }
@@ -33,7 +34,15 @@ view Card(place: Int, fold: Fold) {
     </div>
     <div class="corner"><PinButton variant={lead}/></div>
     <div class="about">
-      <h3><VariantName variant={lead}/></h3>
+      <h3>
+        <button
+          class="plain"
+          aria-label="Details of {lead.title()}"
+          on.click={inspection.open(lead)}
+        >
+          <VariantName variant={lead}/>
+        </button>
+      </h3>
       <Difference fold={fold}/>
       <p class="facts">
         <Badges component={lead.component.value}/>

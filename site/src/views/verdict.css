@@ -11,6 +11,7 @@
 .words > * { margin: 0; }
 h2 { font: 700 1.875rem / 1.1 var(--font-heading); letter-spacing: -0.015em; }
 p { font-size: 0.9375rem; }
+.link { font: inherit; font-weight: 600; }
 
 .pair {
   flex: 0 1 auto;

@@ -2,6 +2,7 @@
 import ../rules/advice
 import ../rules/overrides
 import ../rules/ranking { Fold }
+import ../state/inspection
 import ../state/sample
 import ../state/search
 import ./specimen { Specimen }
@@ -28,7 +29,7 @@ view Recommendation(fold: Fold) {
     <h2 aria-live="polite">{advice.closeness(fold.difference).headline}</h2>
     <p class="advice">
       "Use {lead.component.family.label}'s "
-      <strong>{lead.title()}</strong>
+      <button class="link" on.click={inspection.open(lead)}>{lead.title()}</button>
       if count == 0 {
         " just as it is. It matches in every state."
       } else {
