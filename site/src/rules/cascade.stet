@@ -19,7 +19,13 @@ pub data Source { owner: Text, when: List<Choice> }
 
 // `sources` has each rule that set the property, with the winner last. `through` has the shared
 // values that the winner led through.
-pub data Trace { property: Property, value: Value, sources: List<Source>, through: List<Text> }
+pub data Trace {
+  property: Property,
+  value: Value,
+  sources: List<Source>,
+  through: List<Text>,
+  is_shade: Bool,
+}
 
 pub type Broken = unknown(Text) | circular(Text) | unsuitable(Property)
 
@@ -55,7 +61,7 @@ pub fn Styles.trace(self, combination: [Choice], property: Property) -> Trace {
 
   value = if term is :exactly(exact) { exact } else { @shade_of_fill(combination, property) }
   if not property.accepts(value) { fail Broken.unsuitable(property) }
-  Trace { property, value, sources, through }
+  Trace { property, value, sources, through, is_shade: term == :hover_shade }
 }
 
 fn Styles.shade_of_fill(self, combination: [Choice], property: Property) -> Value fails Broken {

@@ -1,7 +1,9 @@
 // A variant is a component with all of its options chosen. Everything that the page offers is one.
+import ./cascade { Trace }
 import ./component { Component }
 import ./look { Look }
 import ./options { Choice }
+import ./property { Property }
 
 // Only this file can build a Variant, since other files may only read its fields.
 pub type Variant {
@@ -36,6 +38,12 @@ pub fn id_of(component_name: Str, combination: [Choice]) -> Text {
 }
 
 pub fn Variant.is_retired(self) -> Bool { @component.status == :retired }
+
+pub fn Variant.trace(self, property: Property) -> Trace {
+  @component.styles.trace(@combination, property) catch _ {
+    panic("these styles were resolved when the variant was made")
+  }
+}
 
 // The choices that a caller has to make. An option with just one value is already settled.
 pub fn Variant.open_choices(self) -> List<Choice> {

@@ -25,3 +25,7 @@ figure > .overlay { display: grid; padding: 0; overflow: hidden; isolation: isol
 .lookalikes button:hover { background: var(--muted); }
 .lookalikes [aria-current="true"] { background: var(--secondary); }
 .counts { margin-inline-start: auto; font-size: 0.8125rem; }
+
+.topics { margin: 0; }
+.topic { margin: -0.5rem 0 0; padding: 0; }
+.needed { max-width: 22rem; }

@@ -2,6 +2,7 @@
 import icons { Icon }
 import extra/code_view
 import widgets/dialog
+import widgets/tabs
 import ../rules/code
 import ../rules/overrides
 import ../rules/variant { Variant }
@@ -9,11 +10,19 @@ import ../state/inspection
 import ../state/sample { Sample }
 import ./names { Badges, VariantName }
 import ./option_picker { OptionPicker }
+import ./origins { Origins }
 import ./pin { PinButton }
 import ./specimen { Specimen }
 import ./values { OverrideList }
 
+table Topic | label: Str {
+  usage     | "Overrides and code"
+  origins   | "Where its styles come from"
+}
+
 pub view Inspector(variant: Variant) {
+  var topic = Topic.usage
+
   fn adopt() {
     sample.start_from(Sample { ..sample.current, look: variant.look })
     inspection.close()
@@ -43,7 +52,22 @@ pub view Inspector(variant: Variant) {
         <OptionPicker variant={variant}/>
       </section>
       <Lookalikes variant={variant}/>
-      <Usage variant={variant}/>
+      <tabs.Tabs
+        id="topics"
+        class="topics"
+        aria-label="Topics"
+        items={Topic.all}
+        selected={@topic}
+        on.select={@topic = value}
+      >
+        view label(tab) { {tab.label} }
+      </tabs.Tabs>
+      <tabs.Panel id="topics" class="topic">
+        match @topic {
+          :usage => <Usage variant={variant}/>
+          :origins => <Origins variant={variant}/>
+        }
+      </tabs.Panel>
     </div>
   </dialog.Sheet>
 }
@@ -101,13 +125,12 @@ view Usage(variant: Variant) {
   needed = overrides.needed(variant.look, sample.look)
 
   <section>
-    <h3>"Overrides to match your sample"</h3>
     if variant.is_retired() {
       <p class="alert warning">
         "{variant.component.name} is retired, so new code shouldn't use it."
       </p>
     }
-    <OverrideList overrides={needed}/>
+    <div class="needed"><OverrideList overrides={needed}/></div>
     <code_view.Code
       text={code.tag(variant, sample.label, not needed.is_empty())}
       language="html"

@@ -61,3 +61,16 @@ test "a retired finalist follows its supported lookalike, whichever was pinned f
   expect tab.texts(css(".tray .variant-name"))
     == ["DialogAction primary normal", "BtnCompat primary md"]
 }
+
+test "the origins show the rule that won, those that it beat, and the shared values" {
+  tab = inspecting("Button primary medium rounded")
+  tab.click("Show BtnCompat primary md")
+  tab.click("Where its styles come from")
+  (fill, height) = (".origins tbody tr:nth-of-type(1)", ".origins tbody tr:nth-of-type(3)")
+  expect tab.texts(css("{fill} .winner")) == ["Btn kind=primary"]
+  expect tab.texts(css("{fill} .through")) == ["$action → $blue-600"]
+  expect tab.texts(css("{height} .value")) == ["40px"]
+  expect tab.texts(css("{height} .winner")) == ["BtnCompat size=md"]
+  expect tab.texts(css("{height} del")) == ["Btn size=md", "Pressable"]
+  expect tab.count(css(".through", text: "a shade of the fill")) == 1
+}
