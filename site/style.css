@@ -29,7 +29,10 @@
   background: var(--card);
 }
 
-.bar h1 { margin: 0; font-size: 1.25rem; }
+.bar h1 { flex: none; width: 20.25rem; margin: 0; font-size: 1.375rem; letter-spacing: -0.01em; }
+.bar [role="tablist"] { flex: none; align-self: end; margin: 0; border: 0; box-shadow: none; }
+.bar [role="tab"] { height: 3.25rem; }
+.bar p { flex: 1; margin: 0; font-size: 0.8125rem; text-align: end; }
 
 .main { grid-area: main; display: flex; flex-direction: column; min-width: 0; padding: 0; }
 
@@ -38,6 +41,7 @@
   flex: 1;
   flex-direction: column;
   gap: 1.25rem;
+  margin: 0;
   padding: 1.25rem 1.5rem 2rem;
   overflow-y: auto;
 }

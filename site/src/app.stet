@@ -1,19 +1,47 @@
+import widgets/tabs
 import widgets/toasts
 import widgets/tooltips
 import ./state/inspection
 import ./views/editor { Editor }
+import ./views/families { Families }
 import ./views/filters { Filters }
 import ./views/inspector { Inspector }
 import ./views/results { Results }
 import ./views/tray { Tray }
 import ./views/verdict { Verdict }
 
+table Screen | label: Str {
+  matches    | "Matches"
+  catalog    | "Catalog"
+}
+
 view Page() {
+  var screen = Screen.matches
+
   <div class="app">
-    <header class="bar"><h1>"Find the Existing Button"</h1></header>
+    <header class="bar">
+      <h1>"Find the Existing Button"</h1>
+      <tabs.Tabs
+        id="screens"
+        aria-label="Screens"
+        items={Screen.all}
+        selected={@screen}
+        on.select={@screen = value}
+      >
+        view label(tab) { {tab.label} }
+      </tabs.Tabs>
+      <p class="muted">
+        "You have five families of buttons. Adjust the sample before you add a sixth."
+      </p>
+    </header>
     <Editor/>
     <main class="main">
-      <div class="content"><Verdict/><Filters/><Results/></div>
+      <tabs.Panel id="screens" class="content" key={@screen}>
+        match @screen {
+          :matches => { <Verdict/><Filters/><Results/> }
+          :catalog => <Families/>
+        }
+      </tabs.Panel>
       <Tray/>
     </main>
     if inspection.inspected is some(variant) { <Inspector variant={variant}/> }

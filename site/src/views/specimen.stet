@@ -3,7 +3,7 @@ import ../rules/look { Look }
 import ../rules/property { State }
 import ../state/sample
 
-pub view Specimen(look: Look, state: State = :rest) {
+pub view Specimen(look: Look, state: State = :rest, label: Str? = none) {
   <span
     class="specimen"
     aria-hidden="true"
@@ -26,6 +26,6 @@ pub view Specimen(look: Look, state: State = :rest) {
     style.opacity="{if state == :disabled { look.opacity } else { 100 }}%"
     style.filter="grayscale({if state == :disabled { look.grayscale } else { 0 }}%)"
   >
-    {sample.label}
+    {label else sample.label}
   </span>
 }

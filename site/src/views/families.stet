@@ -1,0 +1,49 @@
+// The whole catalog, a family at a time, with every variant of each component.
+import ../catalog/catalog
+import ../rules/component { Component }
+import ../rules/family { Family }
+import ../state/inspection
+import ../state/search
+import ./specimen { Specimen }
+
+pub view Families() {
+  for family in Family.all {
+    <section class="family">
+      <header><h2>{family.label}</h2><p class="muted">{family.purpose}</p></header>
+      for component in catalog.components if component.family == family key component.name {
+        <Entry component={component}/>
+      }
+    </section>
+  }
+}
+
+view Entry(component: Component) {
+  variants = search.variants.filter(variant => variant.component.name == component.name)
+  uses = variants.sum(variant => variant.uses)
+
+  <article class="entry">
+    <div class="about">
+      <h3>
+        {component.name}
+        if component.status == :retired { " " <span class="badge warning">"Retired"</span> }
+      </h3>
+      <p class="lineage">"extends {component.ancestors.join(" › ")}"</p>
+      <p>{component.about}</p>
+      <p class="counts muted">
+        "{variants.size} of {component.options.combinations().size} combinations permitted, {uses} uses"
+      </p>
+    </div>
+    <div class="artboard wall">
+      for variant in variants key variant.id {
+        <button
+          class="plain"
+          aria-label="Details of {variant.title()}"
+          data-tip={variant.summary()}
+          on.click={inspection.open(variant)}
+        >
+          <Specimen look={variant.look} label={component.name}/>
+        </button>
+      }
+    </div>
+  </article>
+}
