@@ -1,0 +1,71 @@
+import ../catalog/catalog
+import ../catalog/designs { Design }
+import ./code
+import ./look { Look }
+import ./overrides
+
+fn spelled(css: Str) -> Text {
+  read(css).settings.map(it => "{it.property.name}:{it.value.short()}").join(" ")
+}
+
+test "a design tool's CSS is read, and the rest is listed" {
+  css = """
+    /* Auto layout; */
+    display: flex;
+    padding: 10px 1.25rem;
+    background: #7C3AED;
+    border: 1px solid rgba(0, 0, 0, .5);
+    border-radius: 9999px;
+    font-family: "Source Serif", serif;
+    font-weight: bold !important;
+    height: 300px;
+    letter-spacing: .02em
+    """
+  expect spelled(css)
+    == "fill:#7c3aed padding:20 radius:999 border_width:1 border_color:#00000080 "
+      + "typeface:serif weight:700 tracking:2"
+  expect read(css).skipped == ["display: flex", "height: 300px"]
+}
+
+test "a block's selector gives its state, even if it's nested" {
+  css = `.b { &:hover:not(:disabled) { background: red } color: blue }`
+    + `.b:focus { outline: none } .b[disabled] { opacity: .4 }`
+  expect spelled(css) == "ink:#0000ff hover_fill:#ff0000 ring_width:0 opacity:40"
+}
+
+test "what the sample can't express is skipped" {
+  css = each(
+    `.b:active { background: red }`,
+    `.b:hover { color: red }`,
+    `@media print { .b { color: red } }`,
+    "opacity: .5",
+    "border: 1px dashed red",
+    "border: 9px solid red",
+    "padding: 0 8px 0 12px",
+    "border-radius: 50%",
+    "height: -40px",
+    "height: 1e999px",
+    "no colon",
+  )
+  expect spelled(css) == "" and read(css).skipped.size == 1
+}
+
+test "the last declaration of a property wins" {
+  expect spelled("height: 30px; color: red; height: 44px") == "ink:#ff0000 height:44"
+}
+
+test "no text makes the reader panic" (text: Text) { _ = read(text) }
+
+test "the CSS that's written for any variant, read back and applied, gives the sample" {
+  variants = catalog.variants()
+  samples: List<Look> = Design.all.map(design => design.look()) + variants.map(it => it.look)
+  for at, sample in samples {
+    // Each sample is tried against a different eighth of the catalog, to keep this quick.
+    for index in at % 8..variants.size by 8 {
+      var look = copy variants[index].look
+      reading = read(code.stylesheet(overrides.needed(look, sample)))
+      for setting in reading.settings { look.set(setting.property, setting.value) }
+      expect look == sample and reading.skipped.is_empty()
+    }
+  }
+}
