@@ -1,4 +1,5 @@
 // How the sample responds when someone changes one of its properties.
+import ./css_reader { Setting }
 import ./look { Look }
 import ./paint
 import ./property { Property, Value }
@@ -23,6 +24,20 @@ pub fn adjusted(look: Look, property: Property, value: Value) -> Look {
   }
 
   next
+}
+
+pub fn with_settings(look: Look, settings: [Setting]) -> Look {
+  var next = look
+  for setting in settings { next = adjusted(next, setting.property, setting.value) }
+  next
+}
+
+test "CSS's own hover fill and border color beat the ones that would follow" {
+  following = Look { fill: paint.white, hover_fill: paint.hover_shade(paint.white) }
+  css =
+    `:hover { background: #f0f0f0 } background: red; border-color: transparent; border-width: 1px`
+  look = with_settings(following, css_reader.read(css).settings)
+  expect look.hover_fill == following.hover_fill and look.border_color == paint.transparent
 }
 
 test "the hover fill follows the fill until it's given a color of its own" {

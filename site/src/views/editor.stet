@@ -7,6 +7,7 @@ import ../rules/paint
 import ../rules/property { Property, State }
 import ../state/sample
 import ./controls { Control }
+import ./paste { PasteDialog }
 import ./specimen { Specimen }
 
 table Section | label: Str {
@@ -16,10 +17,12 @@ table Section | label: Str {
 
 pub view Editor() {
   var section = Section.rest
+  var is_pasting = false
 
   <aside class="editor" aria-label="Your sample">
     <header>
       <h2>"Your sample"</h2>
+      <button class="ghost small" on.click={@is_pasting = true}>"Paste CSS"</button>
       <button
         class="ghost icon small"
         aria-label="Undo"
@@ -58,6 +61,7 @@ pub view Editor() {
       }
     </tabs.Panel>
   </aside>
+  if @is_pasting { <PasteDialog on.close={@is_pasting = false}/> }
 }
 
 view Stage(section: Section) {

@@ -1,0 +1,70 @@
+// A dialog that sets the sample from a design's CSS.
+import extra/code_view
+import widgets/dialog
+import ../rules/adjusting
+import ../rules/css_reader { Reading }
+import ../state/sample { Sample }
+import ./specimen { Specimen }
+import ./values { ValueText }
+
+const example = """
+  background: #0f766e;
+  color: white;
+  height: 36px;
+  padding: 0 14px;
+  border-radius: 4px;
+  cursor: pointer;
+  """
+
+pub view PasteDialog(on.close) {
+  var css = ""
+  live reading = css_reader.read(@css)
+  live look = adjusting.with_settings(sample.look, @reading.settings)
+
+  fn accept() {
+    sample.start_from(Sample { ..sample.current, look: @look })
+    on.close()
+  }
+
+  <dialog.Dialog class="paste" aria-label="Paste a design's CSS" on.close={on.close()}>
+    <div class="stack">
+      <h2>"Paste a design's CSS"</h2>
+      <p class="muted">
+        "The sample keeps whatever the CSS doesn't mention. "
+        <button class="link" disabled={not @css.is_blank()} on.click={@css = example}>
+          "Try an example"
+        </button>
+      </p>
+      <code_view.CodeField
+        value={edit @css}
+        language="css"
+        aria-label="CSS"
+        class="source"
+        autofocus
+      />
+      <div class="artboard"><Specimen look={@look}/></div>
+      <Findings reading={@reading}/>
+      <footer class="row">
+        <button class="end" on.click={on.close()}>"Cancel"</button>
+        <button class="primary" disabled={@reading.settings.is_empty()} on.click={accept()}>
+          "Use it"
+        </button>
+      </footer>
+    </div>
+  </dialog.Dialog>
+}
+
+view Findings(reading: Reading) {
+  if not reading.settings.is_empty() {
+    <ul class="settings" aria-label="Read from the CSS">
+      for setting in reading.settings key setting.property {
+        <li>
+          "{setting.property.label} " <ValueText property={setting.property} value={setting.value}/>
+        </li>
+      }
+    </ul>
+  }
+  if not reading.skipped.is_empty() {
+    <p class="skipped warning">"Left out: {reading.skipped.join("; ")}"</p>
+  }
+}
