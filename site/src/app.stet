@@ -1,6 +1,8 @@
+import icons { Icon }
 import widgets/tabs
 import widgets/toasts
 import widgets/tooltips
+import ./state/address
 import ./state/inspection
 import ./views/editor { Editor }
 import ./views/families { Families }
@@ -33,6 +35,9 @@ view Page() {
       <p class="muted">
         "You have five families of buttons. Adjust the sample before you add a sixth."
       </p>
+      <button class="ghost small" aria-label="Copy link" on.click={address.copy_link()}>
+        <Icon name={icons.link}/><span class="wide-only">"Copy link"</span>
+      </button>
     </header>
     <Editor/>
     <main class="main">

@@ -6,13 +6,16 @@ import ../rules/look { Look }
 import ../rules/property { Property, Value }
 
 pub const max_label_length = 24
+const max_label_bytes = 4 * max_label_length
 
 // The label is only there to preview with, and isn't matched.
 pub data Sample { look: Look, label: Text }
 
 pub fn of(design: Design) -> Sample { Sample { look: design.look(), label: design.label } }
 
-pub var current = of(:sign_up)
+pub const first = of(:sign_up)
+
+pub var current = first
 pub var history = undo.History<Sample>.new()
 
 type Field = label | property(Property)
@@ -31,6 +34,11 @@ pub fn adjust(property: Property, value: Value) {
 pub fn set_label(text: Str) { change(Sample { ..@current, label: text }, :label) }
 
 pub fn start_from(next: Sample) { change(next, none) }
+
+// For a sample that the page opens with, which isn't a step to undo.
+pub fn restore(saved: Sample) {
+  @current = Sample { ..saved, label: saved.label.first_bytes(max_label_bytes) }
+}
 
 fn change(next: Sample, field: Field?) {
   if next == @current { return }

@@ -35,6 +35,12 @@ pub fn toggle_pin(variant: Variant) -> Bool {
   true
 }
 
+// The ids come from a link, so any that the catalog doesn't offer are dropped.
+pub fn restore(ids: [Text]) {
+  @pinned_ids = search.variants.map(variant => variant.id).filter(id => ids.has(id))
+  @pinned_ids.truncate(capacity)
+}
+
 pub fn unpin_all() { @pinned_ids.clear() }
 
 pub fn toggle_open() { @is_open = not @is_open }

@@ -1,0 +1,38 @@
+import test_tabs { css, open_tab, wait }
+
+with test_tabs
+
+test "a reload keeps the sample and the pins" {
+  tab = open_tab("/")
+  tab.click("Pin Button primary medium pill")
+  tab.click("Campaign")
+  tab.type("Label", "50% off & more #1")
+  wait(1s)
+  tab.reload()
+  expect tab.value("Label") == "50% off & more #1" and tab.value("Fill") == "#e11d74"
+  expect tab.is_disabled("Undo")
+  tab.click("Compare states")
+  expect tab.texts(css(".tray .variant-name")) == ["Button primary medium pill"]
+}
+
+test "a link that's copied straight after a change has that change" {
+  tab = open_tab("/")
+  tab.type("Height", "52")
+  tab.click("Copy link")
+  friend = open_tab(tab.copied() else panic("nothing was copied"), browser: "friend")
+  expect friend.value("Height") == "52"
+}
+
+test "a link can't pin a banned combination, or more than the tray holds" {
+  tab = open_tab("/?pins=Button.ghost.small.pill~Btn.default.sm~Btn.default.sm~nonsense")
+  tab.click("Compare states")
+  expect tab.texts(css(".tray .variant-name")) == ["Btn default sm"]
+  tab.visit("/?pins=Btn.default.sm~Btn.default.md~Btn.default.lg~Btn.primary.sm~Btn.primary.md")
+  expect tab.has_text(css(".tray"), "4 of 4 pinned")
+}
+
+test "a damaged link is explained" {
+  tab = open_tab("/?look=red~blue")
+  expect tab.is_visible("That link is damaged, so this is the first sample.")
+  expect tab.value("Fill") == "#2563eb"
+}
