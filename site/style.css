@@ -55,3 +55,16 @@
   overflow: hidden;
   background: radial-gradient(#e7e5e4 1px, transparent 1px) center / 12px 12px, #fff;
 }
+
+@media (width < 76rem) {
+  .bar p { display: none; }
+  .bar > button { margin-inline-start: auto; }
+}
+
+/* On a narrow screen the sample sits above the results, and the whole page scrolls. */
+@media (width < 54rem) {
+  .app { display: block; height: auto; min-height: 100dvh; }
+  .bar { column-gap: 0.5rem; padding-inline: 1rem 0.5rem; }
+  .bar h1 { flex: 1; width: auto; font-size: 1.0625rem; line-height: 1.1; }
+  .content { padding: 1.25rem 1rem; overflow: visible; }
+}

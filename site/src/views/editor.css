@@ -45,3 +45,9 @@ figcaption { margin: 0; color: #57534e; font-size: 0.75rem; }
 h3 { margin: 0.75rem 0 0.125rem; font: 600 0.8125rem var(--font-sans); }
 .hint { margin: 0; color: var(--muted-foreground); font-size: 0.75rem; text-align: end; }
 .hint button { font-size: inherit; }
+
+/* The controls scroll by themselves, so that the sample and the verdict stay in sight. */
+@media (width < 54rem) {
+  .editor { border-inline-end: 0; border-bottom: 1px solid var(--edge); }
+  .controls { flex: none; max-height: 12.25rem; box-shadow: inset 0 -10px 8px -10px #0000002e; }
+}

@@ -21,7 +21,7 @@ figure > .overlay { display: grid; padding: 0; overflow: hidden; isolation: isol
 
 .lookalikes { margin: 0; padding: 0; list-style: none; }
 .lookalikes li { margin: 0; }
-.lookalikes button { display: flex; flex-wrap: wrap; align-items: center; gap: 0.25rem 0.5rem; width: 100%; padding: 0.375rem 0.625rem; border-radius: 8px; text-align: start; }
+.lookalikes button { display: flex; flex-wrap: wrap; align-items: center; justify-content: start; gap: 0.25rem 0.5rem; width: 100%; padding: 0.375rem 0.625rem; border-radius: 8px; text-align: start; }
 .lookalikes button:hover { background: var(--muted); }
 .lookalikes [aria-current="true"] { background: var(--secondary); }
 .counts { margin-inline-start: auto; font-size: 0.8125rem; }

@@ -32,3 +32,14 @@ header label { display: flex; align-items: center; gap: 0.5rem; white-space: now
 
 .needs { white-space: normal; }
 .needs button { margin-top: 0.375rem; }
+
+@media (width < 72rem) {
+  .thumbnails { display: none; }
+}
+
+@media (width < 54rem) {
+  .tray { position: sticky; bottom: 0; max-height: 88dvh; }
+  header { flex-wrap: wrap; column-gap: 0.625rem; padding-inline: 1rem; }
+  header p { font-size: 0.75rem; line-height: 1.2; }
+  header label { order: 1; flex-basis: 100%; }
+}

@@ -45,7 +45,7 @@ pub view Tray() {
 }
 
 view Thumbnails() {
-  <div class="thumbnails wide-only">
+  <div class="thumbnails">
     for variant in tray.finalists key variant.id {
       <span class="artboard" data-tip={variant.title()}>
         <span><Specimen look={variant.look}/></span>
