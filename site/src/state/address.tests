@@ -36,3 +36,13 @@ test "a damaged link is explained" {
   expect tab.is_visible("That link is damaged, so this is the first sample.")
   expect tab.value("Fill") == "#2563eb"
 }
+
+test "undoing everything takes the change out of the address too" {
+  tab = open_tab("/")
+  tab.type("Height", "52")
+  wait(1s)
+  tab.click("Undo")
+  wait(1s)
+  tab.reload()
+  expect tab.value("Height") == "40"
+}

@@ -61,3 +61,11 @@ test "every button is previewed with the label, which is never blank" {
   tab.type("Label", " ")
   expect tab.texts(css(".stage .specimen")) == ["Button"]
 }
+
+test "a color can be picked, or taken away" {
+  tab = open_tab("/")
+  tab.type("Text color picker", "#2563eb")
+  tab.click("No fill")
+  expect tab.value("Fill") == "transparent" and tab.is_disabled("No fill")
+  expect best(tab) == "Button ghost medium rounded: 4 points off in corners, size"
+}

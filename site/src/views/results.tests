@@ -35,6 +35,7 @@ test "the verdict counts the overrides, down to none" {
 
 test "a closer button that's retired is ranked, but isn't recommended" {
   tab = open_tab("/")
+  expect not tab.has_text(css(".verdict"), "looks closer")
   enter(tab, "Fill", "#337ab7")
   tab.type("Height", "34")
   tab.type("Side padding", "13")
@@ -66,4 +67,21 @@ test "families can be left out, even all of them" {
   expect tab.count(css(".result")) == 0
   tab.click("Search every family")
   expect tab.count(css(".result")) == 12 and tab.is_checked(role(:checkbox, "Till"))
+}
+
+test "the cards and the verdict draw the existing buttons, and not the sample" {
+  tab = open_tab("/")
+  expect tab.texts(css(".place"))[..3] == ["1", "2", "3"]
+  cards = tab.bounding_boxes(css(".result .specimen"))
+  expect cards[..5].map(box => box.height) == [40.0, 40.0, 40.0, 32.0, 48.0]
+  [wanted, existing] = tab.bounding_boxes(css(".verdict .specimen")) else panic("there are two")
+  expect (wanted.width - existing.width).round() == 8.0
+}
+
+test "a result's uses say what head start they earn" {
+  tab = open_tab("/")
+  uses = css(".result:first-of-type .uses")
+  expect tab.attribute(uses, "data-tip")?.ends_with("head start of 4 points.") == true
+  tab.click("A lot")
+  expect tab.attribute(uses, "data-tip")?.ends_with("head start of 16 points.") == true
 }
