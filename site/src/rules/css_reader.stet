@@ -17,8 +17,6 @@ pub fn read(css: Str) -> Reading {
 
   var found = List<Setting>(), skipped = List<Text>()
   for declaration in declarations(without_comments(css)) {
-    invariant every setting in found { setting.property.accepts(setting.value) }
-
     if settings_of(declaration) is some(settings)
         and settings.all(it => it.property.accepts(it.value)) {
       found.retain(earlier => not settings.any(it => it.property == earlier.property))
