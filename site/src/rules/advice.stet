@@ -5,7 +5,7 @@ pub table Closeness | headline: Str {
   same              | "You already have this button."
   close             | "You very nearly have this button."
   related           | "You have a relative of this button."
-  far               | "Reusing a button would change it a lot."
+  far               | "Your best option looks quite different."
 }
 
 pub table closeness(points: Int) -> Closeness {

@@ -13,12 +13,14 @@ h2 { flex: 1; margin: 0; font-size: 1.0625rem; }
 .stage {
   flex: none;
   height: 6.5rem;
+  padding-inline: 0.75rem;
   margin-inline: 1.25rem;
   border: 1px solid var(--edge);
   border-radius: 12px;
 }
 
-.stage figure { display: flex; margin: 0; }
+.stage figure { display: flex; min-width: 0; margin: 0; }
+.stage.states :global(.specimen) { max-width: 12.75rem; }
 .stage.states { flex-direction: column; align-items: stretch; gap: 1rem; height: auto; padding: 1rem; }
 .stage.states figure { flex-direction: row-reverse; align-items: center; justify-content: space-between; gap: 0.5rem; }
 figcaption { margin: 0; color: #57534e; font-size: 0.75rem; }

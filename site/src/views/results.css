@@ -26,6 +26,7 @@
 
 .artboard {
   height: 6.25rem;
+  padding-inline: 1rem;
   border-bottom: 1px solid var(--border);
   border-radius: 11px 11px 0 0;
 }

@@ -26,6 +26,6 @@ pub view Specimen(look: Look, state: State = :rest, label: Str? = none) {
     style.opacity="{if state == :disabled { look.opacity } else { 100 }}%"
     style.filter="grayscale({if state == :disabled { look.grayscale } else { 0 }}%)"
   >
-    {label else sample.label}
+    <span class="text">{label else sample.label}</span>
   </span>
 }

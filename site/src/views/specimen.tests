@@ -26,6 +26,14 @@ test "every property reaches the drawing" {
   expect states[2].contains("opacity: 0.35;") and states[2].contains("grayscale(60%);")
 }
 
+test "a long label doesn't push a button's edges out of its card" {
+  tab = open_tab("/")
+  tab.click("Campaign")
+  tab.type("Label", "WWWWWWWWWWWWWWWWWWWWWWWW")
+  card = tab.bounding_box(css(".result:first-of-type"))
+  expect tab.bounding_box(css(".result:first-of-type .specimen")).width < card.width
+}
+
 test "lookalikes come out the same size, though one has a border and less padding" {
   tab = open_tab("/")
   tab.click("Details of Button primary medium rounded")

@@ -16,7 +16,7 @@ header label { display: flex; align-items: center; gap: 0.5rem; white-space: now
 
 .thumbnails { display: flex; gap: 0.375rem; }
 .thumbnails .artboard { justify-content: center; width: 6rem; height: 2.5rem; border: 1px solid var(--border); border-radius: 8px; background: #fff; }
-.thumbnails .artboard > span { display: flex; scale: 0.5; }
+.thumbnails .artboard > span { display: flex; flex: none; max-width: 11rem; scale: 0.5; }
 
 .comparison { min-height: 0; margin: 0; padding: 0; border: 0; border-top: 1px solid var(--border); border-radius: 0; overflow: auto; }
 .comparison :global(td) { height: auto; padding: 0.125rem; }

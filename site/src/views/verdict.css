@@ -23,7 +23,7 @@ p { font-size: 0.9375rem; }
   border-radius: 12px;
 }
 
-figure { display: grid; grid-template-rows: auto 4.25rem; place-items: center; margin: 0; }
+figure { display: grid; grid-template: auto 4.25rem / minmax(0, auto); place-items: center; max-width: 100%; margin: 0; }
 figcaption { margin: 0; color: #57534e; font-size: 0.75rem; }
 
 @media (width < 54rem) {
