@@ -13,7 +13,14 @@ input:not([type="range"]), button { height: 1.75rem; min-height: 0; font-size: 0
 input[type="range"] { width: 100%; min-width: 0; margin: 0; }
 
 .amount { display: flex; align-items: center; gap: 0.25rem; }
-.amount input { width: 2.625rem; padding: 0 0.375rem; text-align: end; font-variant-numeric: tabular-nums; }
+
+.amount input {
+  width: 2.625rem;
+  padding: 0 0.375rem;
+  text-align: end;
+  font-variant-numeric: tabular-nums;
+}
+
 .unit { width: 1rem; color: var(--muted-foreground); font-size: 0.75rem; }
 
 .segmented, .color { grid-column: 2 / -1; display: flex; }

@@ -7,7 +7,13 @@
   background: var(--card);
 }
 
-header { display: flex; align-items: center; gap: 0.125rem; padding: 0.5rem 0.75rem 0.5rem 1.25rem; }
+header {
+  display: flex;
+  align-items: center;
+  gap: 0.125rem;
+  padding: 0.5rem 0.75rem 0.5rem 1.25rem;
+}
+
 h2 { flex: 1; margin: 0; font-size: 1.0625rem; }
 
 .stage {
@@ -21,11 +27,32 @@ h2 { flex: 1; margin: 0; font-size: 1.0625rem; }
 
 .stage figure { display: flex; min-width: 0; margin: 0; }
 .stage.states :global(.specimen) { max-width: 12.75rem; }
-.stage.states { flex-direction: column; align-items: stretch; gap: 1rem; height: auto; padding: 1rem; }
-.stage.states figure { flex-direction: row-reverse; align-items: center; justify-content: space-between; gap: 0.5rem; }
+
+.stage.states {
+  flex-direction: column;
+  align-items: stretch;
+  gap: 1rem;
+  height: auto;
+  padding: 1rem;
+}
+
+.stage.states figure {
+  flex-direction: row-reverse;
+  align-items: center;
+  justify-content: space-between;
+  gap: 0.5rem;
+}
+
 figcaption { margin: 0; color: #57534e; font-size: 0.75rem; }
 
-.designs { display: flex; align-items: center; gap: 0.25rem; padding: 0.625rem 1.25rem 0.25rem; font-size: 0.8125rem; }
+.designs {
+  display: flex;
+  align-items: center;
+  gap: 0.25rem;
+  padding: 0.625rem 1.25rem 0.25rem;
+  font-size: 0.8125rem;
+}
+
 .designs span { margin-inline-end: 0.125rem; }
 .designs button { flex: auto; padding-inline: 0.375rem; border-radius: 999px; font-size: 0.75rem; }
 .designs [aria-pressed="true"] { background: var(--primary); color: var(--primary-foreground); }
@@ -42,7 +69,15 @@ figcaption { margin: 0; color: #57534e; font-size: 0.75rem; }
 }
 
 .label span { flex: none; width: 6.25rem; color: var(--muted-foreground); font-weight: 400; }
-.label input { flex: 1; min-width: 0; height: 1.75rem; min-height: 0; padding: 0 0.5rem; font-size: inherit; }
+
+.label input {
+  flex: 1;
+  min-width: 0;
+  height: 1.75rem;
+  min-height: 0;
+  padding: 0 0.5rem;
+  font-size: inherit;
+}
 
 h3 { margin: 0.75rem 0 0.125rem; font: 600 0.8125rem var(--font-sans); }
 .hint { margin: 0; color: var(--muted-foreground); font-size: 0.75rem; text-align: end; }

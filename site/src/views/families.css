@@ -12,10 +12,26 @@ h3, p { margin: 0; }
   background: var(--card);
 }
 
-.about { display: flex; flex: 1 1 15rem; flex-direction: column; gap: 0.25rem; padding: 1rem; font-size: 0.8125rem; }
+.about {
+  display: flex;
+  flex: 1 1 15rem;
+  flex-direction: column;
+  gap: 0.25rem;
+  padding: 1rem;
+  font-size: 0.8125rem;
+}
+
 h3 { font-size: 1rem; }
 .lineage { color: var(--primary-text); font: 0.75rem var(--font-mono); }
 
-.wall { flex: 99 1 24rem; flex-wrap: wrap; align-content: center; justify-content: start; gap: 0.375rem; padding: 0.75rem; }
+.wall {
+  flex: 99 1 24rem;
+  flex-wrap: wrap;
+  align-content: center;
+  justify-content: start;
+  gap: 0.375rem;
+  padding: 0.75rem;
+}
+
 .wall button { display: flex; padding: 0.3125rem; border-radius: 8px; }
 .wall button:hover { background: #0000000f; }

@@ -3,6 +3,21 @@ h2, p { margin: 0; }
 .source { min-height: 9rem; }
 .artboard { height: 5.5rem; border: 1px solid var(--edge); border-radius: 10px; }
 
-.settings { display: flex; flex-wrap: wrap; gap: 0.375rem; margin: 0; padding: 0; list-style: none; }
-.settings li { margin: 0; padding: 0.125rem 0.5rem; border-radius: 6px; background: var(--secondary); font-size: 0.8125rem; }
+.settings {
+  display: flex;
+  flex-wrap: wrap;
+  gap: 0.375rem;
+  margin: 0;
+  padding: 0;
+  list-style: none;
+}
+
+.settings li {
+  margin: 0;
+  padding: 0.125rem 0.5rem;
+  border-radius: 6px;
+  background: var(--secondary);
+  font-size: 0.8125rem;
+}
+
 .skipped { max-height: 5rem; overflow-y: auto; overflow-wrap: anywhere; font-size: 0.8125rem; }

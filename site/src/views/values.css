@@ -11,7 +11,15 @@
 }
 
 .overrides { margin: 0; padding: 0; font-size: 0.8125rem; list-style: none; }
-li { display: flex; flex-wrap: wrap; justify-content: space-between; column-gap: 0.5rem; margin: 0 0 0.25rem; }
+
+li {
+  display: flex;
+  flex-wrap: wrap;
+  justify-content: space-between;
+  column-gap: 0.5rem;
+  margin: 0 0 0.25rem;
+}
+
 .change { margin-inline-start: auto; color: var(--muted-foreground); white-space: nowrap; }
 del, ins { padding: 0; background: none; color: inherit; text-decoration: none; }
 ins { color: var(--foreground); }

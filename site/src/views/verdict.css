@@ -7,7 +7,14 @@
   flex: none;
 }
 
-.words { display: flex; flex: 99 1 20rem; flex-direction: column; align-items: start; gap: 0.375rem; }
+.words {
+  display: flex;
+  flex: 99 1 20rem;
+  flex-direction: column;
+  align-items: start;
+  gap: 0.375rem;
+}
+
 .words > * { margin: 0; }
 h2 { font: 700 1.875rem / 1.1 var(--font-heading); letter-spacing: -0.015em; }
 p { font-size: 0.9375rem; }
@@ -23,7 +30,14 @@ p { font-size: 0.9375rem; }
   border-radius: 12px;
 }
 
-figure { display: grid; grid-template: auto 4.25rem / minmax(0, auto); place-items: center; max-width: 100%; margin: 0; }
+figure {
+  display: grid;
+  grid-template: auto 4.25rem / minmax(0, auto);
+  place-items: center;
+  max-width: 100%;
+  margin: 0;
+}
+
 figcaption { margin: 0; color: #57534e; font-size: 0.75rem; }
 
 @media (width < 54rem) {
