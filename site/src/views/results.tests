@@ -85,3 +85,34 @@ test "a result's uses say what head start they earn" {
   tab.click("A lot")
   expect tab.attribute(uses, "data-tip")?.ends_with("head start of 16 points.") == true
 }
+
+test "corners that can't be seen cost nothing, but are still overridden and drawn" {
+  tab = open_tab("/")
+  tab.click("No fill")
+  enter(tab, "Text color", "#2563eb")
+  tab.type("Side padding", "16")
+  tab.type("Corner radius", "20")
+  expect tab.texts(css(".verdict h2")) == ["You already have this button."]
+  expect tab.texts(css(".result h3"))[..3]
+    == ["Button ghost medium rounded", "Button ghost small rounded", "Button ghost large rounded"]
+  expect tab.texts(css(".result .difference"))[..3]
+    == ["Looks the same", "12 points off in size, lettering", "15 points off in size, lettering"]
+  expect tab.has_text(css(".tally"), "fold into 99 appearances.")
+
+  tab.click("Compare states")
+  expect tab.texts(css(".tray td:nth-child(3) li")) == ["Corner radius 6px → 20px"]
+  hovered = [2, 3].map(column => {
+    cell = ".tray tbody tr:nth-of-type(2) > :nth-child({column})"
+    tab.attribute(css("{cell} .specimen"), "style") else panic("it has no style")
+  })
+
+  expect hovered[0].contains("border-radius: 20px") and hovered[1].contains("border-radius: 6px")
+}
+
+test "corners that a fill shows still cost points" {
+  tab = open_tab("/")
+  tab.type("Side padding", "16")
+  tab.type("Corner radius", "20")
+  place = tab.texts(css(".result h3")).find("Button primary medium rounded") else panic("it's gone")
+  expect tab.texts(css(".result .difference"))[place] == "11 points off in corners"
+}
