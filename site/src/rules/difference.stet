@@ -1,8 +1,9 @@
 // How different two appearances are, in points. One point is about a pixel of height.
 import colors { Color }
 import ./appearance { Appearance, Lettering }
+import ./look { Look }
 import ./paint
-import ./property { Keyword }
+import ./property { Amount, Keyword }
 
 pub table Aspect | label: Str {
   fill           | "fill"
@@ -92,4 +93,35 @@ fn color_distance(first: Color, second: Color) -> F64 {
   (l1, a1, b1) = paint.on_white(first).to_oklab()
   (l2, a2, b2) = paint.on_white(second).to_oklab()
   ((l1 - l2) * (l1 - l2) + (a1 - a2) * (a1 - a2) + (b1 - b2) * (b1 - b2)).sqrt()
+}
+
+// Whether anything is drawn along the button's edge at rest.
+spec fn has_edge(look: Look) -> Bool {
+  look.fill.alpha() > 0
+    or (look.border_width > 0 and look.border_color.alpha() > 0)
+    or look.shadow != :flat
+}
+
+spec fn is_pill(look: Look) -> Bool { 2 * look.radius >= look.height }
+
+spec fn differ_in_shape(a: Look, b: Look) -> Bool {
+  is_pill(a) != is_pill(b) or (not is_pill(a) and a.radius != b.radius)
+}
+
+pub proof fn only_seen_corners_count(look: Look, radius: Amount, other: Look) {
+  spec reshaped = Look { ..look, radius }
+  spec before = appearance.of(look)
+  spec after = appearance.of(reshaped)
+  spec compared = appearance.of(other)
+  spec both_show_corners = has_edge(look) and has_edge(other)
+
+  // A new radius gives a new appearance, and so a card of its own, just when the change shows.
+  claim (after != before) == (has_edge(look) and differ_in_shape(look, reshaped))
+
+  // Corners cost points just when both buttons show them, and they differ.
+  claim (points(:corners, before, compared) > 0)
+    == (both_show_corners and differ_in_shape(look, other))
+
+  // Nor does a radius get into the points in some other way.
+  claim both_show_corners or between(after, compared) == between(before, compared)
 }
