@@ -37,6 +37,8 @@ It's also proved that:
 
 - The search loses no variant and adds none, and no appearance is listed twice.
 - The difference is zero only for the same appearance, and such a match always comes first.
+- Corners cost points just when both buttons show them and they differ. Otherwise a radius never
+  changes the points, and one that can't be seen never splits a card.
 - A result only passes a closer one by having more uses, and makes up at most 0, 4 or 16 points,
   depending on how much you've said that use counts. Adding up the uses is only tested.
 - Whatever CSS is pasted, each value that's read from it is within its property's limits.
@@ -49,6 +51,9 @@ and shared values, the size of each difference, links, undo and all that's drawn
 - **"Looks the same" means at rest.** Any radius of half the height is a pill, and a border that
   can't be seen counts as padding. Lookalikes can still differ in other states, which the tray
   shows. They can also need overrides that you can't see, since those match the sample exactly.
+- **A button with no fill, no visible border and a flat shadow shows no corners.** Its radius is no
+  part of its appearance, and corners cost points only when both buttons show them. The radius is
+  still listed as an override, and the tray still draws it.
 - **Difference is in points,** each about a pixel of height. Colors are compared in Oklab, on white.
   The weights were chosen by eye, and even the slightest difference costs a point.
 - **Use earns a head start** at 1, 10, 50 and 200 uses. Each step is worth 0, 1 or 4 points. A

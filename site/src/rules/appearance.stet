@@ -16,23 +16,27 @@ pub data Lettering {
 }
 
 // `inset` is the distance from the button's side to its label.
-pub data Appearance {
-  fill: Color,
-  ink: Color,
-  border: Border?,
-  corners: Corners,
-  height: Int,
-  inset: Int,
-  lettering: Lettering,
-  shadow: Keyword,
+pub type Appearance {
+  pub readonly fill: Color,
+  pub readonly ink: Color,
+  pub readonly border: Border?,
+  pub readonly corners: Corners?,
+  pub readonly height: Int,
+  pub readonly inset: Int,
+  pub readonly lettering: Lettering,
+  pub readonly shadow: Keyword,
 }
+  // It takes a fill, a border or a shadow to show corners.
+  claim (@corners is none) == (@fill == paint.transparent and @border is none and @shadow == :flat)
 
 pub fn of(look: Look) -> Appearance {
+  border = visible_border(look)
+  is_bare = paint.is_transparent(look.fill) and border is none and look.shadow == :flat
   Appearance {
     fill: seen(look.fill),
     ink: seen(look.ink),
-    border: visible_border(look),
-    corners: if 2 * Int(look.radius) >= look.height { :pill } else { :rounded(look.radius) },
+    border,
+    corners: if is_bare { none } else { corners_of(look) },
     height: look.height,
     inset: Int(look.padding) + look.border_width,
     lettering: Lettering {
@@ -44,6 +48,10 @@ pub fn of(look: Look) -> Appearance {
     },
     shadow: look.shadow,
   }
+}
+
+fn corners_of(look: Look) -> Corners {
+  if 2 * Int(look.radius) >= look.height { :pill } else { :rounded(look.radius) }
 }
 
 // Transparent red looks just like transparent black.

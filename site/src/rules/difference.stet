@@ -43,7 +43,7 @@ fn is_same(aspect: Aspect, a: Appearance, b: Appearance) -> Bool {
     :fill => a.fill == b.fill
     :ink => a.ink == b.ink
     :border => a.border == b.border
-    :corners => a.corners == b.corners
+    :corners => a.corners is none or b.corners is none or a.corners == b.corners
     :size => a.height == b.height and a.inset == b.inset
     :lettering => a.lettering == b.lettering
     :shadow => a.shadow == b.shadow
@@ -83,7 +83,7 @@ table shadow_distance(a: Keyword, b: Keyword) -> Int {
 }
 
 fn radius(appearance: Appearance) -> Int {
-  if appearance.corners is :rounded(pixels) { pixels } else { appearance.height / 2 }
+  if appearance.corners is some(:rounded(pixels)) { pixels } else { appearance.height / 2 }
 }
 
 fn apart(a: Int, b: Int) -> F64 { F64((a - b).abs()) }
@@ -108,20 +108,31 @@ spec fn differ_in_shape(a: Look, b: Look) -> Bool {
   is_pill(a) != is_pill(b) or (not is_pill(a) and a.radius != b.radius)
 }
 
-pub proof fn only_seen_corners_count(look: Look, radius: Amount, other: Look) {
+// A new radius gives a new appearance, and so a card of its own, just when the change shows.
+pub proof fn only_seen_corners_split_a_card(look: Look, radius: Amount) {
   spec reshaped = Look { ..look, radius }
+  claim (appearance.of(reshaped) != appearance.of(look))
+    == (has_edge(look) and differ_in_shape(look, reshaped))
+}
+
+// Corners cost points just when both buttons show them, and they differ.
+pub proof fn only_seen_corners_cost(a: Look, b: Look) {
+  claim (points(:corners, appearance.of(a), appearance.of(b)) > 0)
+    == (has_edge(a) and has_edge(b) and differ_in_shape(a, b))
+}
+
+// Nor does a radius get into the points in some other way.
+pub proof fn unseen_radius_changes_nothing(look: Look, radius: Amount, other: Look) {
   spec before = appearance.of(look)
-  spec after = appearance.of(reshaped)
+  spec after = appearance.of(Look { ..look, radius })
   spec compared = appearance.of(other)
-  spec both_show_corners = has_edge(look) and has_edge(other)
+  claim (has_edge(look) and has_edge(other))
+    or between(after, compared) == between(before, compared)
 
-  // A new radius gives a new appearance, and so a card of its own, just when the change shows.
-  claim (after != before) == (has_edge(look) and differ_in_shape(look, reshaped))
-
-  // Corners cost points just when both buttons show them, and they differ.
-  claim (points(:corners, before, compared) > 0)
-    == (both_show_corners and differ_in_shape(look, other))
-
-  // Nor does a radius get into the points in some other way.
-  claim both_show_corners or between(after, compared) == between(before, compared)
+  prove points(:fill, after, compared) == points(:fill, before, compared)
+  prove points(:ink, after, compared) == points(:ink, before, compared)
+  prove points(:border, after, compared) == points(:border, before, compared)
+  prove points(:size, after, compared) == points(:size, before, compared)
+  prove points(:lettering, after, compared) == points(:lettering, before, compared)
+  prove points(:shadow, after, compared) == points(:shadow, before, compared)
 }

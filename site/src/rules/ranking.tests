@@ -39,6 +39,13 @@ test "among supported twins, fewer overrides come first, and then more uses" {
   expect rank(twins, sample, :a_little)[0].uses == 93
 }
 
+test "buttons that differ only in a radius that can't be seen fold together" {
+  expect ranked([made("Round", "height:40 radius:20"), made("Square", "height:40")])
+    == ["Square Round"]
+  edge = each("fill:white", "border_width:1 border_color:black", "shadow:soft")
+  expect ranked([made("Round", "{edge} radius:20"), made("Square", edge)]).size == 2
+}
+
 test "use is worth as much as the weighting says" {
   variants = [
     made("Near", "height:41"),

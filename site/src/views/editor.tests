@@ -67,5 +67,5 @@ test "a color can be picked, or taken away" {
   tab.type("Text color picker", "#2563eb")
   tab.click("No fill")
   expect tab.value("Fill") == "transparent" and tab.is_disabled("No fill")
-  expect best(tab) == "Button ghost medium rounded: 4 points off in corners, size"
+  expect best(tab) == "Button ghost medium rounded: 2 points off in size"
 }
