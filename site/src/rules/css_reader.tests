@@ -33,6 +33,18 @@ test "a block's selector gives its state, even if it's nested" {
   expect spelled(css) == "ink:#0000ff hover_fill:#ff0000 ring_width:0 opacity:40"
 }
 
+test "the selectors with the fewest elements are the button's, even if that's two" {
+  css = `.hero .cta { height: 48px } .hero .cta:hover { background: #1d4ed8 } `
+    + `.hero .cta > span { font-size: 11px }`
+  expect spelled(css) == "height:48 hover_fill:#1d4ed8"
+  expect read(css).skipped == ["font-size: 11px"]
+}
+
+test "a nested rule counts with its parents" {
+  css = `.btn { height: 44px; svg { height: 20px } &:hover { background: red } }`
+  expect spelled(css) == "height:44 hover_fill:#ff0000" and read(css).skipped == ["height: 20px"]
+}
+
 test "what the sample can't express is skipped" {
   css = each(
     `.b:active { background: red }`,

@@ -1,4 +1,4 @@
-import test_tabs { css, open_tab }
+import test_tabs { BrowserTab, css, open_tab }
 
 with test_tabs
 
@@ -26,4 +26,23 @@ test "canceling leaves the sample alone, and forgets the text" {
   expect tab.value("Fill") == "#2563eb"
   tab.click("Paste CSS")
   expect tab.value("CSS") == ""
+}
+
+const base = `.btn { background: #2563eb; color: white; height: 40px; padding: 0 16px; `
+  + `border-radius: 6px }`
+
+fn pasting(text: Str) -> BrowserTab {
+  tab = open_tab("/")
+  tab.click("Paste CSS")
+  tab.type("CSS", text)
+  tab
+}
+
+test "an icon's rule is left out, whether it comes after the button's or before" {
+  icon = `.btn svg { height: 20px; color: #93c5fd }`
+  tab = pasting(each("{base} {icon}", "{icon} {base}"))
+  expect tab.texts(css(".skipped")) == ["Left out: height: 20px; color: #93c5fd"]
+  tab.click("Use it")
+  expect tab.texts(css(".advice"))
+    == ["Use Atlas's Button primary medium rounded just as it is. It matches in every state."]
 }
