@@ -63,8 +63,24 @@ and shared values, the size of each difference, links, undo and all that's drawn
   redefines also changes the rules that it inherits.
 - **The sample's hover fill follows its fill** until you pick another, and a new border that has no
   color is given a dark one. The label is only for previews.
-- **Pasted CSS** is rounded to whole units, and its padding above and below is ignored. Declarations
-  that the sample can't take are listed.
+
+## Pasted CSS
+
+Values are rounded to whole units, and padding above and below is ignored. Every declaration that
+isn't used is listed as left out.
+
+**Which rules are the button's.** Those whose selectors name the fewest elements, as divided by a
+space, `>`, `+` or `~` outside brackets. A nested rule counts with its parents, a list counts as its
+shortest member, and bare declarations count as one. The declarations under any longer selector are
+left out. So beside `.btn`, `.btn svg` is left out, and beside `.hero .cta`, so is `.hero .cta > span`.
+A selector counts even if it's empty or inside `@media`, but the steps of `@keyframes` don't.
+
+That rule has limits, since CSS can't always say which element is the button:
+
+- An icon with a class of its own, such as `.btn__icon`, can't be told from the button.
+- Any shorter selector is taken for the button's. Beside `:root` or `.cta:hover`, `.hero .cta` is
+  left out, and so is `.cta` when it's nested in `.hero`. Paste the button's rules by themselves,
+  with the same ancestors in each.
 
 ## The code
 

@@ -1,6 +1,7 @@
 // Reads the properties that the page knows from CSS, such as a design tool copies.
+import ./css_selector { Selector }
 import ./css_values
-import ./property { Property, State, Value }
+import ./property { Property, Value }
 
 pub data Setting { property: Property, value: Value }
 
@@ -8,16 +9,21 @@ pub data Setting { property: Property, value: Value }
 // declarations that couldn't be used, as they were written.
 pub data Reading { settings: List<Setting>, skipped: List<Text> }
 
-// `selector` joins those of all the blocks that the declaration is in.
-data Declaration { selector: Text, text: Text }
+// The selector's text joins those of all the blocks that the declaration is in.
+data Declaration { selector: Selector, text: Text }
+
+// The selectors with the fewest elements are the button's.
+data Sheet { declarations: List<Declaration> = [], fewest_elements: Int = Int.max_value() }
 
 pub fn read(css: Str) -> Reading {
   // Whatever is pasted, the sample only gets values that its controls could have given it.
   claim every setting in result.settings { setting.property.accepts(setting.value) }
 
+  sheet = parse(without_comments(css))
   var found = List<Setting>(), skipped = List<Text>()
-  for declaration in declarations(without_comments(css)) {
-    if settings_of(declaration) is some(settings)
+  for declaration in sheet.declarations {
+    if declaration.selector.elements == sheet.fewest_elements
+        and settings_of(declaration) is some(settings)
         and settings.all(it => it.property.accepts(it.value)) {
       found.retain(earlier => not settings.any(it => it.property == earlier.property))
       found.extend(settings)
@@ -40,8 +46,8 @@ fn without_comments(css: Str) -> Text {
   }
 }
 
-fn declarations(css: Str) -> List<Declaration> {
-  var found = List<Declaration>(), selectors = List<Text>(), pending = ""
+fn parse(css: Str) -> Sheet {
+  var sheet = Sheet {}, open = List<Selector>(), pending = ""
   for char in "{css};".chars {
     if char is not '{' | '}' | ';' {
       pending.push_char(char)
@@ -49,30 +55,48 @@ fn declarations(css: Str) -> List<Declaration> {
     }
 
     if char == '{' {
-      selectors.push(pending.trim())
+      open.push(sheet.open_block(pending.trim(), open.last()))
     } else if not pending.is_blank() {
-      found.push(Declaration { selector: selectors.join(" "), text: pending.trim() })
+      sheet.declare(pending.trim(), open)
     }
 
-    if char == '}' { _ = selectors.pop() }
+    if char == '}' { _ = open.pop() }
     pending.clear()
   }
 
-  found
+  sheet
 }
 
-// It's none for a state that the page doesn't show, such as :active, and inside an @media.
-fn state_of(selector: Str) -> State? {
-  plain = selector.lower_ascii().replace(":not(:disabled)", "")
-  if plain.has('@') or plain.contains("::") { return none }
-  if plain.contains(":disabled") or plain.contains("[disabled") { return :disabled }
-  if plain.contains(":hover") { return :hovered }
-  if plain.contains(":focus") { return :focused }
-  if plain.has(':') { none } else { :rest }
+fn Sheet.open_block(edit self, heading: Str, parent: Selector?) -> Selector {
+  parent_elements = parent?.elements else 0
+
+  // An at-rule names no element, and nor does a step of an animation, such as `from`.
+  if heading.starts_with("@") or (parent is some(block) and is_animation(block.text)) {
+    return Selector { text: heading, elements: parent_elements }
+  }
+
+  selector = css_selector.read(heading, parent_elements)
+  @fewest_elements = min(@fewest_elements, selector.elements)
+  selector
+}
+
+fn is_animation(heading: Str) -> Bool {
+  heading.starts_with("@") and heading.lower_ascii().contains("keyframes")
+}
+
+fn Sheet.declare(edit self, text: Str, open: [Selector]) {
+  // Bare declarations count as one element. An @import isn't a declaration.
+  if open.is_empty() and text.has(':') and not text.starts_with("@") { @fewest_elements = 1 }
+  selector = Selector {
+    text: open.map(it => it.text).join(" "),
+    elements: open.last()?.elements else 1,
+  }
+
+  @declarations.push(Declaration { selector, text })
 }
 
 fn settings_of(declaration: Declaration) -> List<Setting>? {
-  state = try state_of(declaration.selector)
+  state = try css_selector.state_of(declaration.selector.text)
   text = declaration.text.lower_ascii().replace("!important", "")
   (name, some(written)) = text.cut(':') else return none
   var settings = List<Setting>()

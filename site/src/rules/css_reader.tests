@@ -45,6 +45,38 @@ test "a nested rule counts with its parents" {
   expect spelled(css) == "height:44 hover_fill:#ff0000" and read(css).skipped == ["height: 20px"]
 }
 
+test "a list is read as its shortest members are" {
+  expect spelled(`.btn:hover svg, .btn { color: red }`) == "ink:#ff0000"
+  expect spelled(`.btn svg, .btn:hover { background: red }`) == "hover_fill:#ff0000"
+}
+
+test "a shorter selector counts, even if nothing is read from it" {
+  shorter = each(
+    "cursor: pointer;",
+    `.btn {}`,
+    `.btn:active { color: red }`,
+    `@media print { .btn { color: red } }`,
+  )
+  expect spelled("{shorter} .btn svg \{ height: 20px }") == ""
+}
+
+test "at-rules and an animation's steps aren't selectors" {
+  other = each(
+    `@import url(https://example.com/a.css);`,
+    `@font-face { font-family: serif }`,
+    `@keyframes fade { from { color: red } }`,
+  )
+  reading = read("{other} .hero .cta \{ height: 48px }")
+  expect reading.settings == read("height: 48px").settings and reading.skipped.size == 1
+}
+
+test "the count can't tell the button from an icon's own class, a wrapper or a shorter name" {
+  expect spelled(`.btn { height: 40px } .btn__icon { height: 20px }`) == "height:20"
+  expect read(`.hero { .cta { height: 48px } }`).skipped == ["height: 48px"]
+  expect read(`.hero .cta { height: 48px } .cta:hover { background: red }`).skipped
+    == ["height: 48px"]
+}
+
 test "what the sample can't express is skipped" {
   css = each(
     `.b:active { background: red }`,
