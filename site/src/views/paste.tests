@@ -46,3 +46,35 @@ test "an icon's rule is left out, whether it comes after the button's or before"
   expect tab.texts(css(".advice"))
     == ["Use Atlas's Button primary medium rounded just as it is. It matches in every state."]
 }
+
+test "a disabled class or attribute gives the disabled state, and leaves the button blue" {
+  selector = each(".btn.disabled", ".btn.is-disabled", `.btn[aria-disabled="true"]`)
+  tab = pasting("{base} {selector} \{ background: #d1d5db; opacity: .4 }")
+  expect tab.texts(css(".skipped")) == ["Left out: background: #d1d5db"]
+  tab.click("Use it")
+  expect tab.value("Fill") == "#2563eb"
+  expect tab.texts(css(".advice"))
+    == ["Use Atlas's Button primary medium rounded. It matches exactly with 1 override."]
+  tab.click("Other states")
+  expect tab.value("Disabled opacity") == "40"
+}
+
+test "a rule for a hovered button that isn't disabled is for the hovered state" {
+  tab = pasting(base + ` .btn:not([disabled]):hover { background: #1d4ed8; opacity: .9 }`)
+  expect tab.texts(css(".skipped")) == ["Left out: opacity: .9"]
+  tab.click("Use it")
+  tab.click("Other states")
+  expect tab.value("Hover fill") == "#1d4ed8" and tab.value("Disabled opacity") == "50"
+}
+
+test "a rule for focus by the mouse doesn't take away the keyboard's ring" {
+  tab = pasting(
+    base
+      + ` .btn:focus { outline: 3px solid #2563eb }`
+      + ` .btn:focus:not(:focus-visible) { outline: none }`
+  )
+  expect tab.texts(css(".skipped")) == ["Left out: outline: none"]
+  tab.click("Use it")
+  tab.click("Other states")
+  expect tab.value("Ring width") == "3" and tab.value("Ring color") == "#2563eb"
+}
