@@ -1,5 +1,6 @@
 // Pastes that are built from parts, so that the right reading is known without parsing them.
 import ./css_reader { Reading }
+import ./property { State }
 
 fn spelled(reading: Reading) -> Text {
   reading.settings.map(it => "{it.property.name}:{it.value.short()}").join(" ")
@@ -69,4 +70,68 @@ test "the button's rules are read, and all that's inside it is listed" (
   reading = css_reader.read(blocks.join("\n"))
   expect spelled(reading) == "height:44 hover_fill:#ff0000"
   expect reading.skipped == (before + after).map(rule => Text(rule.state.declaration))
+}
+
+// `state` is the one that a button has to be in, which is :rest for a part that names no state.
+table Part           | css: Str                     | state: State {
+  hover              | ":hover"                     | :hovered
+  focus              | ":focus"                     | :focused
+  focus_visible      | ":focus-visible"             | :focused
+  disabled           | ":disabled"                  | :disabled
+  disabled_attribute | "[disabled]"                 | :disabled
+  disabled_class     | ".disabled"                  | :disabled
+  disabled_modifier  | ".btn--disabled"             | :disabled
+  camel_case         | ".isDisabled"                | :disabled
+  aria               | `[aria-disabled="true"]`     | :disabled
+  aria_single_quoted | "[ aria-disabled = 'true' ]" | :disabled
+  aria_unquoted      | "[aria-disabled=true]"       | :disabled
+  aria_false         | `[aria-disabled="false"]`    | :rest
+  disabled_prefix    | ".disabled-look"             | :rest
+  hover_class        | ".hover"                     | :rest
+  quoted             | `[href$=".disabled"]`        | :rest
+}
+
+type Parts = List<Part> where it.size <= 3
+
+// The state that a rule is for, if the page shows it.
+fn expected_state(required: [Part], negated: [Part]) -> State? {
+  states = required.map(part => part.state)
+  if states.has(:focused) and negated.has(:focus_visible) { return none }
+  if [State.disabled, :hovered, :focused].first_where(it => states.has(it)) is some(state) {
+    return state
+  }
+
+  // The sample may or may not have a class that's ruled out, but at rest it's in no other state.
+  if negated.all(part => part.state != :rest) { :rest } else { none }
+}
+
+test "a rule sets the properties of its own state, and no others" (
+  required: Parts,
+  negated: Parts,
+  is_one_negation: Bool,
+  is_negation_first: Bool,
+  is_nested: Bool,
+) {
+  wanted = required.map(part => part.css).join("")
+  unwanted = if is_one_negation and not negated.is_empty() {
+    ":NOT( {negated.map(part => part.css).join(", ")} )"
+  } else {
+    negated.map(part => ":not({part.css})").join("")
+  }
+
+  (first, second) = if is_negation_first { (unwanted, wanted) } else { (wanted, unwanted) }
+  block = `{ background: red; outline: none; opacity: .9 }`
+  reading = css_reader.read(
+    if is_nested { ".btn{first} \{ &{second} {block} }" } else { ".btn{first}{second} {block}" }
+  )
+
+  expect spelled(reading) == match expected_state(required, negated) {
+    some(:rest) => "fill:#ff0000"
+    some(:hovered) => "hover_fill:#ff0000"
+    some(:focused) => "ring_width:0"
+    some(:disabled) => "opacity:90"
+    none => ""
+  }
+
+  expect reading.settings.size + reading.skipped.size == 3
 }
