@@ -82,6 +82,19 @@ That rule has limits, since CSS can't always say which element is the button:
   left out, and so is `.cta` when it's nested in `.hero`. Paste the button's rules by themselves,
   with the same ancestors in each.
 
+**Which state a rule is for.** The first of these that it names, or else the button at rest:
+
+1. Disabled, by `:disabled`, `[disabled]`, `[aria-disabled="true"]` or a class whose name ends in
+   `disabled`. No other class or attribute names a state, not even `.hover` or `[data-disabled]`.
+2. Hovered, by `:hover`.
+3. Focused, by `:focus` or `:focus-visible`. That's keyboard focus, so a rule that says
+   `:not(:focus-visible)` along with `:focus` is left out.
+
+What's inside `:not(…)` never puts a rule in the state that it names, so `.btn:not(:hover)` is at
+rest. A list has one state, which its shortest members give. A rule that names none of the three is
+left out if it has some other condition, such as `:active` or `:not(.primary)`. So is any rule for a
+pseudo-element, or inside an at-rule.
+
 ## The code
 
 | In site/src | Has |

@@ -14,3 +14,17 @@ test counted {
   "& + &", 1                        => 2
   `[href="a&b"]`, 1                 => 2
 }
+
+test state_of {
+  ".btn &--disabled"                   => some(:disabled)
+  ".btn:is(.disabled, .off)"           => some(:disabled)
+  ".btn:where(:not(:disabled)):hover"  => some(:hovered)
+  ".btn:not(:is(.a, :disabled)):hover" => some(:hovered)
+  ".btn:hover:not(:focus-visible)"     => some(:hovered)
+  ".btn:not(:disabled):active"         => none
+  ".btn:not(:enabled)"                 => none
+  ".btn:not(:not(:hover))"             => none
+  ".btn:not(.primary)"                 => none
+  ".btn:not("                          => none
+  ".bouton-été"                        => some(:rest)
+}
