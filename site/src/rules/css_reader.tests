@@ -45,6 +45,17 @@ test "a nested rule counts with its parents" {
   expect spelled(css) == "height:44 hover_fill:#ff0000" and read(css).skipped == ["height: 20px"]
 }
 
+test "punctuation in a string or a url doesn't let an icon's rule out of its block" {
+  awkward = each(
+    `content: "}"`,
+    `content: '{'`,
+    `content: "/*"`,
+    `mask: url(data:image/svg+xml;utf8,<style>a{fill:red}</style>)`,
+  )
+  css = ".btn \{ height: 40px } .btn svg \{ {awkward}; height: 20px } .btn \{ color: red }"
+  expect spelled(css) == "ink:#ff0000 height:40" and read(css).skipped == [awkward, "height: 20px"]
+}
+
 test "a list is read as its shortest members are" {
   expect spelled(`.btn:hover svg, .btn { color: red }`) == "ink:#ff0000"
   expect spelled(`.btn svg, .btn:hover { background: red }`) == "hover_fill:#ff0000"
