@@ -1,7 +1,10 @@
 // Reads the properties that the page knows from CSS, such as a design tool copies.
+import html/css_syntax
 import ./css_selector { Selector }
 import ./css_values
 import ./property { Property, Value }
+
+const punctuation = ascii_set(`{};`)
 
 pub data Setting { property: Property, value: Value }
 
@@ -19,7 +22,7 @@ pub fn read(css: Str) -> Reading {
   // Whatever is pasted, the sample only gets values that its controls could have given it.
   claim every setting in result.settings { setting.property.accepts(setting.value) }
 
-  sheet = parse(without_comments(css))
+  sheet = parse(css_syntax.strip_comments(css))
   var found = List<Setting>(), skipped = List<Text>()
   for declaration in sheet.declarations {
     if declaration.selector.elements == sheet.fewest_elements
@@ -36,35 +39,20 @@ pub fn read(css: Str) -> Reading {
   Reading { settings: found, skipped }
 }
 
-fn without_comments(css: Str) -> Text {
-  var kept = "", rest = css
-  loop {
-    (before, after) = rest.cut_text("/*")
-    kept.add(before)
-    comment = after else return kept
-    rest = comment.cut_text("*/").1 else ""
-  }
-}
-
 fn parse(css: Str) -> Sheet {
-  var sheet = Sheet {}, open = List<Selector>(), pending = ""
-  for char in "{css};".chars {
-    if char is not '{' | '}' | ';' {
-      pending.push_char(char)
-      continue
+  var sheet = Sheet {}, open = List<Selector>(), rest = css
+  loop {
+    (text, after) = css_syntax.cut_outside(rest, punctuation)
+    mark = rest.bytes.get(text.size)
+    if mark == '{' {
+      open.push(sheet.open_block(text.trim(), open.last()))
+    } else if not text.is_blank() {
+      sheet.declare(text.trim(), open)
     }
 
-    if char == '{' {
-      open.push(sheet.open_block(pending.trim(), open.last()))
-    } else if not pending.is_blank() {
-      sheet.declare(pending.trim(), open)
-    }
-
-    if char == '}' { _ = open.pop() }
-    pending.clear()
+    if mark == '}' { _ = open.pop() }
+    rest = after else return sheet
   }
-
-  sheet
 }
 
 fn Sheet.open_block(edit self, heading: Str, parent: Selector?) -> Selector {
