@@ -13,6 +13,13 @@ Chromium.
     stet prove          # proves the claims
     stet release        # writes the site to site/dist
 
+## An open question
+
+Should a state's rule with a shorter selector push out the button's own? Pasting `.hero .cta` with
+`.cta:hover` leaves out and lists all of `.hero .cta`, so there a hovered rule does change the sample
+at rest. By their counts, that pair is just like `.btn svg` with `.btn:hover`, where the longer one
+must be left out. So the page follows the count in both.
+
 ## Using it
 
 1. **Adjust the sample** with the controls, start from one of four designs, or paste a design's CSS.
@@ -37,11 +44,12 @@ It's also proved that:
 
 - The search loses no variant and adds none, and no appearance is listed twice.
 - The difference is zero only for the same appearance, and such a match always comes first.
-- Corners cost points just when both buttons show them and they differ. Otherwise a radius never
-  changes the points, and one that can't be seen never splits a card.
+- Corners cost points just when both buttons show them and they differ. Unless both show them, a
+  radius never changes the points, and one that can't be seen never splits a card.
 - A result only passes a closer one by having more uses, and makes up at most 0, 4 or 16 points,
   depending on how much you've said that use counts. Adding up the uses is only tested.
-- Whatever CSS is pasted, each value that's read from it is within its property's limits.
+- Whatever CSS is pasted, each value that's read from it is within its property's limits. Which
+  element and which state a pasted rule is for is only tested.
 
 Those proofs are about calls that return, so they don't rule out a panic. Resolving inherited rules
 and shared values, the size of each difference, links, undo and all that's drawn are only tested.
@@ -66,14 +74,14 @@ and shared values, the size of each difference, links, undo and all that's drawn
 
 ## Pasted CSS
 
-Values are rounded to whole units, and padding above and below is ignored. Every declaration that
-isn't used is listed as left out.
+Values are rounded to whole units, and padding above and below is ignored. Declarations that the
+sample can't take are listed as left out.
 
 **Which rules are the button's.** Those whose selectors name the fewest elements, as divided by a
 space, `>`, `+` or `~` outside brackets. A nested rule counts with its parents, a list counts as its
 shortest member, and bare declarations count as one. The declarations under any longer selector are
-left out. So beside `.btn`, `.btn svg` is left out, and beside `.hero .cta`, so is `.hero .cta > span`.
-A selector counts even if it's empty or inside `@media`, but the steps of `@keyframes` don't.
+left out and listed, such as those of `.btn svg` beside `.btn`. A selector counts even if its rule is
+empty or inside `@media`, but the steps of `@keyframes` don't.
 
 That rule has limits, since CSS can't always say which element is the button:
 
@@ -91,9 +99,9 @@ That rule has limits, since CSS can't always say which element is the button:
    `:not(:focus-visible)` along with `:focus` is left out.
 
 What's inside `:not(…)` never puts a rule in the state that it names, so `.btn:not(:hover)` is at
-rest. A list has one state, which its shortest members give. A rule that names none of the three is
-left out if it has some other condition, such as `:active` or `:not(.primary)`. So is any rule for a
-pseudo-element, or inside an at-rule.
+rest. A list has one state, which its shortest members give, so `.btn, .btn.disabled` is disabled. A
+rule that names none of the three is left out if it has some other condition, such as `:active` or
+`:not(.primary)`. So is any rule for a pseudo-element, or inside an at-rule.
 
 ## The code
 

@@ -129,6 +129,7 @@ pub proof fn unseen_radius_changes_nothing(look: Look, radius: Amount, other: Lo
   claim (has_edge(look) and has_edge(other))
     or between(after, compared) == between(before, compared)
 
+  // The other aspects are given the whole appearance, but don't look at its corners.
   prove points(:fill, after, compared) == points(:fill, before, compared)
   prove points(:ink, after, compared) == points(:ink, before, compared)
   prove points(:border, after, compared) == points(:border, before, compared)
