@@ -1,5 +1,6 @@
 // The made-up components that the page searches.
 import ../rules/component { Component }
+import ../rules/options { Choice }
 import ../rules/variant { Variant }
 import ./atlas
 import ./bedrock
@@ -16,6 +17,17 @@ pub const components: List<Component> = [
 ]
 
 pub fn variants() -> List<Variant> {
+  // Every combination that any of the components permits is here.
+  claim every component in components {
+    every combination: List<Choice> {
+      if component.options.permits(combination) {
+        any it in result {
+          it.component.value == component and it.combination == combination
+        }
+      }
+    }
+  }
+
   components.flat_map(component => {
     variant.all_of(component) catch _ { panic("a component's styles are broken") }
   })

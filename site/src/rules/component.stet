@@ -20,6 +20,9 @@ pub data Component {
 
 // Builds a component from what it says for itself and what its parent gives it.
 pub fn extend(parent: Component, own: Component) -> Component {
+  claim result.options == parent.options.extended(own.options)
+  claim result.status == own.status
+
   rules = own.styles.rules.map(rule => Rule { ..rule, owner: own.name })
   Component {
     ..own,

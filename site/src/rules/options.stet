@@ -10,7 +10,21 @@ pub data Options { offered: List<Option> = [], bans: List<Ban> = [] }
 
 // A combination has one choice for each option, in the order of the options.
 pub fn Options.permits(self, combination: [Choice]) -> Bool {
+  claim result == (is_complete(combination, @offered) and not is_banned(combination, @bans))
+
   answers(combination, @offered) and not @bans.any(ban => includes(combination, ban.choices))
+}
+
+spec fn is_complete(combination: [Choice], options: [Option]) -> Bool {
+  combination.size == options.size and every at, option in options {
+    combination[at].option == option.name and option.values.has(combination[at].value)
+  }
+}
+
+spec fn is_banned(combination: [Choice], bans: [Ban]) -> Bool {
+  any ban in bans {
+    every choice in ban.choices { combination.has(choice) }
+  }
 }
 
 pub fn includes(combination: [Choice], choices: [Choice]) -> Bool {
@@ -34,16 +48,39 @@ fn answers(combination: [Choice], options: [Option]) -> Bool {
 pub fn Options.permitted(self) -> List<List<Choice>> {
   claim every combination in result { @permits(combination) }
 
+  // None is missed.
+  claim every combination: List<Choice> {
+    if @permits(combination) { result.has(combination) }
+  }
+
   @combinations().filter(combination => @permits(combination))
 }
 
 // Every combination, banned or not. The last option changes fastest.
 pub fn Options.combinations(self) -> List<List<Choice>> {
+  claim every combination: List<Choice> {
+    if is_complete(combination, @offered) { result.has(combination) }
+  }
+
   var found: List<List<Choice>> = [[]]
-  for option in @offered {
+  for at, option in @offered {
+    invariant every start: List<Choice> {
+      if is_complete(start, @offered[..at]) { found.has(start) }
+    }
+
+    spec shorter = found
     found = found.flat_map(start => {
       option.values.map(value => start + [Choice { option: option.name, value }])
     })
+
+    // Each longer combination is a shorter one with one more choice.
+    prove every longer: List<Choice> {
+      if is_complete(longer, @offered[..at + 1]) { found.has(longer) }
+    } by {
+      prove is_complete(longer[..at], @offered[..at])
+      prove shorter.has(longer[..at])
+      prove longer == longer[..at] + [Choice { option: option.name, value: longer[at].value }]
+    }
   }
 
   found
@@ -57,6 +94,22 @@ pub fn Options.objection(self, combination: [Choice]) -> Text? {
 // A child keeps its parent's options and bans. It narrows an option by declaring it again.
 pub fn Options.extended(self, own: Options) -> Options {
   claim every ban in @bans { result.bans.has(ban) }
+  claim every ban in own.bans { result.bans.has(ban) }
+  claim every ban in result.bans { @bans.has(ban) or own.bans.has(ban) }
+
+  // No option is lost, and a value that the child has dropped doesn't come back.
+  claim every option in @offered {
+    any it in result.offered { it.name == option.name }
+  }
+
+  claim every option in own.offered {
+    any it in result.offered { it.name == option.name }
+  }
+
+  claim every option in result.offered {
+    own.offered.has(option)
+      or (@offered.has(option) and every it in own.offered { it.name != option.name })
+  }
 
   inherited =
     @offered.map(option => own.offered.first_where(it => it.name == option.name) else option)

@@ -18,6 +18,17 @@ pub type Variant {
 
 // Fails if the component's styles are broken.
 pub fn all_of(component: Component) -> List<Variant> {
+  // There's a variant for each combination that the component permits, and for nothing else.
+  claim if succeeds {
+    every combination: List<Choice> {
+      component.options.permits(combination) == any it in result { it.combination == combination }
+    }
+  }
+
+  claim if succeeds {
+    every it in result { identical(it.component.value, component) }
+  }
+
   shared = Frozen.of(component)
   var variants = List<Variant>()
   for combination in component.options.permitted() {
