@@ -28,6 +28,8 @@ pub type Fold {
   pub readonly difference: Int,
   pub readonly uses: Int,
 }
+  claim not @variants.is_empty()
+  claim @uses == @variants.sum(it => if it.component.status == :supported { it.uses } else { 0 })
   claim every variant in @variants { appearance.of(variant.look) == @appearance }
   claim every later in 0..@variants.size {
     every earlier in 0..later {
@@ -35,7 +37,11 @@ pub type Fold {
     }
   }
 
-pub fn Fold.lead(self) -> read Variant { @variants[0] }
+pub fn Fold.lead(self) -> read Variant {
+  claim never panics
+
+  @variants[0]
+}
 
 pub fn Fold.head_start(self, weighting: Weighting) -> Int { popularity(@uses) * weighting.points }
 
@@ -49,6 +55,13 @@ pub fn rank(variants: [Variant], sample: Look, weighting: Weighting) -> List<Fol
     every variant in fold.variants { variants.has(variant) }
   }
 
+  // Nor is a variant repeated.
+  claim every fold in result {
+    is_permutation(fold.variants, variants.filter(it => appearance.of(it.look) == fold.appearance))
+  }
+
+  claim every fold in result { is_in_order(fold.variants, sample) }
+
   claim every fold in result {
     fold.difference == difference.between(fold.appearance, appearance.of(sample))
   }
@@ -56,6 +69,7 @@ pub fn rank(variants: [Variant], sample: Look, weighting: Weighting) -> List<Fol
   claim every later in 0..result.size {
     every earlier in 0..later {
       result[earlier].appearance != result[later].appearance
+        and ranks_as_high(result[earlier], result[later], weighting)
         and may_come_before(result[earlier], result[later], weighting)
     }
   }
@@ -74,6 +88,37 @@ pub fn rank(variants: [Variant], sample: Look, weighting: Weighting) -> List<Fol
   folds
 }
 
+// The ranking's rule. After an exact match, each fold's points count less its head start, and a tie
+// goes to the more used.
+pub spec fn ranks_as_high(upper: Fold, lower: Fold, weighting: Weighting) -> Bool {
+  if (upper.difference == 0) != (lower.difference == 0) { return upper.difference == 0 }
+  (mine, theirs) = (net_points(upper, weighting), net_points(lower, weighting))
+  mine < theirs or (mine == theirs and upper.uses >= lower.uses)
+}
+
+spec fn net_points(fold: Fold, weighting: Weighting) -> Int {
+  step = match weighting {
+    :ties_only => 0
+    :a_little => 1
+    :a_lot => 4
+  }
+
+  fold.difference - step * [1, 10, 50, 200].count(threshold => fold.uses >= threshold)
+}
+
+// Among lookalikes of one status, fewer overrides come first, and then more uses.
+spec fn is_in_order(variants: [Variant], sample: Look) -> Bool {
+  every later, lower in variants {
+    every upper in variants[..later] {
+      mine = overrides.needed(upper.look, sample).size
+      theirs = overrides.needed(lower.look, sample).size
+      upper.component.status != lower.component.status
+        or mine < theirs
+        or (mine == theirs and upper.uses >= lower.uses)
+    }
+  }
+}
+
 // These are the harms that a ranking could do.
 spec fn may_come_before(upper: Fold, lower: Fold, weighting: Weighting) -> Bool {
   // Nothing comes before an exact match.
@@ -87,6 +132,10 @@ spec fn may_come_before(upper: Fold, lower: Fold, weighting: Weighting) -> Bool 
 
 fn appearances(variants: [Variant]) -> List<Appearance> {
   claim every variant in variants { result.has(appearance.of(variant.look)) }
+  claim every seen in result {
+    any variant in variants { appearance.of(variant.look) == seen }
+  }
+
   claim every later in 0..result.size {
     every earlier in 0..later { result[earlier] != result[later] }
   }
@@ -101,6 +150,7 @@ fn appearances(variants: [Variant]) -> List<Appearance> {
 }
 
 fn fold_of(shared: Appearance, variants: [Variant], sample: Look) -> Fold {
+  proved require any variant in variants { appearance.of(variant.look) == shared }
   claim result.appearance == shared
   claim result.difference == difference.between(shared, appearance.of(sample))
   claim every variant in variants {
@@ -108,6 +158,8 @@ fn fold_of(shared: Appearance, variants: [Variant], sample: Look) -> Fold {
   }
 
   claim every variant in result.variants { variants.has(variant) }
+  claim is_permutation(result.variants, variants.filter(it => appearance.of(it.look) == shared))
+  claim is_in_order(result.variants, sample)
 
   var alike = variants.filter(variant => appearance.of(variant.look) == shared)
   alike.sort_by(
