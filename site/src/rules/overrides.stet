@@ -13,6 +13,8 @@ pub fn needed(look: Look, sample: Look) -> List<Override> {
     override.from == look.get(override.property) and override.from != override.to
   }
 
+  claim result.is_empty() == (look == sample)
+
   var overrides = List<Override>()
   for at, property in Property.all {
     invariant every other: Property {

@@ -64,6 +64,7 @@ pub fn rank(variants: [Variant], sample: Look, weighting: Weighting) -> List<Fol
 
   claim every fold in result {
     fold.difference == difference.between(fold.appearance, appearance.of(sample))
+      and (fold.difference == 0) == (fold.appearance == appearance.of(sample))
   }
 
   claim every later in 0..result.size {
@@ -153,6 +154,7 @@ fn fold_of(shared: Appearance, variants: [Variant], sample: Look) -> Fold {
   proved require any variant in variants { appearance.of(variant.look) == shared }
   claim result.appearance == shared
   claim result.difference == difference.between(shared, appearance.of(sample))
+  claim (result.difference == 0) == (shared == appearance.of(sample))
   claim every variant in variants {
     if appearance.of(variant.look) == shared { result.variants.has(variant) }
   }
