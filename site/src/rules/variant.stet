@@ -15,6 +15,7 @@ pub type Variant {
 }
   // Only combinations of options that a component permits are offered.
   claim @component.options.permits(@combination)
+  claim every property: Property { property.accepts(@look.get(property)) }
 
 // Fails if the component's styles are broken.
 pub fn all_of(component: Component) -> List<Variant> {
@@ -27,6 +28,10 @@ pub fn all_of(component: Component) -> List<Variant> {
 
   claim if succeeds {
     every it in result { identical(it.component.value, component) }
+  }
+
+  claim if succeeds {
+    every it in result { it.look == component.styles.look(it.combination) }
   }
 
   shared = Frozen.of(component)
