@@ -1,0 +1,151 @@
+#!/usr/bin/env node
+// Applying the listed overrides reproduces the sample: in Chromium, on a real <button>, for every
+// variant and in each state. The CSS and the class are the ones that the page gives to copy.
+//
+// The components are made up, and have no style sheets. So each is given the plainest one that draws
+// it as the tray does: a class, and for each state a rule with just what changes there.
+import assert from "node:assert/strict";
+import { withTab } from "./support/chromium.mjs";
+
+const samples = {
+  "the first design":
+    "#2563eb~white~40~20~8~0~transparent~flat~sans~14~600~0~as_written~#2055ca~#2563eb~2~2~50~0",
+  // Each of the next two is DialogAction danger normal, or nearly. The second's hover fill needs no
+  // override there, so the fill's mustn't reach it.
+  "a button that exists":
+    "#dc2626~white~40~16~6~0~transparent~flat~sans~14~600~0~as_written~#bd2121~#dc2626~3~0~50~0",
+  "a new fill with the old hover fill":
+    "teal~white~40~16~6~0~transparent~flat~sans~14~600~0~as_written~#bd2121~#dc2626~3~0~50~0",
+  "the least of everything":
+    "transparent~black~20~0~0~0~transparent~soft~serif~10~300~0~as_written~transparent~red~0~0~10~0",
+  "the most of everything":
+    "gold~navy~64~48~999~4~crimson~hard~mono~24~900~20~uppercase~gold~lime~6~6~100~100",
+  "translucent colors":
+    "#7c3aed80~#000000c0~37~11~13~3~#db277740~raised~sans~17~450~5~uppercase~#0f766e01~#ff000080~1~5~35~7",
+};
+
+const states = [
+  { name: "at rest", selector: "" },
+  { name: "hovered", selector: ":hover" },
+  { name: "focused", selector: ":focus-visible" },
+  { name: "disabled", selector: ":disabled" },
+];
+
+// Pins each variant in turn, and gives its drawing in each state, and the CSS that the tray copies.
+async function readTray(titles) {
+  let copied;
+  navigator.clipboard.writeText = async (text) => void (copied = text);
+  await press("Compare states");
+  const found = [];
+  for (const title of titles) {
+    await inspect(title);
+    await press(`Pin ${title}`);
+    await until(() => all(".tray .variant-name").map((it) => it.textContent) + "" === title);
+    copied = undefined;
+    await press(`Copy CSS for ${title}`);
+    const css = await until(() => copied);
+    found.push({ title, css, drawings: all(".finalist .specimen").map((it) => it.style.cssText) });
+    await press("Unpin all");
+  }
+  return found;
+}
+
+// The sample's drawing in each state, and each variant's code from its details.
+async function readCode(titles) {
+  await press("Compare states");
+  await until(() => document.querySelector(".wanted"));
+  const wanted = all(".wanted .specimen").map((it) => it.style.cssText);
+  await press("Close tray");
+  await press("Catalog");
+  const codes = [];
+  for (const title of titles) {
+    await inspect(title);
+    const shown = (name) => all(`.inspector pre[aria-label="${name}"]`)[0]?.textContent.trim() ?? "";
+    codes.push({ className: shown("Markup").match(/ class="(.*?)"/)?.[1], css: shown("CSS") });
+  }
+  return { wanted, codes };
+}
+
+// The sample is the first row, with a column for each state, and each variant has a row below it.
+function setOut(states, wanted, variants, codes) {
+  const add = openBench({ columns: states.length, width: 224, height: 112 });
+  for (const drawing of wanted) add("span").style.cssText = drawing;
+
+  const declarations = (drawing) => drawing.split(";").map((it) => it.trim());
+  const rules = variants.map(({ drawings }, row) => {
+    const { className, css } = codes[row];
+    for (const { name } of states) {
+      const button = add("button");
+      button.className += ` existing-${row} ${className ?? ""}`;
+      button.dataset.state = name;
+      button.disabled = name === "disabled";
+    }
+
+    const own = states.map(({ selector }, column) => {
+      const unchanged = column === 0 ? [] : declarations(drawings[0]);
+      const changed = declarations(drawings[column]).filter((it) => !unchanged.includes(it));
+      return `.existing-${row}${selector} { ${changed.join(";")} }`;
+    });
+
+    // Every variant's CSS has the same class, so each is kept to its own row's cells.
+    for (const cell of all("#bench > div").slice(-states.length)) cell.dataset.row = row;
+    return `@scope ([data-row="${row}"]) { ${own.join("\n")}\n${css} }`;
+  });
+
+  const sheet = new CSSStyleSheet();
+  sheet.replaceSync(`:where(#bench button) { all: unset } ${rules.join("\n")}`);
+  document.adoptedStyleSheets = [sheet];
+}
+
+// Compares each button with the sample, both by its pixels and by every style that Chromium has
+// computed, since an override that can't be seen has to match too.
+async function findMismatches(states, titles, png) {
+  const cells = await cellsOf(png);
+  const elements = all("#bench .specimen");
+  const computed = elements.map((element) => getComputedStyle(element));
+  const names = [...computed[0]].filter((name) => !name.startsWith("--"));
+  const wanted = states.map((_, column) => names.map((it) => computed[column].getPropertyValue(it)));
+  return elements.flatMap((_, at) => {
+    const [row, column] = [Math.floor(at / states.length), at % states.length];
+    const state = states[column].name;
+    const wrong = names.filter((name, index) => {
+      // The ring's properties are only the sample's while it's focused.
+      if (/^outline-(color|offset)$/.test(name) && state !== "focused") return false;
+      return computed[at].getPropertyValue(name) !== wanted[column][index];
+    });
+    if (!areIdentical(cells[at], cells[column])) wrong.push("pixels");
+    return wrong.length > 0 ? [`${titles[row - 1]}, ${state}: ${wrong.join(", ")}`] : [];
+  });
+}
+
+await withTab(async (tab) => {
+  async function mismatches(titles, ...bench) {
+    await tab.run(setOut, states, ...bench);
+    await tab.force({
+      '[data-state="hovered"]': ["hover"],
+      '[data-state="focused"]': ["focus", "focus-visible"],
+    });
+    return tab.run(findMismatches, states, titles, await tab.photographBench());
+  }
+
+  const [firstLook] = Object.values(samples);
+  await tab.visit(firstLook);
+  const titles = await tab.run(() => catalogTitles());
+  assert.equal(titles.length, 118);
+  const variants = await tab.run(readTray, titles);
+
+  for (const [name, look] of Object.entries(samples)) {
+    await tab.visit(look);
+    const { wanted, codes } = await tab.run(readCode, titles);
+    if (look === firstLook) {
+      assert.deepEqual(variants.map((it) => it.css), codes.map((it) => it.css));
+    }
+    assert.deepEqual({ [name]: await mismatches(titles, wanted, variants, codes) }, { [name]: [] });
+  }
+
+  // The bench can tell: with no overrides, one variant differs from the first design in each state.
+  await tab.visit(firstLook);
+  const { wanted } = await tab.run(readCode, []);
+  const unadjusted = await mismatches(titles, wanted, variants.slice(0, 1), [{ css: "" }]);
+  assert.equal(unadjusted.filter((it) => /padding-left.*pixels$/.test(it)).length, states.length);
+});
