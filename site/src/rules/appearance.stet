@@ -59,10 +59,11 @@ fn seen(color: Color) -> Color {
   if paint.is_transparent(color) { paint.transparent } else { color }
 }
 
-// The fill runs under the border, so a border that's transparent or matches it only adds room.
+// The fill runs under the border. So a border only adds room if it's transparent, or if it's any
+// strength of a solid fill's own color.
 fn visible_border(look: Look) -> Border? {
   color = look.border_color
-  blends_in = paint.is_transparent(color) or (paint.is_opaque(color) and color == look.fill)
+  blends_in = paint.is_transparent(color) or color.with_alpha(255) == look.fill
   if look.border_width == 0 or blends_in {
     none
   } else {

@@ -19,6 +19,13 @@ test "a translucent border shows over a fill of its own color" {
   expect of(Look { fill: tint, border_width: 1, border_color: tint }).border is not none
 }
 
+test "a translucent border doesn't show over a solid fill of its own color" {
+  edged = Look { ..blue, padding: 14, border_width: 2, border_color: hex("#2563eb80") }
+  expect of(edged) == of(blue)
+  expect of(Look { ..edged, border_color: hex("#2563ec80") }).border is not none
+  expect of(Look { ..edged, fill: hex("#2563ebc0") }).border is not none
+}
+
 test "the other states don't show at rest" {
   expect of(Look { ..blue, hover_fill: hex("#ff0000"), ring_width: 5, opacity: 10 }) == of(blue)
 }
