@@ -1,7 +1,6 @@
 // Drawn lines of components, resolved by `extend` and the cascade, and by a model that never merges
 // them. It asks the child, then the parent, and so on, and stops at the first answer.
 import ./cascade { Declaration, Term }
-import ./look { Look }
 import ./paint { hex }
 import ./property { Property, Value }
 
