@@ -1,4 +1,7 @@
 import test_tabs { css, open_tab, role }
+import ../catalog/catalog
+import ../rules/appearance
+import ../rules/link
 import ./steps { enter }
 
 with test_tabs
@@ -44,6 +47,34 @@ test "a closer button that's retired is ranked, but isn't recommended" {
   expect tab.texts(css(".result .uses"))[0] == "121 old uses"
   expect tab.is_visible("Btn primary md looks closer, but it's retired.")
   expect tab.has_text(css(".advice"), "Button primary small rounded")
+}
+
+test "no retired button leads its supported lookalike, even when the sample is that very button" {
+  set_time_limit(120s)
+  variants = catalog.variants()
+  tab = open_tab("/")
+  var tried = 0
+  for retired in variants.filter(it => it.is_retired()) {
+    twins = variants.filter(it => {
+      not it.is_retired() and appearance.of(it.look) == appearance.of(retired.look)
+    })
+
+    twin = twins.last() else continue
+    tried += 1
+    look = link.write(retired.look).replace("#", "%23")
+    tab.visit("/?look={look}&pins={retired.id}~{twin.id}")
+    lead = tab.texts(css(".result h3"))[0]
+    expect twins.any(it => it.title() == lead)
+    expect tab.texts(css(".result .difference"))[0] == "Looks the same"
+    expect tab.texts(css(".advice button")) == [lead]
+    tab.click("Compare states")
+    expect tab.texts(css(".tray .variant-name")) == [twin.title(), retired.title()]
+    tab.click("Details of {lead}")
+    expect tab.texts(css(".lookalikes .variant-name")).last() == retired.title()
+  }
+
+  // That's each BtnCompat but the small green one.
+  expect tried == 10
 }
 
 test "use lifts a result over a slightly closer one, unless it only counts in ties" {
