@@ -78,6 +78,7 @@ pub proof fn no_good_button_is_passed_over(
   // If one is right just as it is, she has nothing to override.
   claim if other.look == sample and recommended(folds) is some(fold) { fold.lead().look == sample }
 
+  // The other button's fold has a supported variant, so the recommended one is that or ranks above.
   prove any it in folds { it.variants.has(other) }
   prove folds.first_where(it => it.variants.has(other)) is not none
   if folds.first_where(it => it.variants.has(other)) is some(home)

@@ -85,9 +85,6 @@ pub fn Styles.trace(self, combination: [Choice], property: Property) -> Trace {
   var through = List<Text>()
   while term is :shared(name) {
     invariant @term_after(start, through) == some(term)
-    invariant every at, passed in through {
-      @term_after(start, through[..at]) == some(:shared(passed))
-    }
 
     if through.has(name) { fail Broken.circular(name) }
     through.push(name)

@@ -64,11 +64,11 @@ pub fn Options.combinations(self) -> List<List<Choice>> {
 
   var found: List<List<Choice>> = [[]]
   for at, option in @offered {
+    // Every way to answer the options so far has been found.
     invariant every start: List<Choice> {
       if is_complete(start, @offered[..at]) { found.has(start) }
     }
 
-    spec shorter = found
     found = found.flat_map(start => {
       option.values.map(value => start + [Choice { option: option.name, value }])
     })
@@ -78,8 +78,6 @@ pub fn Options.combinations(self) -> List<List<Choice>> {
       if is_complete(longer, @offered[..at + 1]) { found.has(longer) }
     } by {
       prove is_complete(longer[..at], @offered[..at])
-      prove shorter.has(longer[..at])
-      prove longer == longer[..at] + [Choice { option: option.name, value: longer[at].value }]
     }
   }
 
