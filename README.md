@@ -8,10 +8,11 @@ override.
 It's written in Stet, whose pages are experimental. It has no server, and has only been tried in
 Chromium.
 
-    stet run --watch    # serves it at http://127.0.0.1:8080
-    stet test           # runs the tests, some of which need Chromium
-    stet prove          # proves the claims
-    stet release        # writes the site to site/dist
+    stet run --watch      # serves it at http://127.0.0.1:8080
+    stet test             # runs the tests, some of which need Chromium
+    stet test --scripts   # also runs those in test/, which compare what Chromium draws
+    stet prove            # proves the claims
+    stet release          # writes the site to site/dist
 
 ## An open question
 
@@ -36,29 +37,59 @@ reload it or share it. It doesn't keep the families or the weight of use that yo
 
 | Rule | Proved | Only tested |
 |-|-|-|
-| Only combinations that a component permits are offered. | Every `Variant` has one allowed value for each option, and breaks none of its component's bans. Extending a component's options keeps its bans. | That every permitted combination is found, and that the page offers nothing but Variants, even from a link. |
-| Applying the listed overrides reproduces the sample exactly. | For any look and any sample, applying them gives the sample in all 19 properties, and each one changes something. | That the CSS written for them reads back as the sample, and that the page lists and draws them. |
-| A retired component never ranks above a supported one with the same appearance. | Two such variants are in the same fold, with the supported one first. A retired one is never recommended. | That styles which look alike are given the same appearance, and that the cards and the tray keep this order. |
+| Only combinations that a component permits are offered. | Every `Variant` has one allowed value for each option, and breaks none of its component's bans. The catalog has a variant for every such combination. A child has its parent's bans and its own, and loses no option. | That none is found twice, that the families' options and bans are read as they're written, and that the page offers nothing but Variants, even from a link. |
+| Applying the listed overrides reproduces the sample exactly. | For any look and any sample, applying them gives the sample in all 19 properties, and each one changes something. | That the CSS written for them does the same in a browser, and that the page lists and draws them. |
+| A retired component never ranks above a supported one with the same appearance. | Two such variants are in the same fold, with the supported one first. A retired one is never recommended. | That the same appearance means the same pixels, and that the cards, the tray and the details keep this order. |
 
 It's also proved that:
 
-- The search loses no variant and adds none, and no appearance is listed twice.
-- The difference is zero only for the same appearance, and such a match always comes first.
-- Corners cost points just when both buttons show them and they differ. Unless both show them, a
+- **The search** loses no variant, adds none and repeats none. No appearance is listed twice, and
+  every fold has a variant for its card.
+- **The ranking** puts a result with the sample's appearance first, and only that has a difference
+  of zero. The rest go by their points less their head start, and then by their supported variants'
+  uses. So a result only passes a closer one by having more uses, and makes up at most 0, 4 or 16
+  points. The order within a fold is the one given below. Looking up a variant's uses is only tested.
+- **The recommendation** is the best-ranked result that has a supported variant, and there is one
+  whenever a supported variant is searched. If any of those looks the same as the sample, so does the
+  recommended one, and if any needs no overrides, nor does it. A retired result is pointed out just
+  when one is closer. Which families are searched, and the verdict's words, are only tested.
+- **Two looks have the same appearance** just when they agree in every property at rest, apart from
+  the radii and borders that can't be seen, as described below, and the hue of a transparent color.
+- **Corners** cost points just when both buttons show them and they differ. Unless both show them, a
   radius never changes the points, and one that can't be seen never splits a card.
-- A result only passes a closer one by having more uses, and makes up at most 0, 4 or 16 points,
-  depending on how much you've said that use counts. Adding up the uses is only tested.
-- Whatever CSS is pasted, each value that's read from it is within its property's limits. Which
+- **Each of a variant's properties** is within its limits, and comes from the last rule that applies
+  and sets it, through any shared values, or else is the default. When styles are merged, the child's
+  rules come last and its shared values win. That `extend` merges the right ones, the color of a
+  hover shade, the list of rules that lost, and that only broken styles are refused are only tested.
+- **Whatever CSS is pasted,** each value that's read from it is within its property's limits. Which
   element and which state a pasted rule is for is only tested.
 
-Those proofs are about calls that return, so they don't rule out a panic. Resolving inherited rules
-and shared values, the size of each difference, links, undo and all that's drawn are only tested.
+Those proofs are about calls that return, so they don't rule out a panic. The catalog's styles are
+checked as the page loads, and it panics if one is broken. The size of each difference, links, undo
+and all that's drawn are only tested.
+
+### Where the tests take over
+
+- **Inheritance.** All 118 variants are compared with looks that were worked out by hand, in
+  site/src/catalog/looks.tests, so a change to the catalog has to be made there too. Generated lines
+  of components are compared with a model that never merges them.
+- **The overrides' CSS.** test/overrides.mjs has Chromium apply it to a real button, for every variant
+  and six samples, and compares the pixels and computed styles with the sample's in each of the four
+  states. It doesn't try two states at once. The components have no style sheets, so each is given
+  one that comes before the overrides, with one class, a rule for each state, and solid borders and
+  outlines. On a component with stronger selectors, the CSS would need stronger ones too.
+- **"Looks the same".** test/lookalikes.mjs draws the catalog and 180 small changes to six of its
+  buttons. It expects the page to call one of those like a catalog button just when their pixels are
+  equal, apart from the smoothing along a corner's curve. Some samples that it doesn't try are told
+  apart though they're drawn alike: two weights that a font lacks, the lettering of a label that can't
+  be seen, or a translucent color and the solid one that it blends to.
 
 ## What it decides where the brief is silent
 
-- **"Looks the same" means at rest.** Any radius of half the height is a pill, and a border that
-  can't be seen counts as padding. Lookalikes can still differ in other states, which the tray
-  shows. They can also need overrides that you can't see, since those match the sample exactly.
+- **"Looks the same" means at rest.** Any radius of half the height is a pill. A border that can't
+  be seen counts as padding: one that's transparent, or any strength of a solid fill's own color.
+  Lookalikes can still differ in other states, which the tray shows. They can also need overrides
+  that you can't see, since those match the sample exactly.
 - **A button with no fill, no visible border and a flat shadow shows no corners.** Its radius is no
   part of its appearance, and corners cost points only when both buttons show them. The radius is
   still listed as an override, and the tray still draws it.
@@ -111,6 +142,9 @@ rule that names none of the three is left out if it has some other condition, su
 | catalog/ | The five families, their shared values and the four designs. |
 | state/ | The sample, the search, the tray and the address. |
 | views/ | What's drawn, with the styles and page tests for each part. |
+
+The scripts in test/ are JavaScript, and drive Chromium themselves, since a page test can't add a
+style sheet or read a picture's pixels.
 
 It uses Stet's look, data_table, code_view, undo, dialog, tabs, toasts, tooltips and icons. These
 parts might have fitted, and were left:
