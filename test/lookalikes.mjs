@@ -94,9 +94,9 @@ function setOut(drawings) {
 
 // For each button on the bench, which of the first `count` are drawn the same.
 //
-// Every pixel has to be equal, except on the curve of a corner. Chromium smooths the outer curve once
-// for a fill and again for a border, even one of the same color. And where it smooths a border's
-// inner curve into that same color, it rounds by 1 in 255.
+// Every pixel has to be equal, except on the curve of a corner. Chromium smooths the outer curve
+// once for a fill and again for a border, even one of the same color. And where it smooths a
+// border's inner curve into that same color, it rounds by 1 in 255.
 async function findDrawnAlike(png, count) {
   const cells = await cellsOf(png);
   const pixels = cells.map((cell) => new Uint32Array(cell.data.buffer));
@@ -163,7 +163,7 @@ await withTab(async (tab) => {
   const mistakes = buttons.flatMap(({ title, alike }, at) => {
     const said = alike.toSorted().join(", ");
     const drawn = drawnAlike[at].map((index) => variants[index].title).sort().join(", ");
-    return said === drawn ? [] : [`${title} is said to look like [${said}], and drawn as [${drawn}]`];
+    return said === drawn ? [] : [`${title} is said to match [${said}], but matches [${drawn}]`];
   });
   assert.deepEqual(mistakes, []);
 

@@ -2,8 +2,8 @@
 // Applying the listed overrides reproduces the sample: in Chromium, on a real <button>, for every
 // variant and in each state. The CSS and the class are the ones that the page gives to copy.
 //
-// The components are made up, and have no style sheets. So each is given the plainest one that draws
-// it as the tray does: a class, and for each state a rule with just what changes there.
+// The components are made up, and have no style sheets. So each is given the plainest one that
+// draws it as the tray does: a class, and for each state a rule with just what changes there.
 import assert from "node:assert/strict";
 import { withTab } from "./support/chromium.mjs";
 
@@ -57,10 +57,10 @@ async function readCode(titles) {
   const wanted = all(".wanted .specimen").map((it) => it.style.cssText);
   await press("Close tray");
   await press("Catalog");
+  const shown = (name) => all(`.inspector pre[aria-label="${name}"]`)[0]?.textContent.trim() ?? "";
   const codes = [];
   for (const title of titles) {
     await inspect(title);
-    const shown = (name) => all(`.inspector pre[aria-label="${name}"]`)[0]?.textContent.trim() ?? "";
     codes.push({ className: shown("Markup").match(/ class="(.*?)"/)?.[1], css: shown("CSS") });
   }
   return { wanted, codes };
@@ -104,7 +104,7 @@ async function findMismatches(states, titles, png) {
   const elements = all("#bench .specimen");
   const computed = elements.map((element) => getComputedStyle(element));
   const names = [...computed[0]].filter((name) => !name.startsWith("--"));
-  const wanted = states.map((_, column) => names.map((it) => computed[column].getPropertyValue(it)));
+  const wanted = states.map((_, at) => names.map((name) => computed[at].getPropertyValue(name)));
   return elements.flatMap((_, at) => {
     const [row, column] = [Math.floor(at / states.length), at % states.length];
     const state = states[column].name;

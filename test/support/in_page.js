@@ -40,8 +40,8 @@ function openBench({ columns, width, height }) {
   const model = document.querySelector(".stage .specimen");
   const bench = document.createElement("div");
   bench.id = "bench";
-  bench.style.cssText = `display: grid; grid: auto-flow ${height}px / repeat(${columns}, ${width}px);
-    width: max-content; background: #e7e5e4`;
+  bench.style.cssText = `display: grid; width: max-content; background: #e7e5e4;
+    grid: auto-flow ${height}px / repeat(${columns}, ${width}px)`;
   document.body.replaceChildren(bench);
 
   // Adds an element that has a specimen's class and label, and none of its look, to the next cell.
