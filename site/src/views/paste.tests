@@ -78,3 +78,12 @@ test "a rule for focus by the mouse doesn't take away the keyboard's ring" {
   tab.click("Other states")
   expect tab.value("Ring width") == "3" and tab.value("Ring color") == "#2563eb"
 }
+
+test "pasted CSS can be used without a mouse" {
+  tab = pasting("height: 44px")
+  tab.press("tab")
+  tab.press("tab")
+  expect tab.is_focused("Use it")
+  tab.press("enter")
+  expect tab.value("Height") == "44"
+}

@@ -1,4 +1,4 @@
-import test_tabs { css, open_tab, role }
+import test_tabs { css, open_tab, role, wait }
 import ../catalog/catalog
 import ../rules/appearance
 import ../rules/link
@@ -115,6 +115,13 @@ test "a result's uses say what head start they earn" {
   expect tab.attribute(uses, "data-tip")?.ends_with("head start of 4 points.") == true
   tab.click("A lot")
   expect tab.attribute(uses, "data-tip")?.ends_with("head start of 16 points.") == true
+}
+
+test "the keyboard can find a result's head start too" {
+  tab = open_tab("/")
+  tab.press_in("Details of Button primary medium rounded", "tab")
+  wait(1s)
+  expect tab.has_text(role(:tooltip), "head start of 4 points.")
 }
 
 test "corners that can't be seen cost nothing, but are still overridden and drawn" {
