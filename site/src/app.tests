@@ -14,6 +14,35 @@ test "every screen fits a phone" {
   expect not tab.overflows_horizontally(css(".inspector"))
 }
 
+// The arrow keys reach the tabs. A family's tooltip is in plain sight in the catalog, and a
+// thumbnail's is in the open tray.
+const offered = ":is(button, input, textarea, [data-tip])"
+  + ":not(:disabled, [role=tab], .filters label, .thumbnails *)"
+
+test "one round of Tab reaches every control and tooltip, on every screen" {
+  set_time_limit(120s)
+  (opener, within, start) = each(
+    ("Matches", "body", "Copy link"),
+    ("Other states", "body", "Copy link"),
+    ("Compare states", "body", "Copy link"),
+    ("Catalog", "body", "Copy link"),
+    ("Paste CSS", "dialog", "Cancel"),
+    ("Details of Button primary medium pill", "dialog", "Close"),
+  )
+  tab = open_tab("/")
+  tab.click(opener)
+  tab.focus(start)
+  wanted = tab.count(css("{within} {offered}"))
+  var reached = 0
+  for _ in 0..2 * wanted {
+    tab.press("tab")
+    reached += tab.count(css("{offered}:focus"))
+    if tab.is_focused(start) { break }
+  }
+
+  expect (opener, reached) == (opener, wanted) and tab.is_focused(start)
+}
+
 test "random use never breaks the page" {
   set_time_limit(120s)
   open_tab("/").run_random_steps(80)
