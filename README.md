@@ -149,6 +149,8 @@ style sheet or read a picture's pixels.
 It uses Stet's look, data_table, code_view, undo, dialog, tabs, toasts, tooltips and icons. These
 parts might have fitted, and were left:
 
+- **code_view's CodeField** keeps Tab until Escape is pressed, and in the paste dialog Escape closes
+  it, so the keyboard couldn't reach "Use it".
 - **diff_view** compares lines of text, and an override reads better as two values with swatches.
 - **tree_view** would hide rows to open, and a component's ancestry is a line of three names at most.
 - **sortable** would let the tray's order be changed, and that order is the ranking.

@@ -1,6 +1,6 @@
 .paste { width: min(36rem, 100vw - 2rem); }
 h2, p { margin: 0; }
-.source { min-height: 9rem; }
+textarea { min-height: 9rem; max-height: 40dvh; font: 0.8125rem / 1.5 var(--font-mono); }
 .artboard { height: 5.5rem; border: 1px solid var(--edge); border-radius: 10px; }
 
 .settings {

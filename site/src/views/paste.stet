@@ -1,5 +1,4 @@
 // A dialog that sets the sample from a design's CSS.
-import extra/code_view
 import widgets/dialog
 import ../rules/adjusting
 import ../rules/css_reader { Reading }
@@ -35,13 +34,8 @@ pub view PasteDialog(on.close) {
           "Try an example"
         </button>
       </p>
-      <code_view.CodeField
-        value={edit @css}
-        language="css"
-        aria-label="CSS"
-        class="source"
-        autofocus
-      />
+      // A CodeField would keep Tab until Escape is pressed, and Escape closes the dialog.
+      <textarea value={edit @css} aria-label="CSS" spellcheck="false" autofocus></textarea>
       <div class="artboard"><Specimen look={@look}/></div>
       <Findings reading={@reading}/>
       <footer class="row">

@@ -71,11 +71,11 @@ view Difference(fold: Fold) {
 view Uses(fold: Fold) {
   if fold.lead().is_retired() {
     uses = fold.variants.sum(variant => variant.uses)
-    <span class="uses" data-tip="A retired button's uses don't improve its rank.">
+    <span class="uses" tabindex="0" data-tip="A retired button's uses don't improve its rank.">
       {uses.with_noun("old use", "old uses")}
     </span>
   } else {
-    <span class="uses" data-tip={why_ranked(fold.head_start(search.weighting))}>
+    <span class="uses" tabindex="0" data-tip={why_ranked(fold.head_start(search.weighting))}>
       {fold.uses.with_noun("use", "uses")}
     </span>
   }
