@@ -87,3 +87,16 @@ test "pasted CSS can be used without a mouse" {
   tab.press("enter")
   expect tab.value("Height") == "44"
 }
+
+test "a stray click outside the dialog doesn't lose the text" {
+  tab = pasting(base)
+  click_outside(tab)
+  tab.click("Paste CSS")
+  expect tab.value("CSS") == base
+}
+
+fn click_outside(tab: BrowserTab) {
+  tab.point_at(css(".paste"), -20.0, 20.0)
+  tab.pointer_down()
+  tab.pointer_up()
+}
