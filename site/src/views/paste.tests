@@ -100,3 +100,21 @@ fn click_outside(tab: BrowserTab) {
   tab.pointer_down()
   tab.pointer_up()
 }
+
+type Exit = escape | outside | cancel | use_it
+
+test "however the dialog is left, only its own buttons throw the text away" {
+  exit = each(Exit.all)
+  tab = pasting("height: 44px")
+  match exit {
+    :escape => tab.press("escape")
+    :outside => click_outside(tab)
+    :cancel => tab.click("Cancel")
+    :use_it => tab.click("Use it")
+  }
+
+  expect tab.value("Height") == if exit == :use_it { "44" } else { "40" }
+  tab.click("Catalog")
+  tab.click("Paste CSS")
+  expect tab.value("CSS") == if exit is :cancel | :use_it { "" } else { "height: 44px" }
+}
