@@ -15,14 +15,21 @@ const example = """
   cursor: pointer;
   """
 
+// It outlasts the dialog, which Escape or a stray click can close.
+var css = ""
+
 pub view PasteDialog(on.close) {
-  var css = ""
   live reading = css_reader.read(@css)
   live look = adjusting.with_settings(sample.look, @reading.settings)
 
+  fn finish() {
+    @css = ""
+    on.close()
+  }
+
   fn accept() {
     sample.start_from(Sample { ..sample.current, look: @look })
-    on.close()
+    finish()
   }
 
   <dialog.Dialog class="paste" aria-label="Paste a design's CSS" on.close={on.close()}>
@@ -39,7 +46,7 @@ pub view PasteDialog(on.close) {
       <div class="artboard"><Specimen look={@look}/></div>
       <Findings reading={@reading}/>
       <footer class="row">
-        <button class="end" on.click={on.close()}>"Cancel"</button>
+        <button class="end" on.click={finish()}>"Cancel"</button>
         <button class="primary" disabled={@reading.settings.is_empty()} on.click={accept()}>
           "Use it"
         </button>
