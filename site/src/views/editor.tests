@@ -44,6 +44,14 @@ test "a drag is one step to undo, and a change after an undo is another" {
   expect tab.value("Height") == "44"
 }
 
+test "a color that's taken away by mistake comes back with Undo" {
+  tab = open_tab("/")
+  enter(tab, "Fill", "#123456")
+  tab.click("No fill")
+  tab.click("Undo")
+  expect tab.value("Fill") == "#123456"
+}
+
 test "the hover fill follows the fill, stops when it's picked, and can follow again" {
   tab = open_tab("/")
   enter(tab, "Fill", "red")
