@@ -52,6 +52,41 @@ test "a color that's taken away by mistake comes back with Undo" {
   expect tab.value("Fill") == "#123456"
 }
 
+type Edit = type_fill | pick_fill | no_fill | type_height | drag_height | choose_shadow
+
+// `turn` makes each value a new one.
+fn make(tab: BrowserTab, change: Edit, turn: Int) {
+  match change {
+    :type_fill => enter(tab, "Fill", "#11111{turn}")
+    :pick_fill => for blue in ["00", "ff"] { tab.type("Fill picker", "#0{turn}22{blue}") }
+    :no_fill => tab.click("No fill")
+    :type_height => enter(tab, "Height as a number", "2{turn}")
+    :drag_height => for height in [60, 50 + turn] { tab.type("Height", "{height}") }
+    :choose_shadow => tab.click(["Soft", "Hard"][turn])
+  }
+}
+
+fn shown(tab: BrowserTab) -> List<Text> {
+  [tab.value("Fill"), tab.value("Height")] + tab.texts(css(".control [aria-pressed=true]"))
+}
+
+test "whichever two edits are made, Undo goes back to what the first one left" {
+  set_time_limit(120s)
+  (first, second) = (each(Edit.all), each(Edit.all))
+
+  // A second drag just goes on with the first, and None can't be pressed twice.
+  if first == second and first is :pick_fill | :drag_height | :no_fill { return }
+  tab = open_tab("/")
+  make(tab, first, 0)
+  between = shown(tab)
+  make(tab, second, 1)
+  expect shown(tab) != between
+  tab.click("Undo")
+  expect shown(tab) == between
+  tab.click("Undo")
+  expect tab.is_disabled("Undo")
+}
+
 test "the hover fill follows the fill, stops when it's picked, and can follow again" {
   tab = open_tab("/")
   enter(tab, "Fill", "red")
