@@ -20,15 +20,15 @@ pub var history = undo.History<Sample>.new()
 
 type Field = label | property(Property)
 
-// A run of changes to one field, such as a slider's drag, is a single step to undo.
+// Dragging one control, or typing the label, is a single step to undo. Any other change is its own.
 var last_changed: Field? = none
 
 pub live look = @current.look
 pub live label: Text = if @current.label.is_blank() { "Button" } else { @current.label }
 
-pub fn adjust(property: Property, value: Value) {
+pub fn adjust(property: Property, value: Value, is_dragged: Bool = false) {
   next = Sample { ..@current, look: adjusting.adjusted(@current.look, property, value) }
-  change(next, :property(property))
+  change(next, if is_dragged { :property(property) } else { none })
 }
 
 pub fn set_label(text: Str) { change(Sample { ..@current, label: text }, :label) }

@@ -37,9 +37,9 @@ table suffix(unit: Unit) -> Str {
 }
 
 view NumberControl(property: Property, amount: Int, least: Int, most: Int, unit: Unit) {
-  fn enter(number: Int) {
+  fn enter(number: Int, is_dragged: Bool = false) {
     if least <= number <= most and Amount.of(number) is some(accepted) {
-      sample.adjust(property, :number(accepted))
+      sample.adjust(property, :number(accepted), is_dragged: is_dragged)
     } else {
       toasts.show("{property.label} goes from {least} to {most}.", kind: :warning)
     }
@@ -54,7 +54,7 @@ view NumberControl(property: Property, amount: Int, least: Int, most: Int, unit:
     max={slider_end}
     step={if property == :weight { 100 } else { 1 }}
     value={min(amount, slider_end)}
-    on.input={enter(value)}
+    on.input={enter(value, is_dragged: true)}
   />
   <span class="amount">
     <input
@@ -78,12 +78,12 @@ view KeywordControl(property: Property, choices: [Keyword], chosen: Keyword) {
 }
 
 view ColorControl(property: Property, color: Color) {
-  fn enter(text: Str) {
+  fn enter(text: Str, is_dragged: Bool = false) {
     typed = text.trim()
 
     // Design tools often copy a hex color without its #.
     if (colors.parse(typed) else colors.parse("#{typed}")) is some(parsed) {
-      sample.adjust(property, :color(parsed))
+      sample.adjust(property, :color(parsed), is_dragged: is_dragged)
     } else {
       toasts.show("“{typed}” isn't a color. Try #2563eb, teal or transparent.", kind: :warning)
     }
@@ -95,7 +95,7 @@ view ColorControl(property: Property, color: Color) {
       aria-label="{property.label} picker"
       class.clear={paint.is_transparent(color)}
       value={paint.written(paint.on_white(color))}
-      on.input={enter(value)}
+      on.input={enter(value, is_dragged: true)}
     />
     <input
       aria-label={property.label}
