@@ -1,4 +1,4 @@
-import test_tabs { css, open_tab, wait }
+import test_tabs { css, open_tab, role, wait }
 
 with test_tabs
 
@@ -45,4 +45,12 @@ test "undoing everything takes the change out of the address too" {
   wait(1s)
   tab.reload()
   expect tab.value("Height") == "40"
+}
+
+test "a shared link recommends the same button, though a family was left out" {
+  tab = open_tab("/")
+  tab.click(role(:checkbox, "Atlas"))
+  tab.click("Copy link")
+  friend = open_tab(tab.copied() else panic("nothing was copied"), browser: "friend")
+  expect friend.texts(css(".advice button")) == ["ToolButton accent solid roomy"]
 }
