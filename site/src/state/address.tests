@@ -1,4 +1,4 @@
-import test_tabs { css, open_tab, role, wait }
+import test_tabs { BrowserTab, css, open_tab, role, wait }
 
 with test_tabs
 
@@ -53,4 +53,33 @@ test "a shared link recommends the same button, though a family was left out" {
   tab.click("Copy link")
   friend = open_tab(tab.copied() else panic("nothing was copied"), browser: "friend")
   expect friend.texts(css(".advice button")) == ["ToolButton accent solid roomy"]
+}
+
+fn answers(tab: BrowserTab) -> List<Text> {
+  [".verdict", ".tally", ".filters [aria-pressed=true]", ".result", ".tray"].flat_map(
+    part => tab.texts(css(part))
+  )
+}
+
+test "after any of these steps, a reload and a shared link give the same answers" {
+  set_time_limit(120s)
+  steps: List<Text> = each(
+    ["A lot"],
+    ["Till", "Bedrock", "Only in ties"],
+    ["Atlas", "Till", "Billboard", "Console", "Bedrock"],
+    ["Pin Btn primary md", "Toolbar", "Console", "Soft"],
+    ["Atlas", "A lot", "Atlas", "A little"],
+  )
+  tab = open_tab("/")
+  for step in steps {
+    tab.click(step)
+    wait(1s)
+  }
+
+  before = answers(tab)
+  tab.reload()
+  expect answers(tab) == before
+  tab.click("Copy link")
+  friend = open_tab(tab.copied() else panic("nothing was copied"), browser: "friend")
+  expect answers(friend) == before
 }
