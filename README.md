@@ -30,8 +30,8 @@ must be left out. So the page follows the count in both.
 4. **Compare states** in the tray, which shows the finalists hovered, focused and disabled, with the
    overrides that each needs. It holds the top three until you pin up to four of your own.
 
-The Catalog tab lays out every component. The address keeps the sample and the pins, so you can
-reload it or share it. It doesn't keep the families or the weight of use that you chose.
+The Catalog tab lays out every component. The address keeps the sample, the families, the weight of
+use and the pins, so you can reload it or share it. It follows a change after 300 ms.
 
 ## The rules that it keeps
 

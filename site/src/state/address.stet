@@ -1,8 +1,9 @@
-// Keeps the sample and the pins in the address, so that a reload or a shared link has them.
+// Keeps the sample, the search and the pins in the address, for a reload or a shared link.
 import router
 import widgets/toasts
 import ../rules/link
 import ./sample { Sample }
+import ./search
 import ./tray
 
 // Browsers limit how often the address may change, so it waits for a slider to rest.
@@ -19,22 +20,32 @@ task restore {
     }
   }
 
-  tray.restore((router.query("pins") else "").split('~').list().map(id => Text(id)))
+  search.restore(listed("without"), router.query("use") else "")
+  tray.restore(listed("pins"))
   @is_restored = true
+}
+
+fn listed(name: Str) -> List<Text> {
+  (router.query(name) else "").split('~').list().map(item => Text(item))
 }
 
 task follow {
   run while @is_restored
-  restart on sample.current, tray.pinned_ids
+  restart on sample.current, search.families, search.weighting, tray.pinned_ids
 
   await sleep(delay)
-  is_untouched = sample.current == sample.first and tray.pinned_ids.is_empty()
+  is_untouched = sample.current == sample.first
+    and search.left_out.is_empty()
+    and search.weighting == search.first_weighting
+    and tray.pinned_ids.is_empty()
   if not is_untouched or router.query("look") is not none { update() }
 }
 
 fn update() {
+  (look, label) = (link.write(sample.look), sample.current.label)
+  (without, use) = (search.left_out.map(family => family.name).join("~"), search.weighting.name)
   pins = tray.pinned_ids.join("~")
-  router.replace("?look={link.write(sample.look)}&label={sample.current.label}&pins={pins}")
+  router.replace("?look={look}&label={label}&without={without}&use={use}&pins={pins}")
 }
 
 pub action copy_link() {
@@ -42,7 +53,7 @@ pub action copy_link() {
 
   update()
   if await Clipboard.write(Window.address()) {
-    toasts.show("The link is copied. It has your sample and your pins.", kind: :success)
+    toasts.show("The link is copied. It has your sample, search and pins.", kind: :success)
   } else {
     toasts.show("This browser wouldn't copy it, but the link is in the address bar.", kind: :error)
   }

@@ -31,6 +31,12 @@ test "a link can't pin a banned combination, or more than the tray holds" {
   expect tab.has_text(css(".tray"), "4 of 4 pinned")
 }
 
+test "a family or a weight of use that a link has misspelled is passed over" {
+  tab = open_tab("/?without=bedrock~nonsense&use=heaps")
+  expect tab.has_text(css(".tally"), "96 permitted combinations")
+  expect tab.texts(css(".filters [aria-pressed=true]")) == ["A little"]
+}
+
 test "a damaged link is explained" {
   tab = open_tab("/?look=red~blue")
   expect tab.is_visible("That link is damaged, so this is the first sample.")

@@ -4,9 +4,12 @@ import ../rules/family { Family }
 import ../rules/ranking { Weighting }
 import ./sample
 
-pub var families: List<Family> = Family.all
-pub var weighting = Weighting.a_little
+pub const first_weighting = Weighting.a_little
 
+pub var families: List<Family> = Family.all
+pub var weighting = first_weighting
+
+pub live left_out = Family.all.filter(family => not @families.has(family))
 pub live variants = catalog.variants()
 pub live searched = @variants.filter(variant => @families.has(variant.component.family))
 pub live folds = ranking.rank(@searched, sample.look, @weighting)
@@ -18,3 +21,9 @@ pub fn toggle(family: Family) {
 pub fn search_every_family() { @families = Family.all }
 
 pub fn set_weighting(next: Weighting) { @weighting = next }
+
+// The names come from a link, so any that's unknown or missing is as it was at first.
+pub fn restore(left_out_names: [Text], weighting_name: Str) {
+  @families = Family.all.filter(family => not left_out_names.has(family.name))
+  @weighting = Weighting.from_name(weighting_name) else first_weighting
+}
