@@ -37,3 +37,16 @@ test "the largest gap comes first" {
   expect gaps(appearance.of(plain), other)
     == [Gap { aspect: :size, points: 8 }, Gap { aspect: :corners, points: 3 }]
 }
+
+test "a translucent border or label is judged over the fill that it's drawn on" {
+  blue = Look { ..plain, fill: hex("#2563eb"), ink: paint.white }
+  from_blue = [
+    Look { ..blue, padding: 15, border_width: 1, border_color: hex("#2159d3") },
+    Look { ..blue, padding: 15, border_width: 1, border_color: hex("#0000001a") },
+    Look { ..blue, ink: blue.fill },
+    Look { ..blue, ink: paint.transparent },
+  ].map(look => between(appearance.of(blue), appearance.of(look)))
+
+  // The second of each pair is drawn just as the first is.
+  expect from_blue == [4, 4, 20, 20]
+}
