@@ -50,3 +50,46 @@ test "a translucent border or label is judged over the fill that it's drawn on" 
   // The second of each pair is drawn just as the first is.
   expect from_blue == [4, 4, 20, 20]
 }
+
+data Tint { red: u8, green: u8, blue: u8, alpha: u8 }
+
+fn Tint.color(self) -> Color { colors.rgb(@red, @green, @blue).with_alpha(@alpha) }
+
+// The solid color that a browser draws for this one, over another.
+fn Tint.drawn_on(self, under: Color) -> Color {
+  [red, green, blue] = [(@red, under.red()), (@green, under.green()), (@blue, under.blue())].map(
+    ((top, base)) => {
+      mix = F64(base) + (F64(top) - F64(base)) * F64(@alpha) / 255.0
+      u8(mix.round().to_int_clamped(0, 255))
+    }
+  ) else panic("there are three")
+  colors.rgb(red, green, blue)
+}
+
+test "a translucent color costs what the solid one that it's drawn as would" (
+  fill: Tint,
+  ink: Tint,
+  edge: Tint,
+  existing: Tint,
+  is_existing_bordered: Bool,
+) {
+  look = Look { ..plain, fill: fill.color(), border_width: 2 }
+  under = fill.drawn_on(paint.white)
+  tinted = appearance.of(Look { ..look, ink: ink.color(), border_color: edge.color() })
+  solid =
+    appearance.of(Look { ..look, ink: ink.drawn_on(under), border_color: edge.drawn_on(under) })
+  other = appearance.of(Look {
+    ..plain,
+    fill: existing.color(),
+    border_width: if is_existing_bordered { 1 } else { 0 },
+    border_color: hex("#d1d5db"),
+  })
+
+  // A color that's written another way costs its one point, and a border that isn't seen has none.
+  for aspect in [Aspect.ink, :border] {
+    if aspect == :border and (tinted.border is none or solid.border is none) { continue }
+    cost = max(1, points(aspect, solid, other))
+    expect max(1, points(aspect, tinted, other)) == cost
+    expect max(1, points(aspect, other, tinted)) == cost
+  }
+}
