@@ -93,8 +93,9 @@ and all that's drawn are only tested.
 - **A button with no fill, no visible border and a flat shadow shows no corners.** Its radius is no
   part of its appearance, and corners cost points only when both buttons show them. The radius is
   still listed as an override, and the tray still draws it.
-- **Difference is in points,** each about a pixel of height. Colors are compared in Oklab, on white.
-  The weights were chosen by eye, and even the slightest difference costs a point.
+- **Difference is in points,** each about a pixel of height. Colors are compared in Oklab as
+  they're drawn: a fill on white, and a label or a border on its fill. The weights were chosen by eye,
+  and even the slightest difference costs a point.
 - **Use earns a head start** at 1, 10, 50 and 200 uses. Each step is worth 0, 1 or 4 points. A
   retired component's uses earn nothing, though it's still ranked by how it looks.
 - **Within a fold,** supported variants come first, then those with fewer overrides, then the more used.

@@ -53,17 +53,22 @@ fn is_same(aspect: Aspect, a: Appearance, b: Appearance) -> Bool {
 // The weights were chosen by eye. The fill covers the most pixels, so it counts the most.
 fn estimate(aspect: Aspect, a: Appearance, b: Appearance) -> F64 {
   match aspect {
-    :fill => 150.0 * color_distance(a.fill, b.fill)
-    :ink => 40.0 * color_distance(a.ink, b.ink)
+    :fill => 150.0 * color_distance(paint.on_white(a.fill), paint.on_white(b.fill))
+    :ink => 40.0 * color_distance(paint.on_fill(a.ink, a.fill), paint.on_fill(b.ink, b.fill))
     :border => {
       3.0 * apart(a.border?.width else 0, b.border?.width else 0)
-        + 20.0 * color_distance(a.border?.color else a.fill, b.border?.color else b.fill)
+        + 20.0 * color_distance(edge_color(a), edge_color(b))
     }
     :corners => 0.75 * apart(radius(a), radius(b))
     :size => apart(a.height, b.height) + 0.5 * apart(a.inset, b.inset)
     :lettering => lettering_distance(a.lettering, b.lettering)
     :shadow => F64(shadow_distance(a.shadow, b.shadow))
   }
+}
+
+// The fill runs under the border, so it's all that shows where there's none.
+fn edge_color(appearance: Appearance) -> Color {
+  paint.on_fill(appearance.border?.color else paint.transparent, appearance.fill)
 }
 
 fn lettering_distance(a: Lettering, b: Lettering) -> F64 {
@@ -88,10 +93,10 @@ fn radius(appearance: Appearance) -> Int {
 
 fn apart(a: Int, b: Int) -> F64 { F64((a - b).abs()) }
 
-// Equal steps in Oklab look about equal. Black is 1 from white.
+// Both colors are solid. Equal steps in Oklab look about equal. Black is 1 from white.
 fn color_distance(first: Color, second: Color) -> F64 {
-  (l1, a1, b1) = paint.on_white(first).to_oklab()
-  (l2, a2, b2) = paint.on_white(second).to_oklab()
+  (l1, a1, b1) = first.to_oklab()
+  (l2, a2, b2) = second.to_oklab()
   ((l1 - l2) * (l1 - l2) + (a1 - a2) * (a1 - a2) + (b1 - b2) * (b1 - b2)).sqrt()
 }
 

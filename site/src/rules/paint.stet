@@ -30,6 +30,11 @@ test "a color reads back as it was written" (red: u8, green: u8, blue: u8, alpha
 // The color as it shows on a white page.
 pub fn on_white(color: Color) -> Color { mixed(white, color, Int(color.alpha())) }
 
+// The color as it shows when it's drawn over a fill on that page.
+pub fn on_fill(color: Color, fill: Color) -> Color {
+  mixed(on_white(fill), color, Int(color.alpha()))
+}
+
 // What a fill usually turns into under the pointer: a little darker, or lighter if it's very dark.
 pub fn hover_shade(fill: Color) -> Color {
   if is_transparent(fill) { return black.with_alpha(15) }
