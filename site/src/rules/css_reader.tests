@@ -105,6 +105,17 @@ test "what the sample can't express is skipped" {
   expect spelled(css) == "" and read(css).skipped.size == 1
 }
 
+test "a pressed button's rule, or a pseudo-element's, isn't taken for the hovered or focused one" {
+  own = `.btn:hover { background: blue } .btn:focus { outline: 2px solid blue }`
+  other = each(
+    `.btn:active:focus { outline: none }`,
+    `.btn:hover:active { background: red }`,
+    `.btn:hover:before { background: red }`,
+  )
+  expect spelled("{own} {other}") == "hover_fill:#0000ff ring_color:#0000ff ring_width:2"
+  expect read("{own} {other}").skipped.size == 1
+}
+
 test "the last declaration of a property wins" {
   expect spelled("height: 30px; color: red; height: 44px") == "ink:#ff0000 height:44"
 }
