@@ -89,6 +89,9 @@ table Part           | css: Str                     | state: State {
   disabled_prefix    | ".disabled-look"             | :rest
   hover_class        | ".hover"                     | :rest
   quoted             | `[href$=".disabled"]`        | :rest
+  quoted_state       | `[title="a:hover"]`          | :rest
+  escaped_state      | `.group\:focus`              | :rest
+  longer_attribute   | "[disabled-focusable]"       | :rest
 }
 
 type Parts = List<Part> where it.size <= 3
@@ -134,4 +137,41 @@ test "a rule sets the properties of its own state, and no others" (
   }
 
   expect reading.settings.size + reading.skipped.size == 3
+}
+
+// Each of these is false of the buttons that the page draws, or is about some other box.
+table Unshown  | css: Str {
+  active       | ":active"
+  checked      | ":checked"
+  visited      | ":VISITED"
+  unknown      | ":hovering"
+  with_a_child | ":has(> :disabled, :hover)"
+  wrapped      | ":is(:active, :target)"
+  before       | ":before"
+  after        | "::after"
+  first_letter | ":first-letter"
+}
+
+test "a rule that asks for something that the page doesn't show sets nothing, in any state" (
+  before: Parts,
+  unshown: Unshown,
+  after: Parts,
+  is_nested: Bool,
+  listed_with: Part?,
+) {
+  (first, second) = (before.map(part => part.css).join(""), after.map(part => part.css).join(""))
+  block = `{ background: red; outline: none; opacity: .9 }`
+  rule = if is_nested {
+    ".btn{first} \{ &{unshown.css}{second} {block} }"
+  } else {
+    ".btn{first}{unshown.css}{second} {block}"
+  }
+
+  expect css_reader.read(rule).settings.is_empty() and css_reader.read(rule).skipped.size == 3
+
+  // In a list, it doesn't hide or change the state that another member names.
+  if listed_with is some(part) and part.state != :rest {
+    expect css_reader.read(".btn{first}{unshown.css}{second}, .btn{part.css} {block}")
+      == css_reader.read(".btn{part.css} {block}")
+  }
 }
