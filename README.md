@@ -127,13 +127,16 @@ That rule has limits, since CSS can't always say which element is the button:
 1. Disabled, by `:disabled`, `[disabled]`, `[aria-disabled="true"]` or a class whose name ends in
    `disabled`. No other class or attribute names a state, not even `.hover` or `[data-disabled]`.
 2. Hovered, by `:hover`.
-3. Focused, by `:focus` or `:focus-visible`. That's keyboard focus, so a rule that says
-   `:not(:focus-visible)` along with `:focus` is left out.
+3. Focused, by `:focus`, `:focus-visible` or `:focus-within`. That's keyboard focus, so a rule that
+   says `:not(:focus-visible)` along with `:focus` is left out.
 
-What's inside `:not(…)` never puts a rule in the state that it names, so `.btn:not(:hover)` is at
-rest. A list has one state, which its shortest members give, so `.btn, .btn.disabled` is disabled. A
-rule that names none of the three is left out if it has some other condition, such as `:active` or
-`:not(.primary)`. So is any rule for a pseudo-element, or inside an at-rule.
+A rule is left out, whichever state it names, if it's inside an at-rule, is for a pseudo-element, or
+asks for any other pseudo-class, such as `:active` or `:has(…)`. `:enabled`, `:is(…)`, `:where(…)`
+and `:not(.primary)` only leave out a rule that names no state. What's inside `:not(…)` never puts a
+rule in the state that it names, so `.btn:not(:hover)` is at rest.
+
+A list has one state, which its shortest members give, so `.btn, .btn.disabled` is disabled, and
+`.btn:hover, .btn:active` is hovered.
 
 ## The code
 

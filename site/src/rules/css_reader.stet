@@ -12,8 +12,8 @@ pub data Setting { property: Property, value: Value }
 // declarations that couldn't be used, as they were written.
 pub data Reading { settings: List<Setting>, skipped: List<Text> }
 
-// The selector's text joins those of all the blocks that the declaration is in.
 data Declaration { selector: Selector, text: Text }
+data Block { selector: Selector, is_animation: Bool = false }
 
 // The selectors with the fewest elements are the button's.
 data Sheet { declarations: List<Declaration> = [], fewest_elements: Int = Int.max_value() }
@@ -40,14 +40,14 @@ pub fn read(css: Str) -> Reading {
 }
 
 fn parse(css: Str) -> Sheet {
-  var sheet = Sheet {}, open = List<Selector>(), rest = css
+  var sheet = Sheet {}, open = List<Block>(), rest = css
   loop {
     (text, after) = css_syntax.cut_outside(rest, punctuation)
     mark = rest.bytes.get(text.size)
     if mark == '{' {
       open.push(sheet.open_block(text.trim(), open.last()))
     } else if not text.is_blank() {
-      sheet.declare(text.trim(), open)
+      sheet.declare(text.trim(), open.last())
     }
 
     if mark == '}' { _ = open.pop() }
@@ -55,36 +55,30 @@ fn parse(css: Str) -> Sheet {
   }
 }
 
-fn Sheet.open_block(edit self, heading: Str, parent: Selector?) -> Selector {
-  parent_elements = parent?.elements else 0
+fn Sheet.open_block(edit self, heading: Str, parent: Block?) -> Block {
+  outer = parent?.selector else Selector {}
 
   // An at-rule names no element, and nor does a step of an animation, such as `from`.
-  if heading.starts_with("@") or (parent is some(block) and is_animation(block.text)) {
-    return Selector { text: heading, elements: parent_elements }
+  if heading.starts_with("@") or parent?.is_animation == true {
+    return Block {
+      selector: Selector { ..outer, conditions: [:unshown] },
+      is_animation: heading.lower_ascii().contains("keyframes"),
+    }
   }
 
-  selector = css_selector.read(heading, parent_elements)
+  selector = css_selector.read(heading, outer)
   @fewest_elements = min(@fewest_elements, selector.elements)
-  selector
+  Block { selector }
 }
 
-fn is_animation(heading: Str) -> Bool {
-  heading.starts_with("@") and heading.lower_ascii().contains("keyframes")
-}
-
-fn Sheet.declare(edit self, text: Str, open: [Selector]) {
+fn Sheet.declare(edit self, text: Str, block: Block?) {
   // Bare declarations count as one element. An @import isn't a declaration.
-  if open.is_empty() and text.has(':') and not text.starts_with("@") { @fewest_elements = 1 }
-  selector = Selector {
-    text: open.map(it => it.text).join(" "),
-    elements: open.last()?.elements else 1,
-  }
-
-  @declarations.push(Declaration { selector, text })
+  if block is none and text.has(':') and not text.starts_with("@") { @fewest_elements = 1 }
+  @declarations.push(Declaration { selector: block?.selector else Selector { elements: 1 }, text })
 }
 
 fn settings_of(declaration: Declaration) -> List<Setting>? {
-  state = try css_selector.state_of(declaration.selector.text)
+  state = try declaration.selector.state()
   text = declaration.text.lower_ascii().replace("!important", "")
   (name, some(written)) = text.cut(':') else return none
   var settings = List<Setting>()

@@ -4,19 +4,34 @@ import ./property { State }
 
 const comma = ascii_set(",")
 const closing_bracket = ascii_set(")")
+const closing_square_bracket = ascii_set("]")
+const marks = ascii_set(".&[:")
 const ampersand = ascii_set("&")
 const combinators = ascii_set(" \t\r\n>+~")
 
-// `elements` is how many it names, counting those of the rules that it's nested in.
-pub data Selector { text: Text, elements: Int }
+// What a part of a selector asks of the button. `unshown` is something that the page never draws,
+// such as :active, a pseudo-element or an @media. `unsure_at_rest` only rules out the button at
+// rest, as :not(.primary) does.
+pub type Condition = state(State) | no_keyboard_focus | unsure_at_rest | unshown
+
+// How many elements it names and what it asks, counting the rules that it's nested in. The defaults
+// are for what's outside any rule.
+pub data Selector { elements: Int = 0, conditions: List<Condition> = [] }
 
 // A list counts as its shortest member, and the longer ones are dropped, since they aren't the
-// button's. Outside any rule, `parent_elements` is 0.
-pub fn read(written: Str, parent_elements: Int) -> Selector {
-  members = css_syntax.split_outside(written, comma).filter(member => not member.is_empty())
-  elements = members.map(it => elements_in(it, parent_elements)).min() else max(parent_elements, 1)
-  shortest = members.filter(it => elements_in(it, parent_elements) == elements)
-  Selector { text: shortest.join(", "), elements }
+// button's.
+pub fn read(written: Str, parent: Selector) -> Selector {
+  lower = written.lower_ascii()
+  members = css_syntax.split_outside(lower, comma).filter(member => not member.is_empty())
+  elements = members.map(it => elements_in(it, parent.elements)).min() else max(parent.elements, 1)
+  shortest = members.filter(it => elements_in(it, parent.elements) == elements)
+  own = list_conditions(shortest) catch TooDeep(_) { [:unshown] }
+  var conditions = parent.conditions
+  for condition in own {
+    if not conditions.has(condition) { conditions.push(condition) }
+  }
+
+  Selector { elements, conditions }
 }
 
 fn elements_in(member: Str, parent_elements: Int) -> Int {
@@ -30,60 +45,93 @@ fn elements_in(member: Str, parent_elements: Int) -> Int {
   parent_elements + own
 }
 
-// It's none for a state that the page doesn't show, such as :active, and inside an @media.
-pub fn state_of(selector: Str) -> State? {
-  (required, negated) = split_negations(selector.lower_ascii())
-  if required.has('@') or required.contains("::") { return none }
+// It's none for a state that the page doesn't show.
+pub fn Selector.state(self) -> State? { state_meeting(@conditions) }
+
+fn state_meeting(conditions: [Condition]) -> State? {
+  if conditions.has(:unshown) { return none }
 
   // The page's Focused state is keyboard focus.
-  if required.contains(":focus") and negated.any(it => it.contains(":focus-visible")) {
-    return none
-  }
+  if conditions.has(:state(:focused)) and conditions.has(:no_keyboard_focus) { return none }
 
-  if named_state(required) is some(state) { return state }
-  if not required.has(':') and negated.all(is_false_at_rest) { :rest } else { none }
+  named = [State.disabled, :hovered, :focused].first_where(it => conditions.has(:state(it)))
+  if named is none and not conditions.has(:unsure_at_rest) { :rest } else { named }
 }
 
-// Gives the selector without its :not(…), and each selector that was inside one.
-fn split_negations(selector: Str) -> (Text, List<Text>) {
-  var required = "", negated = List<Text>(), rest = selector
+// The members that name a state speak for a list. So it's only at rest if all of them are, which
+// keeps `.btn:hover, .btn.active` from changing the button at rest.
+fn list_conditions(list: [Str]) -> List<Condition> fails TooDeep {
+  members = list.map(member => conditions_of(member))
+  stated = members.filter(it => state_meeting(it) is some(state) and state != :rest)
+  (if stated.is_empty() { members } else { stated }).flat_map(it => it)
+}
+
+fn conditions_of(member: Str) -> List<Condition> fails TooDeep {
+  max_depth 32
+
+  var found = List<Condition>(), rest = member
   loop {
-    (before, after) = rest.cut_text(":not(")
-    required.add(before)
-    opened = after else return (required, negated)
-    (inside, following) = css_syntax.cut_outside(opened, closing_bracket)
-    for member in css_syntax.split_outside(inside, comma) { negated.push(member) }
-    rest = following else ""
-  }
-}
-
-fn is_false_at_rest(selector: Str) -> Bool {
-  named_state(selector) is not none and not selector.contains(":not(")
-}
-
-fn named_state(selector: Str) -> State? {
-  if names_disabled(selector) { return :disabled }
-  if selector.contains(":hover") { return :hovered }
-  if selector.contains(":focus") { :focused } else { none }
-}
-
-fn names_disabled(selector: Str) -> Bool {
-  unquoted = selector.replace("\"", "").replace("'", "").replace(" ", "")
-  [":disabled", "[disabled", "[aria-disabled=true"].any(it => unquoted.contains(it))
-    or has_disabled_class(selector)
-}
-
-// In Sass, "&--disabled" adds to the name of its parent's class.
-fn has_disabled_class(selector: [u8]) -> Bool {
-  var at = 0
-  while at < selector.size {
-    if selector[at] is '.' | '&' {
-      rest = selector[at + 1..]
-      if rest[..css_syntax.name_size(rest)].ends_with("disabled") { return true }
+    at = next_mark(rest) else return found
+    mark = rest[at]
+    rest = rest[at + 1..]
+    name = rest[..css_syntax.name_size(rest)]
+    match mark {
+      // In Sass, "&--disabled" adds to the name of its parent's class.
+      '.' | '&' => if name.ends_with("disabled") { found.push(:state(:disabled)) }
+      '[' => {
+        (attribute, after) = css_syntax.cut_outside(rest, closing_square_bracket)
+        if is_disabled_attribute(attribute) { found.push(:state(:disabled)) }
+        rest = after else ""
+      }
+      else => if rest[name.size..].strip_prefix("(") is some(opened) {
+        (inside, after) = css_syntax.cut_outside(opened, closing_bracket)
+        found.extend(function_conditions(name, inside))
+        rest = after else ""
+      } else {
+        found.push(pseudo_class(name))
+      }
     }
+  }
+}
 
-    at = css_syntax.skip_token(selector, at)
+// It passes over strings and escapes.
+fn next_mark(text: [u8]) -> Int? {
+  var at = 0
+  while at < text.size {
+    if marks.has(text[at]) { return at }
+    at = css_syntax.skip_token(text, at)
   }
 
-  false
+  none
+}
+
+table pseudo_class(name: Str) -> Condition {
+  "disabled"                                   => :state(:disabled)
+  "hover"                                      => :state(:hovered)
+  "focus" or "focus-visible" or "focus-within" => :state(:focused)
+  "enabled"                                    => :unsure_at_rest
+  else                                         => :unshown
+}
+
+fn function_conditions(name: Str, inside: Str) -> List<Condition> fails TooDeep {
+  members = css_syntax.split_outside(inside, comma)
+  match name {
+    // These can hide another element, as in :is(.btn svg).
+    "is" | "where" => list_conditions(members) + [:unsure_at_rest]
+    "not" => members.flat_map(member => negated(member))
+    else => [:unshown]
+  }
+}
+
+fn negated(member: Str) -> List<Condition> fails TooDeep {
+  var found = List<Condition>()
+  if member.contains(":focus-visible") { found.push(:no_keyboard_focus) }
+  is_false_at_rest = conditions_of(member).any(it => it is :state(_))
+  if not is_false_at_rest { found.push(:unsure_at_rest) }
+  found
+}
+
+fn is_disabled_attribute(attribute: Str) -> Bool {
+  unquoted = attribute.replace("\"", "").replace("'", "").replace(" ", "")
+  unquoted.cut('=').0 == "disabled" or unquoted.starts_with("aria-disabled=true")
 }

@@ -1,4 +1,6 @@
-fn counted(written: Str, parent_elements: Int) -> Int { read(written, parent_elements).elements }
+fn counted(written: Str, parent_elements: Int) -> Int {
+  read(written, Selector { elements: parent_elements }).elements
+}
 
 test counted {
   "", 0                             => 1
@@ -15,7 +17,9 @@ test counted {
   `[href="a&b"]`, 1                 => 2
 }
 
-test state_of {
+fn state(selector: Str) -> State? { read(selector, Selector {}).state() }
+
+test state {
   ".btn &--disabled"                   => some(:disabled)
   ".btn:is(.disabled, .off)"           => some(:disabled)
   ".btn:where(:not(:disabled)):hover"  => some(:hovered)
@@ -26,5 +30,19 @@ test state_of {
   ".btn:not(:not(:hover))"             => none
   ".btn:not(.primary)"                 => none
   ".btn:not("                          => none
+  ".btn:is(:hover, :active)"           => some(:hovered)
+  ".btn:enabled:hover"                 => some(:hovered)
+  ".btn:hover, .btn.active"            => some(:hovered)
+  ".btn:hover:active, .btn.active"     => none
+  ":where(.btn svg)"                   => none
   ".bouton-été"                        => some(:rest)
+}
+
+test "a selector that's nested absurdly deep is left out" {
+  expect state(":is(".repeat(5000) + ":hover") is none
+}
+
+test "no jumble of a selector's pieces makes it panic" (picks: List<u8>) {
+  scraps = `:|.|&|[|]|(|)|,| |"|\|é|:is(|:not(|hover|disabled`.split('|').list()
+  _ = state(picks.map(pick => scraps[Int(pick) % scraps.size]).join(""))
 }
