@@ -120,6 +120,10 @@ test "the last declaration of a property wins" {
   expect spelled("height: 30px; color: red; height: 44px") == "ink:#ff0000 height:44"
 }
 
+test "an important declaration beats a later one" {
+  expect spelled(`.btn { background: blue !important } .btn { background: red }`) == "fill:#0000ff"
+}
+
 test "no text makes the reader panic" (text: Text) { _ = read(text) }
 
 test "the CSS that's written for any variant, read back and applied, gives the sample" {
