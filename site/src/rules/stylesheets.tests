@@ -175,3 +175,35 @@ test "a rule that asks for something that the page doesn't show sets nothing, in
       == css_reader.read(".btn{part.css} {block}")
   }
 }
+
+table Priority | css: Str {
+  normal       | ""
+  important    | " !important"
+  spelled_out  | "! IMPORTANT "
+}
+
+// The shorthand sets the color too, which has its own winner.
+data Contender { width: Width, is_shorthand: Bool, priority: Priority }
+type Width = Int where 1 <= it <= 4
+
+fn winner(contenders: [Contender]) -> Contender? {
+  contenders.last_where(it => it.priority != :normal) else contenders.last()
+}
+
+test "each property has its last important value, or else its last" (contenders: List<Contender>) {
+  rules = contenders.map(it => {
+    value = if it.is_shorthand {
+      "border: {it.width}px solid #00000{it.width}"
+    } else {
+      "border-width: {it.width}px"
+    }
+
+    ".btn \{ {value}{it.priority.css} }"
+  })
+
+  width = winner(contenders).map(it => "border_width:{it.width}") else ""
+  shorthands = contenders.filter(it => it.is_shorthand)
+  color = winner(shorthands).map(it => " border_color:#00000{it.width}") else ""
+  reading = css_reader.read(rules.join("\n"))
+  expect spelled(reading) == width + color and reading.skipped.is_empty()
+}
