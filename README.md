@@ -107,7 +107,8 @@ and all that's drawn are only tested.
 ## Pasted CSS
 
 Values are rounded to whole units, and padding above and below is ignored. Declarations that the
-sample can't take are listed as left out.
+sample can't take are listed as left out. Each property has its last `!important` value, or else its
+last value, however specific the selectors are.
 
 **Which rules are the button's.** Those whose selectors name the fewest elements, as divided by a
 space, `>`, `+` or `~` outside brackets. A nested rule counts with its parents, a list counts as its

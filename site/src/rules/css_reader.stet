@@ -23,13 +23,18 @@ pub fn read(css: Str) -> Reading {
   claim every setting in result.settings { setting.property.accepts(setting.value) }
 
   sheet = parse(css_syntax.strip_comments(css))
-  var found = List<Setting>(), skipped = List<Text>()
+  var found = List<Setting>(), skipped = List<Text>(), important = Set<Property>()
   for declaration in sheet.declarations {
+    (text, is_important) = split_importance(declaration.text.lower_ascii())
     if declaration.selector.elements == sheet.fewest_elements
-        and settings_of(declaration) is some(settings)
+        and settings_of(declaration.selector, text) is some(settings)
         and settings.all(it => it.property.accepts(it.value)) {
-      found.retain(earlier => not settings.any(it => it.property == earlier.property))
-      found.extend(settings)
+      for setting in settings {
+        if important.has(setting.property) and not is_important { continue }
+        if is_important { important.add(setting.property) }
+        found.retain(earlier => earlier.property != setting.property)
+        found.push(setting)
+      }
     } else {
       skipped.push(declaration.text)
     }
@@ -77,9 +82,14 @@ fn Sheet.declare(edit self, text: Str, block: Block?) {
   @declarations.push(Declaration { selector: block?.selector else Selector { elements: 1 }, text })
 }
 
-fn settings_of(declaration: Declaration) -> List<Setting>? {
-  state = try declaration.selector.state()
-  text = declaration.text.lower_ascii().replace("!important", "")
+// Gives a declaration without its !important, and whether it had one.
+fn split_importance(text: Str) -> (Text, Bool) {
+  (before, after) = text.cut_last('!')
+  if after?.trim() == "important" { (before, true) } else { (text, false) }
+}
+
+fn settings_of(selector: Selector, text: Str) -> List<Setting>? {
+  state = try selector.state()
   (name, some(written)) = text.cut(':') else return none
   var settings = List<Setting>()
   for (longhand, part) in try longhands(name.trim(), written.trim()) {
