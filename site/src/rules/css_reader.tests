@@ -124,6 +124,10 @@ test "an important declaration beats a later one" {
   expect spelled(`.btn { background: blue !important } .btn { background: red }`) == "fill:#0000ff"
 }
 
+test "a font isn't known by letters that happen to be in its name" {
+  expect spelled(`font-family: "Monotype Corsiva", serif`) == "typeface:serif"
+}
+
 test "no text makes the reader panic" (text: Text) { _ = read(text) }
 
 test "the CSS that's written for any variant, read back and applied, gives the sample" {
