@@ -207,3 +207,35 @@ test "each property has its last important value, or else its last" (contenders:
   reading = css_reader.read(rules.join("\n"))
   expect spelled(reading) == width + color and reading.skipped.is_empty()
 }
+
+// `typeface` is what the name itself says, if anything.
+table Font | css: Str             | typeface: Str? {
+  inter    | "Inter"              | none
+  corsiva  | `"Monotype Corsiva"` | none
+  monoton  | "Monoton"            | none
+  sansita  | "'Sansita One'"      | none
+  roboto   | `"Roboto Mono"`      | "mono"
+  noto     | "Noto Sans Mono"     | "mono"
+  open     | "'Open Sans'"        | "sans"
+  pt       | `"PT Serif"`         | "serif"
+  variable | "var(--font-mono)"   | "mono"
+}
+
+table Generic  | css: Str       | typeface: Str {
+  sans_serif   | "sans-serif"   | "sans"
+  system       | "system-ui"    | "sans"
+  serif        | "serif"        | "serif"
+  ui_serif     | "ui-serif"     | "serif"
+  monospace    | "monospace"    | "mono"
+  ui_monospace | "ui-monospace" | "mono"
+}
+
+test "a list of fonts is known by its first, or else by its first generic family" (
+  fonts: List<Font>,
+  generics: List<Generic>,
+) {
+  list = (fonts.map(it => Text(it.css)) + generics.map(it => Text(it.css))).join(", ")
+  expected = fonts.first()?.typeface else generics.first()?.typeface
+  expect spelled(css_reader.read("font-family: {list}"))
+    == (expected.map(it => "typeface:{it}") else "")
+}
