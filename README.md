@@ -108,7 +108,8 @@ and all that's drawn are only tested.
 
 Values are rounded to whole units, and padding above and below is ignored. Declarations that the
 sample can't take are listed as left out. Each property has its last `!important` value, or else its
-last value, however specific the selectors are.
+last value, however specific the selectors are. A list of fonts is known by its first, if that has the
+word "mono", "sans" or "serif" in its name, and otherwise by its first generic family.
 
 **Which rules are the button's.** Those whose selectors name the fewest elements, as divided by a
 space, `>`, `+` or `~` outside brackets. A nested rule counts with its parents, a list counts as its

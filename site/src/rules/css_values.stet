@@ -1,9 +1,11 @@
 // Reads one CSS value, which is already in lower case, for a given property.
 import colors
+import html/css_syntax
 import ./paint
 import ./property { Amount, Keyword, Property, Unit, Value }
 
 const pixels_per_rem = 16.0
+const comma = ascii_set(",")
 
 pub fn read(property: Property, text: Str) -> Value? {
   match property.kind {
@@ -45,9 +47,22 @@ fn grayscale(text: Str) -> F64? {
   percent(try (try text.strip_prefix("grayscale(")).strip_suffix(")"))
 }
 
-// A font is known by the generic family that it falls back to.
-fn typeface(fonts: Str) -> Keyword? {
-  if fonts.contains("mono") { return :mono }
-  if fonts.contains("sans") or fonts.contains("system-ui") { return :sans }
-  if fonts.contains("serif") { :serif } else { none }
+// A list is known by its first font, if that one's name says what it is, and otherwise by the
+// generic family that it falls back to.
+fn typeface(list: Str) -> Keyword? {
+  fonts = css_syntax.split_outside(list, comma)
+  named_typeface(try fonts.first()) else fonts.filter_map(font => generic_family(font)).first()
+}
+
+// Only whole words count, since Monotype Corsiva isn't monospaced.
+fn named_typeface(font: Str) -> Keyword? {
+  words = font.chars.map(it => if it is 'a'..='z' { "{it}" } else { " " }).join("").words().list()
+  [Keyword.mono, :sans, :serif].first_where(keyword => words.has(keyword.name))
+}
+
+table generic_family(font: Str) -> Keyword? {
+  "sans-serif" or "ui-sans-serif" or "system-ui" => :sans
+  "serif" or "ui-serif"                          => :serif
+  "monospace" or "ui-monospace"                  => :mono
+  else                                           => none
 }
