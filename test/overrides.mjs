@@ -2,8 +2,8 @@
 // Applying the listed overrides reproduces the sample: in Chromium, on a real <button>, for every
 // variant and in each state. The CSS and the class are the ones that the page gives to copy.
 //
-// The components are made up, and have no style sheets. So each is given the plainest one that
-// draws it as the tray does: a class, and for each state a rule with just what changes there.
+// The components are made up, and have no style sheets. So each is given two that draw it as the
+// tray does, with a rule for each state that has just what changes there.
 import assert from "node:assert/strict";
 import { withTab } from "./support/chromium.mjs";
 
@@ -24,11 +24,17 @@ const samples = {
     "#7c3aed80~#000000c0~37~11~13~3~#db277740~raised~sans~17~450~5~uppercase~#0f766e01~#ff000080~1~5~35~7",
 };
 
+// A plain sheet has one class, and comes before the overrides. A strong one comes after them, has a
+// class for each option, and says `border: none` where there's no border.
+const sheets = ["plain", "strong"];
+
+// The first four are the tray's rows. `shows` has the rows whose changes a state should have.
 const states = [
-  { name: "at rest", selector: "" },
-  { name: "hovered", selector: ":hover" },
-  { name: "focused", selector: ":focus-visible" },
-  { name: "disabled", selector: ":disabled" },
+  { name: "at rest", shows: [] },
+  { name: "hovered", shows: [1] },
+  { name: "focused", shows: [2] },
+  { name: "disabled", shows: [3] },
+  { name: "hovered and disabled", shows: [3] },
 ];
 
 // Pins each variant in turn, and gives its drawing in each state, and the CSS that the tray copies.
@@ -67,29 +73,38 @@ async function readCode(titles) {
 }
 
 // The sample is the first row, with a column for each state, and each variant has a row below it.
-function setOut(states, wanted, variants, codes) {
-  const add = openBench({ columns: states.length, width: 224, height: 112 });
-  for (const drawing of wanted) add("span").style.cssText = drawing;
-
+function setOut(states, sheetName, wanted, variants, codes) {
   const declarations = (drawing) => drawing.split(";").map((it) => it.trim());
+  function changes(drawings, row) {
+    const unchanged = declarations(drawings[0]);
+    return declarations(drawings[row]).filter((it) => !unchanged.includes(it)).join(";");
+  }
+
+  const add = openBench({ columns: states.length, width: 224, height: 112 });
+  for (const { shows } of states) {
+    add("span").style.cssText = [wanted[0], ...shows.map((row) => changes(wanted, row))].join(";");
+  }
+
+  const isStrong = sheetName === "strong";
   const rules = variants.map(({ drawings }, row) => {
     const { className, css } = codes[row];
     for (const { name } of states) {
       const button = add("button");
-      button.className += ` existing-${row} ${className ?? ""}`;
+      button.className += ` existing kind size ${className ?? ""}`;
       button.dataset.state = name;
-      button.disabled = name === "disabled";
+      button.disabled = name.includes("disabled");
     }
 
-    const own = states.map(({ selector }, column) => {
-      const unchanged = column === 0 ? [] : declarations(drawings[0]);
-      const changed = declarations(drawings[column]).filter((it) => !unchanged.includes(it));
-      return `.existing-${row}${selector} { ${changed.join(";")} }`;
-    });
+    const selector = isStrong ? ".existing.kind.size" : ".existing";
+    const isBorderless = isStrong && drawings[0].includes("border-width: 0px");
+    const own = `${selector} { ${drawings[0]} ${isBorderless ? "border: none" : ""} }
+      ${selector}:hover:where(:enabled) { ${changes(drawings, 1)} }
+      ${selector}:focus-visible { ${changes(drawings, 2)} }
+      ${selector}:disabled { ${changes(drawings, 3)} }`;
 
-    // Every variant's CSS has the same class, so each is kept to its own row's cells.
+    // Every variant has the same classes, so its CSS is kept to its own row's cells.
     for (const cell of all("#bench > div").slice(-states.length)) cell.dataset.row = row;
-    return `@scope ([data-row="${row}"]) { ${own.join("\n")}\n${css} }`;
+    return `@scope ([data-row="${row}"]) { ${isStrong ? css + own : own + css} }`;
   });
 
   const sheet = new CSSStyleSheet();
@@ -99,18 +114,21 @@ function setOut(states, wanted, variants, codes) {
 
 // Compares each button with the sample, both by its pixels and by every style that Chromium has
 // computed, since an override that can't be seen has to match too.
-async function findMismatches(states, titles, png) {
+async function findMismatches(states, sheetName, titles, png) {
   const cells = await cellsOf(png);
   const elements = all("#bench .specimen");
   const computed = elements.map((element) => getComputedStyle(element));
   const names = [...computed[0]].filter((name) => !name.startsWith("--"));
   const wanted = states.map((_, at) => names.map((name) => computed[at].getPropertyValue(name)));
+  const isBorderless = sheetName === "strong" && computed[0].borderTopWidth === "0px";
   return elements.flatMap((_, at) => {
     const [row, column] = [Math.floor(at / states.length), at % states.length];
     const state = states[column].name;
     const wrong = names.filter((name, index) => {
       // The ring's properties are only the sample's while it's focused.
-      if (/^outline-(color|offset)$/.test(name) && state !== "focused") return false;
+      if (/^outline-(color|offset)$/.test(name) && !state.includes("focused")) return false;
+      // Where neither has a border, `border: none` leaves it with no style or color to compare.
+      if (/^border-.*-(style|color)$/.test(name) && isBorderless) return false;
       return computed[at].getPropertyValue(name) !== wanted[column][index];
     });
     if (!areIdentical(cells[at], cells[column])) wrong.push("pixels");
@@ -119,13 +137,13 @@ async function findMismatches(states, titles, png) {
 }
 
 await withTab(async (tab) => {
-  async function mismatches(titles, ...bench) {
-    await tab.run(setOut, states, ...bench);
+  async function mismatches(titles, sheet, ...bench) {
+    await tab.run(setOut, states, sheet, ...bench);
     await tab.force({
-      '[data-state="hovered"]': ["hover"],
-      '[data-state="focused"]': ["focus", "focus-visible"],
+      '[data-state~="hovered"]': ["hover"],
+      '[data-state~="focused"]': ["focus", "focus-visible"],
     });
-    return tab.run(findMismatches, states, titles, await tab.photographBench());
+    return tab.run(findMismatches, states, sheet, titles, await tab.photographBench());
   }
 
   const [firstLook] = Object.values(samples);
@@ -134,18 +152,27 @@ await withTab(async (tab) => {
   assert.equal(titles.length, 118);
   const variants = await tab.run(readTray, titles);
 
+  // Atlas's first button is given a border and a new hover fill, on each sheet.
+  const found = {};
+  for (const sheet of sheets) {
+    await tab.visit(samples["the most of everything"].replace("gold~lime", "pink~lime"));
+    const { wanted, codes } = await tab.run(readCode, titles.slice(0, 1));
+    found[sheet] = await mismatches(titles, sheet, wanted, variants.slice(0, 1), codes);
+  }
+  assert.deepEqual(found, { plain: [], strong: [] });
+
   for (const [name, look] of Object.entries(samples)) {
     await tab.visit(look);
     const { wanted, codes } = await tab.run(readCode, titles);
     if (look === firstLook) {
       assert.deepEqual(variants.map((it) => it.css), codes.map((it) => it.css));
     }
-    assert.deepEqual({ [name]: await mismatches(titles, wanted, variants, codes) }, { [name]: [] });
+    assert.deepEqual({ [name]: await mismatches(titles, "plain", wanted, variants, codes) }, { [name]: [] });
   }
 
   // The bench can tell: with no overrides, one variant differs from the first design in each state.
   await tab.visit(firstLook);
   const { wanted } = await tab.run(readCode, []);
-  const unadjusted = await mismatches(titles, wanted, variants.slice(0, 1), [{ css: "" }]);
+  const unadjusted = await mismatches(titles, "plain", wanted, variants.slice(0, 1), [{ css: "" }]);
   assert.equal(unadjusted.filter((it) => /padding-left.*pixels$/.test(it)).length, states.length);
 });
