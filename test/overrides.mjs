@@ -1,6 +1,6 @@
 #!/usr/bin/env node
 // Applying the listed overrides reproduces the sample: in Chromium, on a real <button>, for every
-// variant and in each state. The CSS and the class are the ones that the page gives to copy.
+// variant and in every mix of states. The CSS and the class are the ones that the page gives to copy.
 //
 // The components are made up, and have no style sheets. So each is given two that draw it as the
 // tray does, with a rule for each state that has just what changes there.
@@ -34,6 +34,7 @@ const states = [
   { name: "hovered", shows: [1] },
   { name: "focused", shows: [2] },
   { name: "disabled", shows: [3] },
+  { name: "hovered and focused", shows: [1, 2] },
   { name: "hovered and disabled", shows: [3] },
 ];
 
@@ -140,8 +141,9 @@ await withTab(async (tab) => {
   async function mismatches(titles, sheet, ...bench) {
     await tab.run(setOut, states, sheet, ...bench);
     await tab.force({
-      '[data-state~="hovered"]': ["hover"],
-      '[data-state~="focused"]': ["focus", "focus-visible"],
+      '[data-state="hovered"], [data-state="hovered and disabled"]': ["hover"],
+      '[data-state="focused"]': ["focus", "focus-visible"],
+      '[data-state="hovered and focused"]': ["hover", "focus", "focus-visible"],
     });
     return tab.run(findMismatches, states, sheet, titles, await tab.photographBench());
   }
@@ -152,27 +154,22 @@ await withTab(async (tab) => {
   assert.equal(titles.length, 118);
   const variants = await tab.run(readTray, titles);
 
-  // Atlas's first button is given a border and a new hover fill, on each sheet.
-  const found = {};
-  for (const sheet of sheets) {
-    await tab.visit(samples["the most of everything"].replace("gold~lime", "pink~lime"));
-    const { wanted, codes } = await tab.run(readCode, titles.slice(0, 1));
-    found[sheet] = await mismatches(titles, sheet, wanted, variants.slice(0, 1), codes);
-  }
-  assert.deepEqual(found, { plain: [], strong: [] });
-
   for (const [name, look] of Object.entries(samples)) {
     await tab.visit(look);
     const { wanted, codes } = await tab.run(readCode, titles);
     if (look === firstLook) {
       assert.deepEqual(variants.map((it) => it.css), codes.map((it) => it.css));
     }
-    assert.deepEqual({ [name]: await mismatches(titles, "plain", wanted, variants, codes) }, { [name]: [] });
+    for (const sheet of sheets) {
+      const found = await mismatches(titles, sheet, wanted, variants, codes);
+      assert.deepEqual({ name, sheet, found }, { name, sheet, found: [] });
+    }
   }
 
   // The bench can tell: with no overrides, one variant differs from the first design in each state.
   await tab.visit(firstLook);
   const { wanted } = await tab.run(readCode, []);
-  const unadjusted = await mismatches(titles, "plain", wanted, variants.slice(0, 1), [{ css: "" }]);
+  const [first] = variants;
+  const unadjusted = await mismatches(titles, "plain", wanted, [first], [{ css: "" }]);
   assert.equal(unadjusted.filter((it) => /padding-left.*pixels$/.test(it)).length, states.length);
 });

@@ -37,7 +37,7 @@ const drawingAt = (selector) => document.querySelector(selector).style.cssText;
 // Replaces the page with an empty bench. Its backdrop is the color of an artboard's dots, which
 // show through a button that has no fill.
 function openBench({ columns, width, height }) {
-  const model = document.querySelector(".stage .specimen");
+  const model = document.querySelector(":is(.stage, #bench) .specimen");
   const bench = document.createElement("div");
   bench.id = "bench";
   bench.style.cssText = `display: grid; width: max-content; background: #e7e5e4;
