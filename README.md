@@ -74,10 +74,10 @@ and all that's drawn are only tested.
   site/src/catalog/looks.tests, so a change to the catalog has to be made there too. Generated lines
   of components are compared with a model that never merges them.
 - **The overrides' CSS.** test/overrides.mjs has Chromium apply it to a real button, for every variant
-  and six samples, and compares the pixels and computed styles with the sample's in each of the four
-  states. It doesn't try two states at once. The components have no style sheets, so each is given
-  one that comes before the overrides, with one class, a rule for each state, and solid borders and
-  outlines. On a component with stronger selectors, the CSS would need stronger ones too.
+  and six samples, and compares the pixels and computed styles with the sample's in each state, and
+  when it's hovered as well as focused or disabled. The components have no style sheets, so each is
+  given two: a plain one before the overrides, and one after them with stronger selectors and
+  `border: none`. Both keep their own hover fill off a disabled button, and neither says `!important`.
 - **"Looks the same".** test/lookalikes.mjs draws the catalog and 180 small changes to six of its
   buttons. It expects the page to call one of those like a catalog button just when their pixels are
   equal, apart from the smoothing along a corner's curve. Some samples that it doesn't try are told
@@ -101,6 +101,8 @@ and all that's drawn are only tested.
 - **Within a fold,** supported variants come first, then those with fewer overrides, then the more used.
 - **A later rule wins,** and a child's rules follow its parent's. A shared value that a child
   redefines also changes the rules that it inherits.
+- **The overrides' CSS is all `!important`,** so that it wins however the component is styled. A new
+  fill comes with the hover fill, which it would otherwise hide, and a new border is written whole.
 - **The sample's hover fill follows its fill** until you pick another, and a new border that has no
   color is given a dark one. The label is only for previews.
 

@@ -1,5 +1,7 @@
 // The code that an engineer would paste: a variant's tag, and the CSS for its overrides.
+import ./look { Look }
 import ./overrides { Override }
+import ./paint
 import ./property { Property, State, Unit, Value }
 import ./variant { Variant }
 
@@ -23,17 +25,39 @@ fn with_unit(amount: Int, unit: Unit) -> Text {
   }
 }
 
-// There's a block for each state that has any overrides.
-pub fn stylesheet(overrides: [Override]) -> Text {
-  State.all.filter_map(state => block(state, overrides)).join("\n\n")
+// There's a block for each state that has any overrides. They're all !important, since nothing is
+// known of how strong the component's own selectors are, or where its style sheet comes.
+pub fn stylesheet(overrides: [Override], sample: Look) -> Text {
+  State.all.filter_map(state => block(state, overrides, sample)).join("\n\n")
 }
 
-fn block(state: State, overrides: [Override]) -> Text? {
-  lines = overrides
-    .filter(override => override.property.state == state)
-    .map(override => "  {override.property.css}: {css_value(override.property, override.to)};\n")
+fn block(state: State, overrides: [Override], sample: Look) -> Text? {
+  lines = Property.all
+    .filter(property => property.state == state)
+    .filter_map(property => declaration(property, overrides, sample))
+    .map(written => "  {written} !important;\n")
   if lines.is_empty() { return none }
   ".{class_name}{state.selector} \{\n{lines.join("")}}"
+}
+
+fn declaration(property: Property, overrides: [Override], sample: Look) -> Text? {
+  value = css_value(property, sample.get(property))
+
+  // A component with no border may say `border: none`, which takes its style and color too.
+  if overrides.any(it => it.property == :border_width and it.from == :number(0)) {
+    if property == :border_width {
+      return "border: {value} solid {paint.written(sample.border_color)}"
+    }
+
+    if property == :border_color { return none }
+  }
+
+  // An important fill would hide the component's hover fill, even one that's already right.
+  is_needed = overrides.any(it => {
+    it.property == property or (it.property == :fill and property == :hover_fill)
+  })
+
+  if is_needed { "{property.css}: {value}" } else { none }
 }
 
 pub fn tag(variant: Variant, label: Str, is_adjusted: Bool) -> Text {

@@ -11,22 +11,36 @@ test "each override is written in its own state's block" {
     grayscale: 40,
   }
 
-  expect stylesheet(overrides.needed(Look {}, sample)) == """
+  expect stylesheet(overrides.needed(Look {}, sample), sample) == """
     .adjusted \{
-      background-color: #ffffff;
-      box-shadow: 3px 3px 0 #111827;
-      letter-spacing: 0.08em;
+      background-color: #ffffff !important;
+      box-shadow: 3px 3px 0 #111827 !important;
+      letter-spacing: 0.08em !important;
     }
 
-    .adjusted:hover \{
-      background-color: #000000;
+    .adjusted:hover:not(:disabled) \{
+      background-color: #000000 !important;
     }
 
     .adjusted:disabled \{
-      filter: grayscale(40%);
+      filter: grayscale(40%) !important;
     }
     """
-  expect stylesheet([]) == ""
+  expect stylesheet([], sample) == ""
+}
+
+test "a new border is written whole, and a new fill comes with the hover fill" {
+  sample = Look { fill: paint.white, border_width: 2 }
+  expect stylesheet(overrides.needed(Look {}, sample), sample) == """
+    .adjusted \{
+      background-color: #ffffff !important;
+      border: 2px solid transparent !important;
+    }
+
+    .adjusted:hover:not(:disabled) \{
+      background-color: transparent !important;
+    }
+    """
 }
 
 test "a tag has only the options that are left to choose" {

@@ -137,7 +137,7 @@ test "the CSS that's written for any variant, read back and applied, gives the s
     // Each sample is tried against a different eighth of the catalog, to keep this quick.
     for index in at % 8..variants.size by 8 {
       var look = copy variants[index].look
-      reading = read(code.stylesheet(overrides.needed(look, sample)))
+      reading = read(code.stylesheet(overrides.needed(look, sample), sample))
       for setting in reading.settings { look.set(setting.property, setting.value) }
       expect look == sample and reading.skipped.is_empty()
     }

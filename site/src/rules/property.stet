@@ -4,7 +4,7 @@ import ./paint
 
 pub table State | label: Str | selector: Str {
   rest          | "At rest"  | ""
-  hovered       | "Hovered"  | ":hover"
+  hovered       | "Hovered"  | ":hover:not(:disabled)"
   focused       | "Focused"  | ":focus-visible"
   disabled      | "Disabled" | ":disabled"
 }

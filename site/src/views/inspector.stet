@@ -140,7 +140,7 @@ view Usage(variant: Variant) {
     />
     if not needed.is_empty() {
       <code_view.Code
-        text={code.stylesheet(needed)}
+        text={code.stylesheet(needed, sample.look)}
         language="css"
         title="CSS"
         line_numbers={false}

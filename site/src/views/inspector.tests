@@ -36,7 +36,7 @@ test "the code has the options and the overrides" {
   )
   expect tab.texts(css(".inspector .overrides li"))
     == ["Side padding 16px → 20px", "Corner radius 999px → 8px"]
-  expect tab.has_text(css(".inspector"), "border-radius: 8px;")
+  expect tab.has_text(css(".inspector"), "border-radius: 8px !important;")
 }
 
 test "a variant can become the sample, and that can be undone" {

@@ -127,7 +127,7 @@ view Needs(variant: Variant) {
       <button
         class="small"
         aria-label="Copy CSS for {variant.title()}"
-        on.click={copy_css(code.stylesheet(needed))}
+        on.click={copy_css(code.stylesheet(needed, sample.look))}
       >
         <Icon name={icons.clipboard}/>"Copy CSS"
       </button>

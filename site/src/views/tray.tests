@@ -25,7 +25,8 @@ test "the tray starts with the top three, and lists what each would need" {
     "Ring width 3px → 2px", "Ring offset 0px → 2px",
   ]
   tab.click("Copy CSS for Button primary medium rounded")
-  expect tab.copied() == ".adjusted \{\n  padding-inline: 20px;\n  border-radius: 8px;\n}"
+  expect tab.copied()
+    == ".adjusted \{\n  padding-inline: 20px !important;\n  border-radius: 8px !important;\n}"
 }
 
 test "each row draws its own state" {
