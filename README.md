@@ -62,7 +62,9 @@ It's also proved that:
   rules come last and its shared values win. That `extend` merges the right ones, the color of a
   hover shade, the list of rules that lost, and that only broken styles are refused are only tested.
 - **Whatever CSS is pasted,** each value that's read from it is within its property's limits. Which
-  element and which state a pasted rule is for is only tested.
+  element and which state a pasted rule is for is only tested, and so is that anything is read at all.
+- **A change or a paste leaves the sample's other properties alone,** apart from the hover fill when
+  it sets the fill, and the border's color when it sets its width.
 
 Those proofs are about calls that return, so they don't rule out a panic. The catalog's styles are
 checked as the page loads, and it panics if one is broken. The size of each difference, links, undo

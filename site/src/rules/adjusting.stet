@@ -10,6 +10,9 @@ pub fn hover_follows_fill(look: Look) -> Bool { look.hover_fill == paint.hover_s
 
 pub fn adjusted(look: Look, property: Property, value: Value) -> Look {
   claim if property.accepts(value) { result.get(property) == value }
+  claim every other: Property {
+    other == property or may_follow(other, property) or result.get(other) == look.get(other)
+  }
 
   var next = look
   next.set(property, value)
@@ -26,7 +29,17 @@ pub fn adjusted(look: Look, property: Property, value: Value) -> Look {
   next
 }
 
+spec fn may_follow(follower: Property, changed: Property) -> Bool {
+  (follower, changed) is (:hover_fill, :fill) | (:border_color, :border_width)
+}
+
 pub fn with_settings(look: Look, settings: [Setting]) -> Look {
+  // The sample keeps whatever the CSS doesn't mention.
+  claim every other: Property {
+    result.get(other) == look.get(other)
+      or any it in settings { other == it.property or may_follow(other, it.property) }
+  }
+
   var next = look
   for setting in settings { next = adjusted(next, setting.property, setting.value) }
   next

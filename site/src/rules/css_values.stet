@@ -61,9 +61,9 @@ fn named_typeface(font: Str) -> Keyword? {
 }
 
 table generic_family(font: Str) -> Keyword? {
-  "system-ui" => :sans
+  "system-ui"                     => :sans
   "sans-serif" or "ui-sans-serif" => :sans
-  "serif" or "ui-serif"         => :serif
-  "monospace" or "ui-monospace" => :mono
-  else                          => none
+  "serif" or "ui-serif"           => :serif
+  "monospace" or "ui-monospace"   => :mono
+  else                            => none
 }
