@@ -14,12 +14,24 @@ Chromium.
     stet prove            # proves the claims
     stet release          # writes the site to site/dist
 
-## An open question
+## Open questions
 
-Should a state's rule with a shorter selector push out the button's own? Pasting `.hero .cta` with
-`.cta:hover` leaves out and lists all of `.hero .cta`, so there a hovered rule does change the sample
-at rest. By their counts, that pair is just like `.btn svg` with `.btn:hover`, where the longer one
-must be left out. So the page follows the count in both.
+1. **Should a state's rule with a shorter selector push out the button's own?** Pasting `.hero .cta`
+   with `.cta:hover` leaves out and lists all of `.hero .cta`, so there a hovered rule does change the
+   sample at rest. By their counts, that pair is just like `.btn svg` with `.btn:hover`, where the
+   longer one must be left out. So the page follows the count in both.
+2. **Should a more specific pasted selector win?** The later rule does, and nothing is listed. So
+   `body { background: #eee }` after `.btn` turns the sample gray, as does a gray `.btn` after
+   `.btn.primary`. Going by specificity would mend those, but `.btn.active` would then always beat
+   `.btn`.
+3. **Should a pasted list set each of its states?** It sets one, so `.btn, .btn:hover` gives only the
+   hover fill, and the fill at rest isn't listed as left out. Reading each member would mend that, but
+   `.btn:hover, .btn.active` would then change the sample at rest.
+4. **Should a difference that can hardly be seen cost less?** A border's width costs 3 points a pixel
+   whatever its color, so 4px of #2563ec on #2563eb is "a relative", 12 points off. A weight that the
+   font lacks, and the lettering of a label that can't be seen, cost their full points too.
+5. **Should each set of overrides have its own class?** They're all `.adjusted`, so two that are
+   copied into one app clash until one is renamed.
 
 ## Using it
 
@@ -103,10 +115,13 @@ and all that's drawn are only tested.
 - **Within a fold,** supported variants come first, then those with fewer overrides, then the more used.
 - **A later rule wins,** and a child's rules follow its parent's. A shared value that a child
   redefines also changes the rules that it inherits.
-- **The overrides' CSS is all `!important`,** so that it wins however the component is styled. A new
-  fill comes with the hover fill, which it would otherwise hide, and a new border is written whole.
+- **The overrides' CSS is all `!important`,** so that it beats any of the component's rules that
+  aren't. A new fill comes with the hover fill, which it would otherwise hide, and a new border is
+  written whole.
 - **The sample's hover fill follows its fill** until you pick another, and a new border that has no
   color is given a dark one. The label is only for previews.
+- **Undo takes back one entry or press,** or all of a run of drags on one control. The paste dialog
+  keeps its text until that's used or canceled. Neither outlasts a reload.
 
 ## Pasted CSS
 

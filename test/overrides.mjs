@@ -1,6 +1,6 @@
 #!/usr/bin/env node
 // Applying the listed overrides reproduces the sample: in Chromium, on a real <button>, for every
-// variant and in every mix of states. The CSS and the class are the ones that the page gives to copy.
+// variant and in every mix of states. The CSS and the class are those that the page gives to copy.
 //
 // The components are made up, and have no style sheets. So each is given two that draw it as the
 // tray does, with a rule for each state that has just what changes there.
