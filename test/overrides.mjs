@@ -1,6 +1,7 @@
 #!/usr/bin/env node
 // Applying the listed overrides reproduces the sample: in Chromium, on a real <button>, for every
-// variant and in every mix of states. The CSS and the class are those that the page gives to copy.
+// variant and in every mix of states. The CSS and the class are those that the page gives to copy,
+// and all that was copied, for every variant and sample, shares one sheet as it would in an app.
 //
 // The components are made up, and have no style sheets. So each is given two that draw it as the
 // tray does, with a rule for each state that has just what changes there.
@@ -10,6 +11,8 @@ import { withTab } from "./support/chromium.mjs";
 const samples = {
   "the first design":
     "#2563eb~white~40~20~8~0~transparent~flat~sans~14~600~0~as_written~#2055ca~#2563eb~2~2~50~0",
+  "the toolbar's design":
+    "white~#111827~30~12~4~1~#d1d5db~flat~sans~13~500~0~as_written~#f0f0f0~#2563eb~2~2~50~0",
   // Each of the next two is DialogAction danger normal, or nearly. The second's hover fill needs no
   // override there, so the fill's mustn't reach it.
   "a button that exists":
@@ -25,7 +28,8 @@ const samples = {
 };
 
 // A plain sheet has one class, and comes before the overrides. A strong one comes after them, has a
-// class for each option, and says `border: none` where there's no border.
+// class for each option, and says `border: none` where there's no border. With a strong one, the
+// overrides are also in the opposite order.
 const sheets = ["plain", "strong"];
 
 // The first four are the tray's rows. `shows` has the rows whose changes a state should have.
@@ -74,7 +78,7 @@ async function readCode(titles) {
 }
 
 // The sample is the first row, with a column for each state, and each variant has a row below it.
-function setOut(states, sheetName, wanted, variants, codes) {
+function setOut(states, sheetName, wanted, variants, codes, allCopied) {
   const declarations = (drawing) => drawing.split(";").map((it) => it.trim());
   function changes(drawings, row) {
     const unchanged = declarations(drawings[0]);
@@ -88,7 +92,7 @@ function setOut(states, sheetName, wanted, variants, codes) {
 
   const isStrong = sheetName === "strong";
   const rules = variants.map(({ drawings }, row) => {
-    const { className, css } = codes[row];
+    const { className } = codes[row];
     for (const { name } of states) {
       const button = add("button");
       button.className += ` existing kind size ${className ?? ""}`;
@@ -103,13 +107,14 @@ function setOut(states, sheetName, wanted, variants, codes) {
       ${selector}:focus-visible { ${changes(drawings, 2)} }
       ${selector}:disabled { ${changes(drawings, 3)} }`;
 
-    // Every variant has the same classes, so its CSS is kept to its own row's cells.
+    // Every component has the same classes, so its own CSS is kept to its row's cells.
     for (const cell of all("#bench > div").slice(-states.length)) cell.dataset.row = row;
-    return `@scope ([data-row="${row}"]) { ${isStrong ? css + own : own + css} }`;
+    return `@scope ([data-row="${row}"]) { ${own} }`;
   });
 
+  const inOrder = isStrong ? [...allCopied.toReversed(), ...rules] : [...rules, ...allCopied];
   const sheet = new CSSStyleSheet();
-  sheet.replaceSync(`:where(#bench button) { all: unset } ${rules.join("\n")}`);
+  sheet.replaceSync(`:where(#bench button) { all: unset } ${inOrder.join("\n")}`);
   document.adoptedStyleSheets = [sheet];
 }
 
@@ -154,22 +159,25 @@ await withTab(async (tab) => {
   assert.equal(titles.length, 118);
   const variants = await tab.run(readTray, titles);
 
+  const visits = [];
   for (const [name, look] of Object.entries(samples)) {
     await tab.visit(look);
-    const { wanted, codes } = await tab.run(readCode, titles);
-    if (look === firstLook) {
-      assert.deepEqual(variants.map((it) => it.css), codes.map((it) => it.css));
-    }
+    visits.push({ name, look, ...(await tab.run(readCode, titles)) });
+  }
+  assert.deepEqual(variants.map((it) => it.css), visits[0].codes.map((it) => it.css));
+  const allCopied = visits.flatMap(({ codes }) => codes.map((it) => it.css));
+
+  for (const { name, look, wanted, codes } of visits) {
+    await tab.visit(look);
     for (const sheet of sheets) {
-      const found = await mismatches(titles, sheet, wanted, variants, codes);
+      const found = await mismatches(titles, sheet, wanted, variants, codes, allCopied);
       assert.deepEqual({ name, sheet, found }, { name, sheet, found: [] });
     }
   }
 
-  // The bench can tell: with no overrides, one variant differs from the first design in each state.
+  // The bench can tell: with no class, one variant differs from the first design in each state.
   await tab.visit(firstLook);
-  const { wanted } = await tab.run(readCode, []);
   const [first] = variants;
-  const unadjusted = await mismatches(titles, "plain", wanted, [first], [{ css: "" }]);
+  const unadjusted = await mismatches(titles, "plain", visits[0].wanted, [first], [{}], allCopied);
   assert.equal(unadjusted.filter((it) => /padding-left.*pixels$/.test(it)).length, states.length);
 });

@@ -1,4 +1,6 @@
 import ../catalog/atlas
+import ../catalog/catalog
+import ../catalog/designs { Design }
 import ./look { Look }
 import ./paint
 
@@ -47,4 +49,20 @@ test "a tag has only the options that are left to choose" {
   chip = variant.all_of(atlas.chip)[0]
   expect tag(chip, "A < B", true) == "<Chip state=\"idle\" class=\"adjusted\">\n  A &lt; B\n</Chip>"
   expect tag(chip, "Go", false) == "<Chip state=\"idle\">\n  Go\n</Chip>"
+}
+
+test "two sets of overrides have the same class just when they have the same CSS" {
+  variants = catalog.variants()
+  samples: List<Look> = Design.all.map(design => design.look()) + variants.map(it => it.look)
+  var rules_by_class = Map<Text, Text>(), class_by_rules = Map<Text, Text>()
+  for sample in samples {
+    for variant in variants {
+      if variant.look == sample { continue }
+      sheet = stylesheet(overrides.needed(variant.look, sample), sample)
+      class = sheet.cut(' ').0.cut(':').0
+      rules = sheet.replace(class, "&")
+      expect rules_by_class.get_or_insert(class, rules) == rules
+      expect class_by_rules.get_or_insert(rules, class) == class
+    }
+  }
 }
