@@ -30,8 +30,6 @@ Chromium.
 4. **Should a difference that can hardly be seen cost less?** A border's width costs 3 points a pixel
    whatever its color, so 4px of #2563ec on #2563eb is "a relative", 12 points off. A weight that the
    font lacks, and the lettering of a label that can't be seen, cost their full points too.
-5. **Should each set of overrides have its own class?** They're all `.adjusted`, so two that are
-   copied into one app clash until one is renamed.
 
 ## Using it
 
@@ -50,7 +48,7 @@ use and the pins, so you can reload it or share it. It follows a change after 30
 | Rule | Proved | Only tested |
 |-|-|-|
 | Only combinations that a component permits are offered. | Every `Variant` has one allowed value for each option, and breaks none of its component's bans. The catalog has a variant for every such combination. A child has its parent's bans and its own, and loses no option. | That none is found twice, that the families' options and bans are read as they're written, and that the page offers nothing but Variants, even from a link. |
-| Applying the listed overrides reproduces the sample exactly. | For any look and any sample, applying them gives the sample in all 19 properties, and each one changes something. | That the CSS written for them does the same in a browser, and that the page lists and draws them. |
+| Applying the listed overrides reproduces the sample exactly. | For any look and any sample, applying them gives the sample in all 19 properties, and each one changes something. | That the CSS written for them does the same in a browser, even beside other buttons' overrides, and that the page lists and draws them. |
 | A retired component never ranks above a supported one with the same appearance. | Two such variants are in the same fold, with the supported one first. A retired one is never recommended. | That the same appearance means the same pixels, and that the cards, the tray and the details keep this order. |
 
 It's also proved that:
@@ -88,10 +86,11 @@ and all that's drawn are only tested.
   site/src/catalog/looks.tests, so a change to the catalog has to be made there too. Generated lines
   of components are compared with a model that never merges them.
 - **The overrides' CSS.** test/overrides.mjs has Chromium apply it to a real button, for every variant
-  and six samples, and compares the pixels and computed styles with the sample's in each state, and
-  when it's hovered as well as focused or disabled. The components have no style sheets, so each is
-  given two: a plain one before the overrides, and one after them with stronger selectors and
-  `border: none`. Both keep their own hover fill off a disabled button, and neither says `!important`.
+  and seven samples, and compares the pixels and computed styles with the sample's in each state, and
+  when it's hovered as well as focused or disabled. All of those overrides share one sheet, in both
+  orders. The components have no style sheets, so each is given two: a plain one before the
+  overrides, and one after them with stronger selectors and `border: none`. Both keep their own hover
+  fill off a disabled button, and neither says `!important`.
 - **"Looks the same".** test/lookalikes.mjs draws the catalog and 180 small changes to six of its
   buttons. It expects the page to call one of those like a catalog button just when their pixels are
   equal, apart from the smoothing along a corner's curve. Some samples that it doesn't try are told
@@ -118,6 +117,10 @@ and all that's drawn are only tested.
 - **The overrides' CSS is all `!important`,** so that it beats any of the component's rules that
   aren't. A new fill comes with the hover fill, which it would otherwise hide, and a new border is
   written whole.
+- **Each set of overrides has its own class,** so several can share one app. It's `adjusted-` and the
+  first ten hex digits of the SHA-256 of their CSS, with `&` for the class. So the same CSS has the
+  same class on any visit, whatever the label or the component. Two different sets share one with a
+  chance of 1 in 2^40, or about one in a trillion. A button that needs no overrides has no class.
 - **The sample's hover fill follows its fill** until you pick another, and a new border that has no
   color is given a dark one. The label is only for previews.
 - **Undo takes back one entry or press,** or all of a run of drags on one control. The paste dialog

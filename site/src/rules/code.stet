@@ -1,11 +1,14 @@
 // The code that an engineer would paste: a variant's tag, and the CSS for its overrides.
+import codec
+import sha256
 import ./look { Look }
 import ./overrides { Override }
 import ./paint
 import ./property { Property, State, Unit, Value }
 import ./variant { Variant }
 
-const class_name = "adjusted"
+// That's ten hex digits, so two different sets of overrides share a class one time in 2^40.
+const class_code_bytes = 5
 
 pub fn css_value(property: Property, value: Value) -> Text {
   match (value, property.kind) {
@@ -28,16 +31,27 @@ fn with_unit(amount: Int, unit: Unit) -> Text {
 // There's a block for each state that has any overrides. They're all !important, since nothing is
 // known of how strong the component's own selectors are, or where its style sheet comes.
 pub fn stylesheet(overrides: [Override], sample: Look) -> Text {
-  State.all.filter_map(state => block(state, overrides, sample)).join("\n\n")
+  blocks(".{class_name(overrides, sample)}", overrides, sample)
 }
 
-fn block(state: State, overrides: [Override], sample: Look) -> Text? {
+// It's named after the CSS alone, so overrides that are copied into one app at any time only share
+// a class if they do the same thing.
+fn class_name(overrides: [Override], sample: Look) -> Text {
+  digest = sha256.sha256(blocks("&", overrides, sample))
+  "adjusted-{codec.hex(digest[..class_code_bytes])}"
+}
+
+fn blocks(selector: Str, overrides: [Override], sample: Look) -> Text {
+  State.all.filter_map(state => block(selector, state, overrides, sample)).join("\n\n")
+}
+
+fn block(selector: Str, state: State, overrides: [Override], sample: Look) -> Text? {
   lines = Property.all
     .filter(property => property.state == state)
     .filter_map(property => declaration(property, overrides, sample))
     .map(written => "  {written} !important;\n")
   if lines.is_empty() { return none }
-  ".{class_name}{state.selector} \{\n{lines.join("")}}"
+  "{selector}{state.selector} \{\n{lines.join("")}}"
 }
 
 fn declaration(property: Property, overrides: [Override], sample: Look) -> Text? {
@@ -60,10 +74,11 @@ fn declaration(property: Property, overrides: [Override], sample: Look) -> Text?
   if is_needed { "{property.css}: {value}" } else { none }
 }
 
-pub fn tag(variant: Variant, label: Str, is_adjusted: Bool) -> Text {
+pub fn tag(variant: Variant, label: Str, sample: Look) -> Text {
   name = variant.component.name
   choices = variant.open_choices().map(choice => " {choice.option}=\"{choice.value}\"").join("")
-  class = if is_adjusted { " class=\"{class_name}\"" } else { "" }
+  needed = overrides.needed(variant.look, sample)
+  class = if needed.is_empty() { "" } else { " class=\"{class_name(needed, sample)}\"" }
   "<{name}{choices}{class}>\n  {escaped(label)}\n</{name}>"
 }
 

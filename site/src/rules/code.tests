@@ -14,17 +14,17 @@ test "each override is written in its own state's block" {
   }
 
   expect stylesheet(overrides.needed(Look {}, sample), sample) == """
-    .adjusted \{
+    .adjusted-ffb287aaf6 \{
       background-color: #ffffff !important;
       box-shadow: 3px 3px 0 #111827 !important;
       letter-spacing: 0.08em !important;
     }
 
-    .adjusted:hover:not(:disabled) \{
+    .adjusted-ffb287aaf6:hover:not(:disabled) \{
       background-color: #000000 !important;
     }
 
-    .adjusted:disabled \{
+    .adjusted-ffb287aaf6:disabled \{
       filter: grayscale(40%) !important;
     }
     """
@@ -34,12 +34,12 @@ test "each override is written in its own state's block" {
 test "a new border is written whole, and a new fill comes with the hover fill" {
   sample = Look { fill: paint.white, border_width: 2 }
   expect stylesheet(overrides.needed(Look {}, sample), sample) == """
-    .adjusted \{
+    .adjusted-22a715219b \{
       background-color: #ffffff !important;
       border: 2px solid transparent !important;
     }
 
-    .adjusted:hover:not(:disabled) \{
+    .adjusted-22a715219b:hover:not(:disabled) \{
       background-color: transparent !important;
     }
     """
@@ -47,8 +47,9 @@ test "a new border is written whole, and a new fill comes with the hover fill" {
 
 test "a tag has only the options that are left to choose" {
   chip = variant.all_of(atlas.chip)[0]
-  expect tag(chip, "A < B", true) == "<Chip state=\"idle\" class=\"adjusted\">\n  A &lt; B\n</Chip>"
-  expect tag(chip, "Go", false) == "<Chip state=\"idle\">\n  Go\n</Chip>"
+  expect tag(chip, "A < B", Look { ..chip.look, height: 64 })
+    == "<Chip state=\"idle\" class=\"adjusted-a173168dcd\">\n  A &lt; B\n</Chip>"
+  expect tag(chip, "Go", chip.look) == "<Chip state=\"idle\">\n  Go\n</Chip>"
 }
 
 test "two sets of overrides have the same class just when they have the same CSS" {

@@ -132,7 +132,7 @@ view Usage(variant: Variant) {
     }
     <div class="needed"><OverrideList overrides={needed}/></div>
     <code_view.Code
-      text={code.tag(variant, sample.label, not needed.is_empty())}
+      text={code.tag(variant, sample.label, sample.look)}
       language="html"
       title="Markup"
       line_numbers={false}

@@ -32,7 +32,7 @@ test "the code has the options and the overrides" {
   tab = inspecting("Button primary medium pill")
   expect tab.has_text(
     css(".inspector"),
-    `<Button variant="primary" size="medium" shape="pill" class="adjusted">`,
+    `<Button variant="primary" size="medium" shape="pill" class="adjusted-c75b0052d8">`,
   )
   expect tab.texts(css(".inspector .overrides li"))
     == ["Side padding 16px → 20px", "Corner radius 999px → 8px"]

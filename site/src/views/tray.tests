@@ -26,7 +26,7 @@ test "the tray starts with the top three, and lists what each would need" {
   ]
   tab.click("Copy CSS for Button primary medium rounded")
   expect tab.copied()
-    == ".adjusted \{\n  padding-inline: 20px !important;\n  border-radius: 8px !important;\n}"
+    == ".adjusted-c75b0052d8 \{\n  padding-inline: 20px !important;\n  border-radius: 8px !important;\n}"
 }
 
 test "each row draws its own state" {
