@@ -61,6 +61,19 @@ test "a list is read as its shortest members are" {
   expect spelled(`.btn svg, .btn:hover { background: red }`) == "hover_fill:#ff0000"
 }
 
+test "a declaration is left out only if none of its list's states can take it" {
+  css = `.btn:hover, .btn:focus { background: #1d4ed8; outline: 3px solid #111827; color: black }`
+  expect spelled(css) == "hover_fill:#1d4ed8 ring_color:#111827 ring_width:3"
+  expect read(css).skipped == ["color: black"]
+}
+
+test spelled {
+  `.btn, .btn:visited { background: red }`      => "fill:#ff0000"
+  `.btn { &, &:hover { background: red } }`     => "fill:#ff0000 hover_fill:#ff0000"
+  `.btn:hover, .btn.active { background: red }` => "hover_fill:#ff0000"
+  `.btn, .btn-link:hover { background: red }`   => "hover_fill:#ff0000"
+}
+
 test "a shorter selector counts, even if nothing is read from it" {
   shorter = each(
     "cursor: pointer;",

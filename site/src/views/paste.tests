@@ -79,6 +79,25 @@ test "a rule for focus by the mouse doesn't take away the keyboard's ring" {
   expect tab.value("Ring width") == "3" and tab.value("Ring color") == "#2563eb"
 }
 
+test "a list of a button and its states gives the button at rest too" {
+  tab = pasting(
+    `.btn, .btn:hover, .btn:focus { background: #dc2626; color: white; padding: 0 16px; `
+      + `border-radius: 6px }`
+  )
+  expect tab.texts(css(".settings li")) == [
+    "Fill #dc2626", "Text color #ffffff", "Side padding 16px", "Corner radius 6px",
+    "Hover fill #dc2626",
+  ]
+  expect tab.count(css(".paste .warning")) == 0
+  tab.click("Use it")
+  expect tab.texts(css(".verdict h2")) == ["You already have this button."]
+  expect tab.texts(css(".advice"))
+    == ["Use Atlas's Button danger medium rounded. It matches exactly with 2 overrides."]
+  tab.click("Button danger medium rounded")
+  expect tab.texts(css(".inspector .overrides li > span:first-child"))
+    == ["Hover fill", "Ring color"]
+}
+
 test "pasted CSS can be used without a mouse" {
   tab = pasting("height: 44px")
   tab.press("tab")
