@@ -24,10 +24,7 @@ Chromium.
    `body { background: #eee }` after `.btn` turns the sample gray, as does a gray `.btn` after
    `.btn.primary`. Going by specificity would mend those, but `.btn.active` would then always beat
    `.btn`.
-3. **Should a pasted list set each of its states?** It sets one, so `.btn, .btn:hover` gives only the
-   hover fill, and the fill at rest isn't listed as left out. Reading each member would mend that, but
-   `.btn:hover, .btn.active` would then change the sample at rest.
-4. **Should a difference that can hardly be seen cost less?** A border's width costs 3 points a pixel
+3. **Should a difference that can hardly be seen cost less?** A border's width costs 3 points a pixel
    whatever its color, so 4px of #2563ec on #2563eb is "a relative", 12 points off. A weight that the
    font lacks, and the lettering of a label that can't be seen, cost their full points too.
 
@@ -159,8 +156,16 @@ asks for any other pseudo-class, such as `:active` or `:has(…)`. `:enabled`, `
 and `:not(.primary)` only leave out a rule that names no state. What's inside `:not(…)` never puts a
 rule in the state that it names, so `.btn:not(:hover)` is at rest.
 
-A list has one state, which its shortest members give, so `.btn, .btn.disabled` is disabled, and
-`.btn:hover, .btn:active` is hovered.
+**A list can set several states,** since each of its shortest members is read by itself. A
+declaration is left out only if none of those states can take it.
+
+There's one exception. When some of those members aren't at rest, one that's at rest only counts if
+one of them is that very member with more parts added, in any order. So `.btn` counts beside
+`.btn:hover`, `.btn:visited` or `.btn.disabled`, but not beside `.btn-link:hover` or `.btn--disabled`,
+which are other classes, and `.btn.active` doesn't count beside `.btn:hover`. A rule that's nested in
+such a list can still give that member a state, as `&:focus` does.
+
+A list inside `:is(…)` or `:where(…)` has just one state, the first of the three above that it names.
 
 ## The code
 

@@ -2,7 +2,7 @@
 import html/css_syntax
 import ./css_selector { Selector }
 import ./css_values
-import ./property { Property, Value }
+import ./property { Property, State, Value }
 
 const punctuation = ascii_set(`{};`)
 
@@ -66,7 +66,7 @@ fn Sheet.open_block(edit self, heading: Str, parent: Block?) -> Block {
   // An at-rule names no element, and nor does a step of an animation, such as `from`.
   if heading.starts_with("@") or parent?.is_animation == true {
     return Block {
-      selector: Selector { ..outer, conditions: [:unshown] },
+      selector: Selector { ..outer, members: [[:unshown]] },
       is_animation: heading.lower_ascii().contains("keyframes"),
     }
   }
@@ -88,8 +88,13 @@ fn split_importance(text: Str) -> (Text, Bool) {
   if after?.trim() == "important" { (before, true) } else { (text, false) }
 }
 
+// It's none if none of the selector's states can take the declaration.
 fn settings_of(selector: Selector, text: Str) -> List<Setting>? {
-  state = try selector.state()
+  taken = selector.states().filter_map(state => settings_in(state, text))
+  if taken.is_empty() { none } else { taken.flat_map(it => it) }
+}
+
+fn settings_in(state: State, text: Str) -> List<Setting>? {
   (name, some(written)) = text.cut(':') else return none
   var settings = List<Setting>()
   for (longhand, part) in try longhands(name.trim(), written.trim()) {

@@ -17,32 +17,68 @@ test counted {
   `[href="a&b"]`, 1                 => 2
 }
 
-fn state(selector: Str) -> State? { read(selector, Selector {}).state() }
+fn states(selector: Str) -> List<State> { read(selector, Selector {}).states() }
 
-test state {
-  ".btn &--disabled"                   => some(:disabled)
-  ".btn:is(.disabled, .off)"           => some(:disabled)
-  ".btn:where(:not(:disabled)):hover"  => some(:hovered)
-  ".btn:not(:is(.a, :disabled)):hover" => some(:hovered)
-  ".btn:hover:not(:focus-visible)"     => some(:hovered)
-  ".btn:not(:disabled):active"         => none
-  ".btn:not(:enabled)"                 => none
-  ".btn:not(:not(:hover))"             => none
-  ".btn:not(.primary)"                 => none
-  ".btn:not("                          => none
-  ".btn:is(:hover, :active)"           => some(:hovered)
-  ".btn:enabled:hover"                 => some(:hovered)
-  ".btn:hover, .btn.active"            => some(:hovered)
-  ".btn:hover:active, .btn.active"     => none
-  ":where(.btn svg)"                   => none
-  ".bouton-été"                        => some(:rest)
+test states {
+  ".btn &--disabled"                     => [:disabled]
+  ".btn:is(.disabled, .off)"             => [:disabled]
+  ".btn:where(:not(:disabled)):hover"    => [:hovered]
+  ".btn:not(:is(.a, :disabled)):hover"   => [:hovered]
+  ".btn:hover:not(:focus-visible)"       => [:hovered]
+  ".btn:not(:disabled):active"           => []
+  ".btn:not(:enabled)"                   => []
+  ".btn:not(:not(:hover))"               => []
+  ".btn:not(.primary)"                   => []
+  ".btn:not("                            => []
+  ".btn:is(:hover, :active)"             => [:hovered]
+  ".btn:enabled:hover"                   => [:hovered]
+  ".btn:hover, .btn.active"              => [:hovered]
+  ".btn:hover:active, .btn.active"       => []
+  ":where(.btn svg)"                     => []
+  ".bouton-été"                          => [:rest]
+  ""                                     => [:rest]
+  ".btn, .btn.disabled"                  => [:rest, :disabled]
+  ".btn, .btn--disabled"                 => [:disabled]
+  ".btn, a.btn:hover"                    => [:rest, :hovered]
+  ".é, .é:hover"                         => [:rest, :hovered]
+  "été, été:hover"                       => [:rest, :hovered]
+  `[type="submit"], [type=submit]:focus` => [:rest, :focused]
+  ".hero .cta, .hero:hover .cta"         => [:rest, :hovered]
+  ".hero .cta, .hero > .cta:hover"       => [:hovered]
+  ".hero .cta, .cta .hero:hover"         => [:hovered]
+  ".btn:is(:hover, :focus)"              => [:hovered]
+  ":where(.btn, .btn:hover)"             => [:hovered]
+  ".btn, .btn:is(:hover, :focus)"        => [:rest, :hovered]
+}
+
+fn nested_states(outer: Str, inner: Str) -> List<State> {
+  read(inner, read(outer, Selector {})).states()
+}
+
+test nested_states {
+  ".btn, .btn:hover", "&.wide"         => [:rest, :hovered]
+  ".btn, .btn:hover", "&:focus"        => [:hovered, :focused]
+  ".btn:focus", "&.wide, &:hover"      => [:hovered, :focused]
+  ".btn.active, .btn:hover", "&"       => [:hovered]
+  ".btn.active, .btn:hover", "&:focus" => [:hovered, :focused]
+  ".btn", "&, &--disabled"             => [:disabled]
+  ".hero", "> .cta, & > .cta:hover"    => [:rest, :hovered]
+}
+
+test "lists that are nested deeply don't multiply" {
+  var selector = Selector {}
+  for _ in 0..100 {
+    selector = read("&, &:hover, &:focus, &:disabled, &:active", selector)
+  }
+
+  expect selector.states() == State.all and selector.members.size == 16
 }
 
 test "a selector that's nested absurdly deep is left out" {
-  expect state(":is(".repeat(5000) + ":hover") is none
+  expect states(":is(".repeat(5000) + ":hover").is_empty()
 }
 
 test "no jumble of a selector's pieces makes it panic" (picks: List<u8>) {
   scraps = `:|.|&|[|]|(|)|,| |"|\|é|:is(|:not(|hover|disabled`.split('|').list()
-  _ = state(picks.map(pick => scraps[Int(pick) % scraps.size]).join(""))
+  _ = states(picks.map(pick => scraps[Int(pick) % scraps.size]).join(""))
 }
