@@ -98,6 +98,44 @@ test "a list of a button and its states gives the button at rest too" {
     == ["Hover fill", "Ring color"]
 }
 
+test "a value that loses to another is listed as overruled" {
+  tab = pasting(base + ` body { background: #eee; color: #fff; margin: 0 }`)
+  expect tab.texts(css(".paste .warning"))
+    == ["Overruled: background: #2563eb", "Left out: margin: 0"]
+  tab.click("Use it")
+  expect tab.value("Fill") == "#eeeeee"
+}
+
+test "the overruled line has each loser once, as written and in order, or else isn't there" {
+  (pasted, settings, lines) = each<(Str, List<Text>, List<Text>)>(
+    (
+      "background: red !important; background: blue",
+      ["Fill #ff0000"],
+      ["Overruled: background: blue"],
+    ),
+    ("height: 30px; height: 44px; height: 30px", ["Height 30px"], ["Overruled: height: 44px"]),
+    (
+      "border: 1px solid red; border-color: blue",
+      ["Border width 1px", "Border color #0000ff"],
+      ["Overruled: border: 1px solid red"],
+    ),
+    (
+      `.btn, .btn:hover { background: red } .btn:hover { background: blue }`,
+      ["Fill #ff0000", "Hover fill #0000ff"],
+      ["Overruled: background: red"],
+    ),
+    (
+      "HEIGHT:44PX; color: Red !important; color: blue !important; height: 30px",
+      ["Text color #0000ff", "Height 30px"],
+      ["Overruled: HEIGHT:44PX; color: Red !important"],
+    ),
+    ("height: 32px; height: 2rem", ["Height 32px"], []),
+  )
+  tab = pasting(pasted)
+  expect tab.texts(css(".settings li")) == settings
+  expect tab.texts(css(".paste .warning")) == lines
+}
+
 test "pasted CSS can be used without a mouse" {
   tab = pasting("height: 44px")
   tab.press("tab")
