@@ -40,6 +40,13 @@ pub fn with_settings(look: Look, settings: [Setting]) -> Look {
       or any it in settings { other == it.property or may_follow(other, it.property) }
   }
 
+  // Every value that was read ends up in the sample, even one that would follow another.
+  claim if css_reader.are_in_order(settings) {
+    every it in settings {
+      if it.property.accepts(it.value) { result.get(it.property) == it.value }
+    }
+  }
+
   var next = look
   for setting in settings { next = adjusted(next, setting.property, setting.value) }
   next

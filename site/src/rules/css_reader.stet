@@ -8,9 +8,13 @@ const punctuation = ascii_set(`{};`)
 
 pub data Setting { property: Property, value: Value }
 
-// The settings are in the order of the properties, with at most one for each. `skipped` has the
-// declarations that couldn't be used, as they were written.
-pub data Reading { settings: List<Setting>, skipped: List<Text> }
+// `skipped` has the declarations that couldn't be used, and `overruled` those with a value that
+// lost to another. Both are as they were written, and in the order pasted.
+pub data Reading { settings: List<Setting>, skipped: List<Text>, overruled: List<Text> }
+
+// A declaration and what was read from it, which is nothing if it couldn't be used.
+type Entry { text: Text, settings: List<Setting>, is_important: Bool }
+  claim every setting in @settings { setting.property.accepts(setting.value) }
 
 data Declaration { selector: Selector, text: Text }
 data Block { selector: Selector, is_animation: Bool = false }
@@ -21,27 +25,108 @@ data Sheet { declarations: List<Declaration> = [], fewest_elements: Int = Int.ma
 pub fn read(css: Str) -> Reading {
   // Whatever is pasted, the sample only gets values that its controls could have given it.
   claim every setting in result.settings { setting.property.accepts(setting.value) }
+  claim are_in_order(result.settings)
 
   sheet = parse(css_syntax.strip_comments(css))
-  var found = List<Setting>(), skipped = List<Text>(), important = Set<Property>()
-  for declaration in sheet.declarations {
-    (text, is_important) = split_importance(declaration.text.lower_ascii())
-    if declaration.selector.elements == sheet.fewest_elements
-        and settings_of(declaration.selector, text) is some(settings)
-        and settings.all(it => it.property.accepts(it.value)) {
-      for setting in settings {
-        if important.has(setting.property) and not is_important { continue }
-        if is_important { important.add(setting.property) }
-        found.retain(earlier => earlier.property != setting.property)
-        found.push(setting)
-      }
-    } else {
-      skipped.push(declaration.text)
+  settle(sheet.declarations.map(declaration => entry_of(declaration, sheet.fewest_elements)))
+}
+
+// They're in the order of the properties, with at most one for each.
+pub spec fn are_in_order(settings: [Setting]) -> Bool {
+  every later in 0..settings.size {
+    every earlier in 0..later {
+      Int(settings[earlier].property) < Int(settings[later].property)
+    }
+  }
+}
+
+fn entry_of(declaration: Declaration, fewest_elements: Int) -> Entry {
+  (text, is_important) = split_importance(declaration.text.lower_ascii())
+  if declaration.selector.elements == fewest_elements
+      and settings_of(declaration.selector, text) is some(settings)
+      and settings.all(it => it.property.accepts(it.value)) {
+    return Entry { text: declaration.text, settings, is_important }
+  }
+
+  Entry { text: declaration.text, settings: [], is_important }
+}
+
+fn settle(entries: [Entry]) -> Reading {
+  // No declaration is lost without a word.
+  claim every entry in entries {
+    result.skipped.has(entry.text)
+      or result.overruled.has(entry.text)
+      or (not entry.settings.is_empty() and entry.settings.all(it => result.settings.has(it)))
+  }
+
+  // Nothing else is listed, and no declaration is in both lists.
+  claim result.skipped == entries.filter(it => it.settings.is_empty()).map(it => it.text)
+  claim result.overruled == entries.filter(it => has_lost(it, result.settings)).map(it => it.text)
+
+  claim every setting in result.settings {
+    any it in entries { it.settings.has(setting) }
+  }
+
+  claim are_in_order(result.settings)
+
+  settings = winners(entries)
+  Reading {
+    settings,
+    skipped: entries.filter(entry => entry.settings.is_empty()).map(entry => entry.text),
+    overruled: [],
+  }
+}
+
+spec fn has_lost(entry: Entry, settled: [Setting]) -> Bool {
+  entry.settings.any(
+    own => settled.any(it => it.property == own.property and it.value != own.value)
+  )
+}
+
+fn winners(entries: [Entry]) -> List<Setting> {
+  claim are_in_order(result)
+  claim every setting in result {
+    any it in entries { it.settings.has(setting) }
+  }
+
+  claim every entry in entries {
+    every own in entry.settings {
+      any it in result { it.property == own.property }
     }
   }
 
-  found.sort_by(setting => Int(setting.property))
-  Reading { settings: found, skipped }
+  var found = List<Setting>()
+  for at, property in Property.all {
+    invariant every it in found { Int(it.property) < at }
+    invariant every entry in entries {
+      every own in entry.settings {
+        Int(own.property) >= at or any it in found { it.property == own.property }
+      }
+    }
+
+    if winner(entries, property) is some(setting) { found.push(setting) }
+  }
+
+  found
+}
+
+// It's the last important value, or else the last.
+fn winner(entries: [Entry], property: Property) -> Setting? {
+  claim if result is some(setting) {
+    setting.property == property and any it in entries { it.settings.has(setting) }
+  } else {
+    every entry in entries {
+      every own in entry.settings { own.property != property }
+    }
+  }
+
+  entry = entries.last_where(it => it.is_important and it.setting_for(property) is not none)
+    else try entries.last_where(it => it.setting_for(property) is not none)
+  entry.setting_for(property)
+}
+
+fn Entry.setting_for(self, property: Property) -> Setting? {
+  @settings.first_where(setting => setting.property == property)
 }
 
 fn parse(css: Str) -> Sheet {

@@ -208,6 +208,52 @@ test "each property has its last important value, or else its last" (contenders:
   expect spelled(reading) == width + color and reading.skipped.is_empty()
 }
 
+// What each gives the button at rest and hovered. Some give the same value in other words.
+table Written  | css: Str                 | at_rest: Str                          | hovered: Str {
+  red          | "background: red"        | "fill:#ff0000"                        | "hover_fill:#ff0000"
+  red_again    | "Background-Color:#F00"  | "fill:#ff0000"                        | "hover_fill:#ff0000"
+  blue         | "background: blue"       | "fill:#0000ff"                        | "hover_fill:#0000ff"
+  border       | "border: 1px solid red"  | "border_width:1 border_color:#ff0000" | ""
+  no_border    | "border: none"           | "border_width:0"                      | ""
+  rounded_off  | "border-width: 1.2px"    | "border_width:1"                      | ""
+  border_color | "border-color: blue"     | "border_color:#0000ff"                | ""
+  too_wide     | "border: 9px solid blue" | ""                                    | ""
+  unknown      | "margin: 0"              | ""                                    | ""
+}
+
+table Place | css: Str           | is_at_rest: Bool | is_hovered: Bool {
+  button    | ".btn"             | true             | false
+  page      | "body"             | true             | false
+  hovered   | ".btn:hover"       | false            | true
+  both      | ".btn, .btn:hover" | true             | true
+  pressed   | ".btn:active"      | false            | false
+  icon      | ".btn svg"         | false            | false
+}
+
+data Pasted { place: Place, written: Written, priority: Priority }
+
+fn Pasted.text(self) -> Text { "{@written.css}{@priority.css}".trim() }
+
+fn Pasted.values(self) -> List<Text> {
+  at_rest = if @place.is_at_rest { @written.at_rest } else { "" }
+  hovered = if @place.is_hovered { @written.hovered } else { "" }
+  "{at_rest} {hovered}".words().list().map(word => Text(word))
+}
+
+test "each declaration is read, or else is listed as left out or as overruled" (all: List<Pasted>) {
+  var winners = Map<Text, Text>()
+  for pasted in all.sorted_by(it => it.priority != :normal) {
+    for value in pasted.values() { winners[value.cut(':').0] = value }
+  }
+
+  rules = all.map(it => "{it.place.css} \{ {it.text()} }")
+  reading = css_reader.read(".btn \{} {rules.join("\n")}")
+  expect spelled(reading).words().list().map(it => Text(it)).sorted() == winners.values().sorted()
+  expect reading.skipped == all.filter(it => it.values().is_empty()).map(it => it.text())
+  losers = all.filter(it => it.values().any(value => winners.get(value.cut(':').0) != value))
+  expect reading.overruled == losers.map(it => it.text())
+}
+
 // `typeface` is what the name itself says, if anything.
 table Font | css: Str             | typeface: Str? {
   inter    | "Inter"              | none
