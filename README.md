@@ -70,6 +70,10 @@ It's also proved that:
   hover shade, the list of rules that lost, and that only broken styles are refused are only tested.
 - **Whatever CSS is pasted,** each value that's read from it is within its property's limits. Which
   element and which state a pasted rule is for is only tested, and so is that anything is read at all.
+- **No pasted declaration is lost without a word.** All that was read from it is in the sample, or
+  it's listed. It's listed as left out just when nothing was read from it, and as overruled just when
+  one of its values differs from that property's winner, so never as both. Dividing the text into
+  declarations, which value wins, and that the dialog shows the lists are only tested.
 - **A change or a paste leaves the sample's other properties alone,** apart from the hover fill when
   it sets the fill, and the border's color when it sets its width.
 
@@ -126,9 +130,14 @@ and all that's drawn are only tested.
 ## Pasted CSS
 
 Values are rounded to whole units, and padding above and below is ignored. Declarations that the
-sample can't take are listed as left out. Each property has its last `!important` value, or else its
-last value, however specific the selectors are. A list of fonts is known by its first, if that has the
-word "mono", "sans" or "serif" in its name, and otherwise by its first generic family.
+sample can't take are listed as left out. A list of fonts is known by its first, if that has the word
+"mono", "sans" or "serif" in its name, and otherwise by its first generic family.
+
+**Which value wins.** Each property has its last `!important` value, or else its last value.
+Specificity is ignored, since CSS can't say which classes the button has, so `body { background: #eee }`
+after `.btn` turns the sample gray. A declaration is listed as overruled if any value that was read
+from it differs from the winner, even if its other values are used. Values are compared after
+rounding, however they're spelled, so `color: #fff` doesn't overrule `color: white`.
 
 **Which rules are the button's.** Those whose selectors name the fewest elements, as divided by a
 space, `>`, `+` or `~` outside brackets. A nested rule counts with its parents, a list counts as its

@@ -70,10 +70,17 @@ fn settle(entries: [Entry]) -> Reading {
   claim are_in_order(result.settings)
 
   settings = winners(entries)
+
+  // Each property that was read has one winner, so a value that isn't a winner has lost to one.
+  prove every entry in entries {
+    has_lost(entry, settings) == entry.settings.any(setting => not settings.has(setting))
+  }
+
+  losers = entries.filter(entry => entry.settings.any(setting => not settings.has(setting)))
   Reading {
     settings,
     skipped: entries.filter(entry => entry.settings.is_empty()).map(entry => entry.text),
-    overruled: [],
+    overruled: losers.map(entry => entry.text),
   }
 }
 

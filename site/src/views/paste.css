@@ -20,4 +20,9 @@ textarea { min-height: 9rem; max-height: 40dvh; font: 0.8125rem / 1.5 var(--font
   font-size: 0.8125rem;
 }
 
-.skipped { max-height: 5rem; overflow-y: auto; overflow-wrap: anywhere; font-size: 0.8125rem; }
+.overruled, .skipped {
+  max-height: 5rem;
+  overflow-y: auto;
+  overflow-wrap: anywhere;
+  font-size: 0.8125rem;
+}

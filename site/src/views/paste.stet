@@ -65,6 +65,9 @@ view Findings(reading: Reading) {
       }
     </ul>
   }
+  if not reading.overruled.is_empty() {
+    <p class="overruled warning">"Overruled: {reading.overruled.join("; ")}"</p>
+  }
   if not reading.skipped.is_empty() {
     <p class="skipped warning">"Left out: {reading.skipped.join("; ")}"</p>
   }
