@@ -14,20 +14,6 @@ Chromium.
     stet prove            # proves the claims
     stet release          # writes the site to site/dist
 
-## Open questions
-
-1. **Should a state's rule with a shorter selector push out the button's own?** Pasting `.hero .cta`
-   with `.cta:hover` leaves out and lists all of `.hero .cta`, so there a hovered rule does change the
-   sample at rest. By their counts, that pair is just like `.btn svg` with `.btn:hover`, where the
-   longer one must be left out. So the page follows the count in both.
-2. **Should a more specific pasted selector win?** The later rule does, and nothing is listed. So
-   `body { background: #eee }` after `.btn` turns the sample gray, as does a gray `.btn` after
-   `.btn.primary`. Going by specificity would mend those, but `.btn.active` would then always beat
-   `.btn`.
-3. **Should a difference that can hardly be seen cost less?** A border's width costs 3 points a pixel
-   whatever its color, so 4px of #2563ec on #2563eb is "a relative", 12 points off. A weight that the
-   font lacks, and the lettering of a label that can't be seen, cost their full points too.
-
 ## Using it
 
 1. **Adjust the sample** with the controls, start from one of four designs, or paste a design's CSS.
@@ -92,6 +78,9 @@ and all that's drawn are only tested.
   orders. The components have no style sheets, so each is given two: a plain one before the
   overrides, and one after them with stronger selectors and `border: none`. Both keep their own hover
   fill off a disabled button, and neither says `!important`.
+- **Pasted lists.** Generated lists of selectors are compared with their members, read one by one.
+  Listing a selector's own hovered, focused or disabled form beside it is expected never to change
+  what it gives the button at rest.
 - **"Looks the same".** test/lookalikes.mjs draws the catalog and 180 small changes to six of its
   buttons. It expects the page to call one of those like a catalog button just when their pixels are
   equal, apart from the smoothing along a corner's curve. Some samples that it doesn't try are told
@@ -110,8 +99,12 @@ and all that's drawn are only tested.
 - **Difference is in points,** each about a pixel of height. Colors are compared in Oklab as
   they're drawn: a fill on white, and a label or a border on its fill. The weights were chosen by eye,
   and even the slightest difference costs a point.
-- **Use earns a head start** at 1, 10, 50 and 200 uses. Each step is worth 0, 1 or 4 points. A
-  retired component's uses earn nothing, though it's still ranked by how it looks.
+- **A difference that can hardly be seen keeps its points.** A border's width costs 3 points a pixel
+  whatever its color, so 4px of #2563ec on #2563eb is "a relative", 12 points off. A weight that the
+  font lacks, and the lettering of a label that can't be seen, cost their full points too.
+- **Use earns a head start** at 1, 10, 50 and 200 uses. Each step is worth 0, 1 or 4 points, so
+  with "A lot", use may make up 16. A retired component's uses earn nothing, though it's still ranked
+  by how it looks.
 - **Within a fold,** supported variants come first, then those with fewer overrides, then the more used.
 - **A later rule wins,** and a child's rules follow its parent's. A shared value that a child
   redefines also changes the rules that it inherits.
@@ -130,14 +123,16 @@ and all that's drawn are only tested.
 ## Pasted CSS
 
 Values are rounded to whole units, and padding above and below is ignored. Declarations that the
-sample can't take are listed as left out. A list of fonts is known by its first, if that has the word
-"mono", "sans" or "serif" in its name, and otherwise by its first generic family.
+sample can't take are listed as left out. As in a browser, one that runs into the next rule with no
+semicolon is taken for part of that rule's selector. A list of fonts is known by its first, if that
+has the word "mono", "sans" or "serif" in its name, and otherwise by its first generic family.
 
 **Which value wins.** Each property has its last `!important` value, or else its last value.
 Specificity is ignored, since CSS can't say which classes the button has, so `body { background: #eee }`
 after `.btn` turns the sample gray. A declaration is listed as overruled if any value that was read
 from it differs from the winner, even if its other values are used. Values are compared after
-rounding, however they're spelled, so `color: #fff` doesn't overrule `color: white`.
+rounding, however they're spelled, so `color: #fff` doesn't overrule `color: white`. Each
+declaration is listed by itself, so words that were pasted twice can show twice, or once on each line.
 
 **Which rules are the button's.** Those whose selectors name the fewest elements, as divided by a
 space, `>`, `+` or `~` outside brackets. A nested rule counts with its parents, a list counts as its
@@ -151,6 +146,8 @@ That rule has limits, since CSS can't always say which element is the button:
 - Any shorter selector is taken for the button's. Beside `:root` or `.cta:hover`, `.hero .cta` is
   left out, and so is `.cta` when it's nested in `.hero`. Paste the button's rules by themselves,
   with the same ancestors in each.
+- So a hovered rule never changes the sample at rest, unless its selector is the shorter one and
+  leaves the button's own rules out.
 
 **Which state a rule is for.** The first of these that it names, or else the button at rest:
 
