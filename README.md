@@ -26,6 +26,78 @@ Chromium.
 The Catalog tab lays out every component. The address keeps the sample, the families, the weight of
 use and the pins, so you can reload it or share it. It follows a change after 300 ms.
 
+## Your own catalog
+
+"Edit catalog", on the Catalog tab, has the current catalog as text. Edit it, paste over it, open a
+file or download it. The dialog counts what it offers, or lists its mistakes, and a catalog is used
+whole or not at all.
+
+    family NAME [DESCRIPTION]
+    component NAME [extends PARENT] [retired | base]
+    about TEXT
+    option NAME VALUE…
+    ban OPTION=VALUE… because REASON
+    shared NAME:SETTING…
+    style [OPTION=VALUE…] PROPERTY:SETTING…
+    uses COUNT OPTION=VALUE…
+
+- Indentation, blank lines and lines that start with `//` don't matter. A component belongs to the
+  family above it, and the other lines to the component above them, in any order, except that later
+  styles win.
+- Names and option values are ASCII letters, digits, `-` and `_`. Case matters.
+- A setting is a color, a whole number or a keyword, `$NAME` for a shared value, or `shade` for the
+  usual hover shade of the fill. Any color but the fill can be `shade`.
+- A parent comes earlier, in any family. A child inherits its options, bans, shared values and
+  styles, and declaring an option again replaces its values. Uses, `about`, `retired` and `base`
+  aren't inherited. A base is only there to be extended, and is never offered.
+- `uses` names every option once, with a count from 0 to 50,000.
+
+| Property | Takes | Default |
+|-|-|-|
+| `fill` | a color | `transparent` |
+| `ink` | a color | `#000000` |
+| `height` | 20 to 64 pixels | `32` |
+| `padding` | 0 to 48 pixels | `8` |
+| `radius` | 0 to 999 pixels | `0` |
+| `border_width` | 0 to 4 pixels | `0` |
+| `border_color` | a color | `transparent` |
+| `shadow` | flat, soft, raised or hard | `flat` |
+| `typeface` | sans, serif or mono | `sans` |
+| `font_size` | 10 to 24 pixels | `14` |
+| `weight` | 300 to 900 | `400` |
+| `tracking` | 0 to 20 hundredths of an em | `0` |
+| `letter_case` | as_written or uppercase | `as_written` |
+| `hover_fill` | a color | `transparent` |
+| `ring_color` | a color | `#000000` |
+| `ring_width` | 0 to 6 pixels | `1` |
+| `ring_offset` | 0 to 6 pixels | `0` |
+| `opacity` | 10 to 100 percent | `50` |
+| `grayscale` | 0 to 100 percent | `0` |
+
+**Mistakes** come with their line and the word at fault:
+
+- A line that can't be read, or an unknown parent or property.
+- An option or value that the line's component doesn't have.
+- A repeated family or component. Within a component, a repeated option, value of an option, shared
+  name or combination's uses.
+- Uses for a banned combination.
+- A setting that a permitted combination ends up with, and that's missing, circular or unsuitable
+  for its property. So a base may use a shared value that only its children define.
+- A component, other than a base, that permits nothing.
+
+A catalog is also refused if it offers nothing, has over 200,000 bytes, or has over 2,000
+combinations, counted before bans and without bases.
+
+**Using it** replaces the made-up catalog everywhere. The sample and the weight of use stay. So do
+the pins that are still offered, and a family that was off stays off. The others are on.
+
+**The browser keeps the text** just as it was written, and the page says so if it can't. If the saved
+text has become unusable, the page warns you and searches the made-up catalog. "Back to the made-up
+catalog" asks first, and then forgets yours.
+
+**A link doesn't carry the catalog.** Opened with a different one, it restores what it can, and warns
+"This link was made with another catalog." Old links count as the made-up catalog's.
+
 ## The rules that it keeps
 
 | Rule | Proved | Only tested |
