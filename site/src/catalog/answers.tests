@@ -1,0 +1,68 @@
+// All that the made-up catalog answers, as it did before it was written as text. looks.tests has
+// the looks by hand, and this also holds the order, the uses, the words and each value's origin.
+import codec
+import sha256
+import ../rules/link
+import ../rules/options { Choice }
+import ../rules/overrides
+import ../rules/property { Property }
+import ../rules/ranking { Weighting }
+import ../rules/variant { Variant }
+import ./catalog
+import ./designs { Design }
+
+fn digest(lines: [Text]) -> Text { codec.hex(sha256.sha256(lines.join("\n"))[..8]) }
+
+fn spelled(choices: [Choice]) -> Text { choices.map(it => "{it.option}={it.value}").join(" ") }
+
+fn origins(variant: Variant) -> List<Text> {
+  Property.all.map(property => {
+    trace = variant.trace(property)
+    sources = trace.sources.map(source => "{source.owner} {spelled(source.when)}")
+    "{sources.join(",")} {trace.through.join(",")} {trace.is_shade}"
+  })
+}
+
+test "the made-up components are described as they were" {
+  lines = catalog.components.flat_map(it => {
+    heading: List<Text> = [
+      it.name,
+      it.family.label,
+      it.family.purpose,
+      it.about,
+      it.status.name,
+      it.ancestors.join(" "),
+    ]
+    heading + it.options.combinations().map(combination => {
+      "{spelled(combination)} {it.options.objection(combination) else ""}"
+    })
+  })
+
+  expect digest(lines) == "b7ac250f5b82d472"
+}
+
+test "the made-up variants have the looks, uses and origins that they had" {
+  lines = catalog.variants().flat_map(it => {
+    origins(it) + ["{it.id} {it.title()} {it.uses} {link.write(it.look)}"]
+  })
+
+  expect digest(lines) == "2b8a4bbedca358c4"
+}
+
+test "each design has the cards and overrides that it had" {
+  variants = catalog.variants()
+  var lines = List<Text>()
+  for design in Design.all {
+    for weighting in Weighting.all {
+      for fold in ranking.rank(variants, design.look(), weighting) {
+        lines.push("{fold.difference} {fold.uses}")
+        for it in fold.variants {
+          needed = overrides.needed(it.look, design.look())
+          lines.push("{it.id} {needed.map(override => override.property.name).join(" ")}")
+        }
+      }
+    }
+  }
+
+  expect digest(lines) == "6bbb5e914f231ed9"
+}
