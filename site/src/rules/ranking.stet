@@ -75,14 +75,8 @@ pub fn rank(variants: [Variant], sample: Look, weighting: Weighting) -> List<Fol
     }
   }
 
-  distinct = appearances(variants)
-  var folds = List<Fold>()
-  for at, shared in distinct {
-    invariant folds.size == at and every i in 0..at { folds[i].appearance == distinct[i] }
-
-    folds.push(fold_of(shared, variants, sample))
-  }
-
+  groups = variants.group_by(variant => appearance.of(variant.look))
+  var folds = groups.map((shared, alike) => fold_of(shared, alike, sample))
   folds.sort_by(
     fold => (fold.difference != 0, fold.difference - fold.head_start(weighting), -fold.uses)
   )
@@ -131,40 +125,18 @@ spec fn may_come_before(upper: Fold, lower: Fold, weighting: Weighting) -> Bool 
     and (upper.difference != lower.difference or upper.uses >= lower.uses)
 }
 
-fn appearances(variants: [Variant]) -> List<Appearance> {
-  claim every variant in variants { result.has(appearance.of(variant.look)) }
-  claim every seen in result {
-    any variant in variants { appearance.of(variant.look) == seen }
-  }
-
-  claim every later in 0..result.size {
-    every earlier in 0..later { result[earlier] != result[later] }
-  }
-
-  var found = List<Appearance>()
-  for variant in variants {
-    seen = appearance.of(variant.look)
-    if not found.has(seen) { found.push(seen) }
-  }
-
-  found
-}
-
 fn fold_of(shared: Appearance, variants: [Variant], sample: Look) -> Fold {
-  proved require any variant in variants { appearance.of(variant.look) == shared }
+  proved require not variants.is_empty()
+  proved require every variant in variants { appearance.of(variant.look) == shared }
   claim result.appearance == shared
   claim result.difference == difference.between(shared, appearance.of(sample))
   claim (result.difference == 0) == (shared == appearance.of(sample))
-  claim every variant in variants {
-    if appearance.of(variant.look) == shared { result.variants.has(variant) }
-  }
-
+  claim every variant in variants { result.variants.has(variant) }
   claim every variant in result.variants { variants.has(variant) }
-  claim is_permutation(result.variants, variants.filter(it => appearance.of(it.look) == shared))
+  claim is_permutation(result.variants, variants)
   claim is_in_order(result.variants, sample)
 
-  var alike = variants.filter(variant => appearance.of(variant.look) == shared)
-  alike.sort_by(
+  alike = variants.sorted_by(
     variant => (variant.is_retired(), overrides.needed(variant.look, sample).size, -variant.uses)
   )
   Fold {
