@@ -27,7 +27,7 @@ test "the made-up components are described as they were" {
   lines = catalog.components.flat_map(it => {
     heading: List<Text> = [
       it.name,
-      it.family.label,
+      it.family.name,
       it.family.purpose,
       it.about,
       it.status.name,

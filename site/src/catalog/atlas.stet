@@ -2,11 +2,11 @@ import ../rules/cascade { Styles }
 import ../rules/component { Component, extend }
 import ../rules/notation { always, ban, option, shared, when }
 import ../rules/options { Options }
-import ./foundation { pressable }
+import ./foundation { families, pressable }
 
 pub const button = extend(pressable, Component {
   name: "Button",
-  family: :atlas,
+  family: families[0],
   about: "The button that everyone is supposed to use.",
   options: Options {
     offered: [
@@ -40,7 +40,7 @@ pub const button = extend(pressable, Component {
 
 pub const dialog_action = extend(button, Component {
   name: "DialogAction",
-  family: :atlas,
+  family: families[0],
   about: "A Button for the foot of a dialog.",
   options: Options {
     offered: [
@@ -62,7 +62,7 @@ pub const dialog_action = extend(button, Component {
 
 pub const chip = extend(button, Component {
   name: "Chip",
-  family: :atlas,
+  family: families[0],
   about: "A small Button that turns a filter on or off.",
   options: Options {
     offered: [

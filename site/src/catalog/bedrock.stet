@@ -2,11 +2,11 @@ import ../rules/cascade { Styles }
 import ../rules/component { Component, extend }
 import ../rules/notation { always, ban, option, shared, when }
 import ../rules/options { Options }
-import ./foundation { pressable }
+import ./foundation { families, pressable }
 
 pub const btn = extend(pressable, Component {
   name: "Btn",
-  family: :bedrock,
+  family: families[4],
   about: "The first button that the company had.",
   status: :retired,
   options: Options {
@@ -37,7 +37,7 @@ pub const btn = extend(pressable, Component {
 // styles differ from Atlas's, though nobody could tell by looking.
 pub const btn_compat = extend(btn, Component {
   name: "BtnCompat",
-  family: :bedrock,
+  family: families[4],
   about: "Btn dressed as Atlas, for a migration that never finished.",
   status: :retired,
   styles: Styles {

@@ -2,11 +2,11 @@ import ../rules/cascade { Styles }
 import ../rules/component { Component, extend }
 import ../rules/notation { always, ban, option, shared, when }
 import ../rules/options { Options }
-import ./foundation { pressable }
+import ./foundation { families, pressable }
 
 pub const cta = extend(pressable, Component {
   name: "Cta",
-  family: :billboard,
+  family: families[2],
   about: "The big call to action on a landing page.",
   options: Options {
     offered: [
@@ -45,7 +45,7 @@ pub const cta = extend(pressable, Component {
 
 pub const story_link = extend(pressable, Component {
   name: "StoryLink",
-  family: :billboard,
+  family: families[2],
   about: "A bookish button for the magazine.",
   options: Options { offered: [option("stock", "ink paper"), option("size", "regular large")] },
   styles: Styles {

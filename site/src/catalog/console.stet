@@ -2,11 +2,11 @@ import ../rules/cascade { Styles }
 import ../rules/component { Component, extend }
 import ../rules/notation { always, ban, option, shared, when }
 import ../rules/options { Options }
-import ./foundation { pressable }
+import ./foundation { families, pressable }
 
 pub const tool_button = extend(pressable, Component {
   name: "ToolButton",
-  family: :console,
+  family: families[3],
   about: "A toolbar's button. The roomy ones were drawn to pass for Atlas.",
   options: Options {
     offered: [
@@ -44,7 +44,7 @@ pub const tool_button = extend(pressable, Component {
 
 pub const command_button = extend(tool_button, Component {
   name: "CommandButton",
-  family: :console,
+  family: families[3],
   about: "A ToolButton that runs a script, and looks the part.",
   options: Options {
     offered: [

@@ -1,7 +1,32 @@
 // The shared values and base styles that every family builds on.
 import ../rules/cascade { Rule, Styles }
 import ../rules/component { Component }
+import ../rules/family { Family }
 import ../rules/notation { always, shared }
+
+pub const families: List<Family> = [
+  Family {
+    place: 0,
+    name: "Atlas",
+    purpose: "The design system, which was meant to replace all the others.",
+  },
+  Family {
+    place: 1,
+    name: "Till",
+    purpose: "The checkout team's fork of Atlas, made in a hurry before a sale.",
+  },
+  Family {
+    place: 2,
+    name: "Billboard",
+    purpose: "Marketing's buttons, which came from an agency.",
+  },
+  Family { place: 3, name: "Console", purpose: "Small, dense buttons for the staff's own tools." },
+  Family {
+    place: 4,
+    name: "Bedrock",
+    purpose: "The original kit. It's retired, and still all over the product.",
+  },
+]
 
 const values = """
   white:#ffffff gray-100:#f3f4f6 gray-300:#d1d5db gray-700:#374151 gray-900:#111827
@@ -21,7 +46,7 @@ const base = """
 // It's only there to be extended, so the catalog doesn't offer it.
 pub const pressable = Component {
   name: "Pressable",
-  family: :atlas,
+  family: families[0],
   about: "The base of every button.",
   styles: Styles { shared: shared(values), rules: [Rule { ..always(base), owner: "Pressable" }] },
 }

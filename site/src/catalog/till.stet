@@ -3,11 +3,11 @@ import ../rules/component { Component, extend }
 import ../rules/notation { always, ban, option, shared, when }
 import ../rules/options { Options }
 import ./atlas
-import ./foundation { pressable }
+import ./foundation { families, pressable }
 
 pub const pay_button = extend(atlas.button, Component {
   name: "PayButton",
-  family: :till,
+  family: families[1],
   about: "Atlas's Button, with the action color changed to green.",
   options: Options {
     offered: [
@@ -30,7 +30,7 @@ pub const pay_button = extend(atlas.button, Component {
 
 pub const quick_buy = extend(pay_button, Component {
   name: "QuickBuy",
-  family: :till,
+  family: families[1],
   about: "An amber PayButton, left over from an experiment that ended.",
   status: :retired,
   options: Options { offered: [option("variant", "primary"), option("lift", "flat")] },
@@ -40,7 +40,7 @@ pub const quick_buy = extend(pay_button, Component {
 
 pub const wallet_button = extend(pressable, Component {
   name: "WalletButton",
-  family: :till,
+  family: families[1],
   about: "Black or white, as the wallet providers insist.",
   options: Options { offered: [option("scheme", "dark light"), option("shape", "rounded pill")] },
   styles: Styles {

@@ -38,7 +38,7 @@ fn choices_of(size: Size?, tone: Tone?) -> List<Choice> {
 
 // The line starts at the oldest ancestor, and each generation is named by its place.
 fn built(line: [Generation]) -> Component {
-  var component = Component { name: "Base", family: :atlas, about: "" }
+  var component = Component { name: "Base", family: Family { name: "Kit" }, about: "" }
   for place, generation in line {
     rules = generation.rules.map(rule => Rule {
       when: choices_of(rule.size, rule.tone),
@@ -48,7 +48,13 @@ fn built(line: [Generation]) -> Component {
     })
 
     shared = Map.of(generation.names, ((name, written)) => (Text(name.name), term_of(written)))
-    own = Component { name: "{place}", family: :atlas, about: "", styles: Styles { shared, rules } }
+    own = Component {
+      name: "{place}",
+      family: Family { name: "Kit" },
+      about: "",
+      styles: Styles { shared, rules },
+    }
+
     component = extend(component, own)
   }
 

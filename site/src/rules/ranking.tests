@@ -1,12 +1,13 @@
 import ./cascade { Styles }
 import ./component { Component, Status }
+import ./family { Family }
 import ./notation { always }
 
 fn made(name: Str, styles: Str, uses: u16 = 0, status: Status = :supported) -> Variant {
   rules = [always(styles)]
   component = Component {
     name,
-    family: :atlas,
+    family: Family { name: "Kit" },
     about: "",
     status,
     styles: Styles { rules },

@@ -31,7 +31,7 @@ fn listed(name: Str) -> List<Text> {
 
 task follow {
   run while @is_restored
-  restart on sample.current, search.families, search.weighting, tray.pinned_ids
+  restart on sample.current, search.left_out, search.weighting, tray.pinned_ids
 
   await sleep(delay)
   is_untouched = sample.current == sample.first
@@ -43,7 +43,8 @@ task follow {
 
 fn update() {
   (look, label) = (link.write(sample.look), sample.current.label)
-  (without, use) = (search.left_out.map(family => family.name).join("~"), search.weighting.name)
+  (without, use) =
+    (search.left_out.map(family => family.name.lower_ascii()).join("~"), search.weighting.name)
   pins = tray.pinned_ids.join("~")
   router.replace("?look={look}&label={label}&without={without}&use={use}&pins={pins}")
 }

@@ -1,15 +1,14 @@
 // The whole catalog, a family at a time, with every variant of each component.
 import ../catalog/catalog
 import ../rules/component { Component }
-import ../rules/family { Family }
 import ../state/inspection
 import ../state/search
 import ./specimen { Specimen }
 
 pub view Families() {
-  for family in Family.all {
+  for family in search.families {
     <section class="family">
-      <header><h2>{family.label}</h2><p class="muted">{family.purpose}</p></header>
+      <header><h2>{family.name}</h2><p class="muted">{family.purpose}</p></header>
       for component in catalog.components if component.family == family key component.name {
         <Entry component={component}/>
       }

@@ -1,19 +1,18 @@
 // Which families are searched, and how the results are ranked.
-import ../rules/family { Family }
 import ../rules/ranking { Weighting }
 import ../state/search
 
 pub view Filters() {
   <div class="filters">
     <div class="families" role="group" aria-label="Families to search">
-      for family in Family.all {
+      for family in search.families {
         <label data-tip={family.purpose}>
           <input
             type="checkbox"
-            checked={search.families.has(family)}
+            checked={not search.turned_off.has(family.name)}
             on.change={search.toggle(family)}
           />
-          {family.label}
+          {family.name}
         </label>
       }
     </div>

@@ -17,5 +17,5 @@ pub view Badges(component: Component) {
 }
 
 pub view FamilyBadge(family: Family) {
-  <span class="badge hue-{Int(family) + 1}">{family.label}</span>
+  <span class="badge hue-{family.place % 6 + 1}">{family.name}</span>
 }

@@ -28,7 +28,7 @@ view Recommendation(fold: Fold) {
   <div class="words">
     <h2 aria-live="polite">{advice.closeness(fold.difference).headline}</h2>
     <p class="advice">
-      "Use {lead.component.family.label}'s "
+      "Use {lead.component.family.name}'s "
       <button class="link" on.click={inspection.open(lead)}>{lead.title()}</button>
       if count == 0 {
         " just as it is. It matches in every state."
