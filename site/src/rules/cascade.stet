@@ -4,16 +4,20 @@ import ./options { Choice, includes }
 import ./paint
 import ./property { Property, Value }
 
-// `hover_shade` stands for the usual shade of whatever the fill turns out to be.
-pub type Term = exactly(Value) | shared(Text) | hover_shade
+// `hover_shade` stands for the usual shade of whatever the fill turns out to be. `out_of_range` is
+// a number that no property takes.
+pub type Term = exactly(Value) | shared(Text) | hover_shade | out_of_range
 
-pub data Declaration { property: Property, term: Term }
+// A term, and where it was written. `word` is all of one such as "fill:$action".
+pub data Setting { term: Term, line: Int = 0, word: Text = "" }
+
+pub data Declaration { property: Property, setting: Setting }
 
 // A rule applies to the combinations that include all of `when`. `owner` names its component.
 pub data Rule { owner: Text = "", when: List<Choice>, declarations: List<Declaration> }
 
 // A later rule beats an earlier one.
-pub data Styles { shared: Map<Text, Term> = Map(), rules: List<Rule> = [] }
+pub data Styles { shared: Map<Text, Setting> = Map(), rules: List<Rule> = [] }
 
 pub data Source { owner: Text, when: List<Choice> }
 
@@ -27,7 +31,13 @@ pub data Trace {
   is_shade: Bool,
 }
 
-pub type Broken = unknown(Text) | circular(Text) | unsuitable(Property)
+// Each has the setting at fault. An unsuitable one is a rule's, and `end` is where that led.
+pub type Broken =
+  | unknown(Setting)
+  | circular(Setting)
+  | unsuitable(Property, start: Setting, end: Setting)
+
+data Resolution { value: Value, through: List<Text>, is_shade: Bool }
 
 // A child's rules come after its parent's. If it redefines a shared value, that changes the rules
 // that it inherits too.
@@ -38,7 +48,7 @@ pub fn Styles.extended(self, own: Styles) -> Styles {
   }
 
   var shared = @shared
-  for name, term in own.shared { shared[name] = term }
+  for name, setting in own.shared { shared[name] = setting }
   Styles { shared, rules: @rules + own.rules }
 }
 
@@ -51,9 +61,21 @@ pub fn Styles.look(self, combination: [Choice]) -> Look {
     }
   }
 
+  winners = @winners(combination)
   var look = Look {}
-  for property in Property.all { look.set(property, @trace(combination, property).value) }
+  for property in Property.all { look.set(property, @resolve(winners, property).value) }
   look
+}
+
+// All that's wrong with a combination's look, where `look` stops at the first thing.
+pub fn Styles.faults(self, combination: [Choice]) -> List<Broken> {
+  winners = @winners(combination)
+  var faults = List<Broken>()
+  for property in Property.all {
+    _ = @resolve(winners, property) catch fault { faults.push(fault) }
+  }
+
+  faults
 }
 
 pub fn Styles.trace(self, combination: [Choice], property: Property) -> Trace {
@@ -72,28 +94,66 @@ pub fn Styles.trace(self, combination: [Choice], property: Property) -> Trace {
       == some(if result.is_shade { :hover_shade } else { :exactly(result.value) })
   }
 
-  var sources = List<Source>(), term = Term.exactly(Look {}.get(property))
-  for at, rule in @rules {
-    invariant term == winning_term(@rules[..at], combination, property)
+  Resolution { value, through, is_shade } = @resolve(@winners(combination), property)
+  sources = @rules
+    .filter(rule => includes(combination, rule.when))
+    .filter(rule => rule.declarations.any(it => it.property == property))
+    .map(rule => Source { owner: rule.owner, when: rule.when })
+  Trace { property, value, sources, through, is_shade }
+}
 
+// The setting that each property ends up with, in the order of the properties.
+fn Styles.winners(self, combination: [Choice]) -> List<Setting> {
+  var winners = Property.all.map(property => Setting { term: :exactly(Look {}.get(property)) })
+  for rule in @rules {
     if not includes(combination, rule.when) { continue }
-    declaration = rule.declarations.last_where(it => it.property == property) else continue
-    sources.push(Source { owner: rule.owner, when: rule.when })
-    term = declaration.term
+    for declaration in rule.declarations {
+      winners[Int(declaration.property)] = declaration.setting
+    }
   }
 
-  var through = List<Text>()
-  while term is :shared(name) {
-    invariant @term_after(start, through) == some(term)
+  winners
+}
 
-    if through.has(name) { fail Broken.circular(name) }
+fn Styles.resolve(self, winners: [Setting], property: Property) -> Resolution fails Broken {
+  start = winners[Int(property)]
+  var through = List<Text>(), setting = start
+  while setting.term is :shared(name) {
+    next = @shared.get(name) else fail Broken.unknown(setting)
+
+    // Only a circle can lead through more names than there are.
+    if through.size == @shared.size { fail Broken.circular(@closing(name)) }
     through.push(name)
-    term = @shared.get(name) else fail Broken.unknown(name)
+    setting = next
   }
 
-  value = if term is :exactly(exact) { exact } else { @shade_of_fill(combination, property) }
-  if not property.accepts(value) { fail Broken.unsuitable(property) }
-  Trace { property, value, sources, through, is_shade: term == :hover_shade }
+  value: Value? = match setting.term {
+    :exactly(exact) => exact
+    // The fill can't be a shade of itself.
+    :hover_shade if property != :fill => shade_of(@resolve(winners, :fill).value)
+    else => none
+  }
+
+  if value is some(suitable) and property.accepts(suitable) {
+    return Resolution { value: suitable, through, is_shade: setting.term == :hover_shade }
+  }
+
+  fail Broken.unsuitable(property, start, setting)
+}
+
+// Of the settings in a name's circle, the one that was written last, and so closed it.
+fn Styles.closing(self, first: Str) -> Setting {
+  var setting = @shared[first], latest = setting
+  while setting.term is :shared(name) and name != first {
+    setting = @shared[name]
+    if (setting.line, setting.word[..]) > (latest.line, latest.word[..]) { latest = setting }
+  }
+
+  latest
+}
+
+fn shade_of(fill: Value) -> Value? {
+  if fill is :color(color) { :color(paint.hover_shade(color)) } else { none }
 }
 
 // The last declaration of the property among the rules whose choices were all made, or else the
@@ -102,19 +162,12 @@ spec fn winning_term(rules: [Rule], combination: [Choice], property: Property) -
   rule = rules.last() else return :exactly(Look {}.get(property))
   if (every choice in rule.when { combination.has(choice) })
       and rule.declarations.last_where(it => it.property == property) is some(declaration) {
-    declaration.term
+    declaration.setting.term
   } else {
     winning_term(rules[..rules.size - 1], combination, property)
   }
 }
 
 spec fn Styles.term_after(self, start: Term, names: [Text]) -> Term? {
-  if names.last() is some(name) { @shared.get(name) } else { start }
-}
-
-fn Styles.shade_of_fill(self, combination: [Choice], property: Property) -> Value fails Broken {
-  // The fill can't be a shade of itself.
-  if property == :fill { fail Broken.unsuitable(property) }
-  :color(fill) = @trace(combination, :fill).value else fail Broken.unsuitable(:fill)
-  :color(paint.hover_shade(fill))
+  if names.last() is some(name) { @shared.get(name)?.term } else { start }
 }

@@ -39,10 +39,21 @@ test "a child's shared value reaches the rules that it inherits, and the hover s
 }
 
 test "broken styles are refused" {
-  expect parent.extended(Styles { shared: shared("blue:$action") }).look([]) fails Broken.circular(
-    "action"
+  circle = parent.extended(Styles { shared: shared("blue:$action") })
+  expect circle.look([]) fails Broken.circular(Setting { word: "blue:$action", .. })
+  expect Styles { rules: [always("fill:$gone")] }.look([]) fails Broken.unknown(Setting {
+    word: "fill:$gone",
+    ..,
+  })
+
+  expect Styles { rules: [always("height:#ffffff")] }.look([]) fails Broken.unsuitable(
+    :height, _, _,
   )
-  expect Styles { rules: [always("fill:$gone")] }.look([]) fails Broken.unknown("gone")
-  expect Styles { rules: [always("height:#ffffff")] }.look([]) fails Broken.unsuitable(:height)
-  expect Styles { rules: [always("fill:shade")] }.look([]) fails Broken.unsuitable(:fill)
+  expect Styles { rules: [always("fill:shade")] }.look([]) fails Broken.unsuitable(:fill, _, _)
+}
+
+test "each of a look's faults is found" {
+  expect parent.faults([]).is_empty()
+  expect Styles { rules: [always("ink:$gone height:70 radius:4 opacity:shade")] }.faults([])
+    is [:unknown(_), :unsuitable(:height, _, _), :unsuitable(:opacity, _, _)]
 }

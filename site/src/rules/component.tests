@@ -1,6 +1,6 @@
 // Drawn lines of components, resolved by `extend` and the cascade, and by a model that never merges
 // them. It asks the child, then the parent, and so on, and stops at the first answer.
-import ./cascade { Declaration, Term }
+import ./cascade { Declaration, Setting, Term }
 import ./paint { hex }
 import ./property { Property, Value }
 
@@ -43,11 +43,14 @@ fn built(line: [Generation]) -> Component {
     rules = generation.rules.map(rule => Rule {
       when: choices_of(rule.size, rule.tone),
       declarations: rule.sets.map(((part, written)) => {
-        Declaration { property: part.property, term: term_of(written) }
+        Declaration { property: part.property, setting: Setting { term: term_of(written) } }
       }),
     })
 
-    shared = Map.of(generation.names, ((name, written)) => (Text(name.name), term_of(written)))
+    shared = Map.of(
+      generation.names,
+      ((name, written)) => (Text(name.name), Setting { term: term_of(written) }),
+    )
     own = Component {
       name: "{place}",
       family: Family { name: "Kit" },

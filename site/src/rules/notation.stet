@@ -1,5 +1,5 @@
 // A short way to write a catalog. It's for text in the source, so a mistake in that is a panic.
-import ./cascade { Declaration, Rule, Term }
+import ./cascade { Declaration, Rule, Setting, Term }
 import ./options { Ban, Choice, Option }
 import ./property { Property, Value }
 
@@ -20,14 +20,14 @@ pub fn when(condition: Str, declarations: Str) -> Rule {
     when: choices(condition),
     declarations: pairs(declarations, ':').map(((name, text)) => {
       property = Property.from_name(name) else panic("a property is misspelled")
-      Declaration { property, term: term(text) }
+      Declaration { property, setting: Setting { term: term(text), word: "{name}:{text}" } }
     }),
   }
 }
 
 // shared("blue-600:#2563eb action:$blue-600")
-pub fn shared(definitions: Str) -> Map<Text, Term> {
-  Map.of(pairs(definitions, ':'), ((name, text)) => (name, term(text)))
+pub fn shared(definitions: Str) -> Map<Text, Setting> {
+  Map.of(pairs(definitions, ':'), ((name, text)) => (name, Setting { term: term(text), word: "{name}:{text}" }))
 }
 
 // choices("variant=link size=large")
