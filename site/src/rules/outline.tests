@@ -1,0 +1,43 @@
+fn sketch(text: Str) -> List<Text> {
+  var mistakes = List<Mistake>()
+  blocks = of(text, edit mistakes).blocks.map(block => {
+    lines = block.lines.map(line => " {line.number}:{line.kind.name}").join("")
+    "{block.family.name}/{block.heading.rest}{lines}"
+  })
+
+  blocks + mistakes.map(it => it.sentence())
+}
+
+test "indentation, blank lines and comments don't matter, however lines end" {
+  ending = each("\n", "\r\n", "\r")
+  lines = ["\u{feff}// A note", "  family A", "", "component B", "\t//about", "\u{a0} about\tit "]
+  expect sketch(lines.join(ending)) == ["A/B 6:about"]
+}
+
+test "a component belongs to the family above it, and a line to the component above it" {
+  expect sketch("family A\ncomponent X\nuses 1\nfamily B\nabout X\ncomponent Y\nstyle ink:red")
+    == ["A/X 3:uses 5:about", "B/Y 7:style"]
+}
+
+test "a family keeps its description as it was written, and its name's case" {
+  var mistakes = List<Mistake>()
+  expect of("family kit  Old,  and // worn. \nfamily Kit", edit mistakes).families == [
+    Family { place: 0, name: "kit", purpose: "Old,  and // worn." },
+    Family { place: 1, name: "Kit" },
+  ]
+  expect mistakes.is_empty()
+}
+
+test "a line that has no place, or can't be read, is a mistake" {
+  expect sketch("about it\ncomponent X\nfamily\nfamily Café\nfamily A\nfamily A\nStyle ink:red")
+    == [
+      "/X",
+      "Line 1: “about” has no component above it.",
+      "Line 2: “component” has no family above it.",
+      "Line 3: “family” is unfinished. The line should be: family NAME [DESCRIPTION]",
+      "Line 4: “Café” can't be read. Names and values have only ASCII letters, digits, - and _.",
+      "Line 6: “A” is already a family.",
+      "Line 7: “Style” can't be read. A line starts with family, component, about, option, ban, "
+        + "shared, style or uses.",
+    ]
+}
