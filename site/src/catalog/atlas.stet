@@ -30,12 +30,12 @@ pub const button = extend(pressable, Component {
       when("shape=pill", "radius:$corner-full"),
     ],
   },
-  uses: [
+  uses: Map.of_pairs<Text, u16>([
     ("primary medium rounded", 214), ("primary small rounded", 61), ("primary large rounded", 38),
     ("primary medium pill", 9), ("primary large pill", 4), ("secondary medium rounded", 187),
     ("secondary small rounded", 96), ("secondary large rounded", 12), ("ghost medium rounded", 73),
     ("ghost small rounded", 44), ("danger medium rounded", 29), ("danger small rounded", 7),
-  ],
+  ]),
 })
 
 pub const dialog_action = extend(button, Component {
@@ -54,10 +54,10 @@ pub const dialog_action = extend(button, Component {
   styles: Styles {
     rules: [always("ring_offset:0 ring_width:3"), when("emphasis=strong", "weight:700 padding:24")],
   },
-  uses: [
+  uses: Map.of_pairs<Text, u16>([
     ("primary medium rounded normal", 48), ("secondary medium rounded normal", 66),
     ("danger medium rounded normal", 11), ("danger medium rounded strong", 17),
-  ],
+  ]),
 })
 
 pub const chip = extend(button, Component {
@@ -79,5 +79,5 @@ pub const chip = extend(button, Component {
       when("state=selected", "fill:$tint ink:$action border_color:$blue-300"),
     ],
   },
-  uses: [("secondary small pill idle", 35), ("secondary small pill selected", 22)],
+  uses: Map.of_pairs<Text, u16>([("secondary small pill idle", 35), ("secondary small pill selected", 22)]),
 })

@@ -27,10 +27,10 @@ pub const btn = extend(pressable, Component {
       when("size=lg", "height:46 font_size:18"),
     ],
   },
-  uses: [
+  uses: Map.of_pairs<Text, u16>([
     ("default md", 158), ("primary md", 121), ("default sm", 64), ("success md", 33),
     ("danger md", 27), ("primary lg", 18), ("danger sm", 9),
-  ],
+  ]),
 })
 
 // Its border is the color of its fill, and its padding is a pixel short to make up for that. So its
@@ -54,8 +54,8 @@ pub const btn_compat = extend(btn, Component {
       when("kind=default size=lg", "padding:24"),
     ],
   },
-  uses: [
+  uses: Map.of_pairs<Text, u16>([
     ("primary md", 340), ("default md", 265), ("primary sm", 52), ("default sm", 71),
     ("danger md", 45), ("success md", 30), ("primary lg", 11),
-  ],
+  ]),
 })

@@ -35,12 +35,12 @@ pub const cta = extend(pressable, Component {
       when("size=jumbo case=caps", "font_size:16"),
     ],
   },
-  uses: [
+  uses: Map.of_pairs<Text, u16>([
     ("violet solid regular sentence", 42), ("violet solid jumbo sentence", 18),
     ("violet outline regular sentence", 21), ("pink solid regular caps", 8),
     ("pink solid jumbo sentence", 5), ("amber poster regular caps", 6),
     ("pink poster jumbo caps", 2),
-  ],
+  ]),
 })
 
 pub const story_link = extend(pressable, Component {
@@ -57,5 +57,5 @@ pub const story_link = extend(pressable, Component {
       when("size=large", "height:$control-large font_size:19 padding:28"),
     ],
   },
-  uses: [("ink regular", 9), ("paper regular", 15), ("paper large", 1)],
+  uses: Map.of_pairs<Text, u16>([("ink regular", 9), ("paper regular", 15), ("paper large", 1)]),
 })

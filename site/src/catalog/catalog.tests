@@ -23,7 +23,7 @@ test "no two variants share an id" {
 }
 
 test "every use that's counted is of a permitted combination" {
-  counted = components.sum(component => component.uses.sum(((_, count)) => Int(count)))
+  counted = components.sum(component => component.uses.values().sum(count => Int(count)))
   expect variants().sum(it => it.uses) == counted
 }
 

@@ -35,11 +35,11 @@ pub const tool_button = extend(pressable, Component {
       when("density=roomy", "font_size:13 weight:600"),
     ],
   },
-  uses: [
+  uses: Map.of_pairs<Text, u16>([
     ("neutral outline cozy", 132), ("neutral bare compact", 88), ("neutral solid cozy", 41),
     ("accent solid cozy", 57), ("accent solid roomy", 24), ("neutral outline roomy", 30),
     ("accent bare cozy", 16), ("destructive outline cozy", 20), ("destructive solid roomy", 13),
-  ],
+  ]),
 })
 
 pub const command_button = extend(tool_button, Component {
@@ -57,5 +57,5 @@ pub const command_button = extend(tool_button, Component {
     shared: shared("action:$teal-700"),
     rules: [always("typeface:mono radius:2 tracking:2")],
   },
-  uses: [("accent solid cozy", 14), ("accent outline compact", 7), ("destructive solid cozy", 3)],
+  uses: Map.of_pairs<Text, u16>([("accent solid cozy", 14), ("accent outline compact", 7), ("destructive solid cozy", 3)]),
 })

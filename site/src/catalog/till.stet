@@ -22,10 +22,10 @@ pub const pay_button = extend(atlas.button, Component {
     shared: shared("action:$green-700"),
     rules: [always("opacity:60 grayscale:100"), when("lift=raised", "shadow:raised radius:10")],
   },
-  uses: [
+  uses: Map.of_pairs<Text, u16>([
     ("primary large rounded raised", 31), ("primary large rounded flat", 14),
     ("primary medium rounded flat", 26), ("secondary medium rounded flat", 19),
-  ],
+  ]),
 })
 
 pub const quick_buy = extend(pay_button, Component {
@@ -35,7 +35,7 @@ pub const quick_buy = extend(pay_button, Component {
   status: :retired,
   options: Options { offered: [option("variant", "primary"), option("lift", "flat")] },
   styles: Styles { shared: shared("action:$amber-400 on-action:$gray-900 corner:$corner-full") },
-  uses: [("primary medium rounded flat", 23), ("primary large rounded flat", 5)],
+  uses: Map.of_pairs<Text, u16>([("primary medium rounded flat", 23), ("primary large rounded flat", 5)]),
 })
 
 pub const wallet_button = extend(pressable, Component {
@@ -52,5 +52,5 @@ pub const wallet_button = extend(pressable, Component {
       when("shape=pill", "radius:22"),
     ],
   },
-  uses: [("dark rounded", 12), ("dark pill", 6), ("light rounded", 3)],
+  uses: Map.of_pairs<Text, u16>([("dark rounded", 12), ("dark pill", 6), ("light rounded", 3)]),
 })

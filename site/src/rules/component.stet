@@ -15,7 +15,7 @@ pub data Component {
   ancestors: List<Text> = [],
   options: Options = Options {},
   styles: Styles = Styles {},
-  uses: List<(Text, u16)> = [],
+  uses: Map<Text, u16> = Map(),
 }
 
 // Builds a component from what it says for itself and what its parent gives it.
@@ -33,6 +33,9 @@ pub fn extend(parent: Component, own: Component) -> Component {
 }
 
 pub fn Component.uses_of(self, combination: [Choice]) -> Int {
-  values = combination.map(choice => choice.value).join(" ")
-  @uses.sum(((used, count)) => if used == values { Int(count) } else { 0 })
+  @uses.get(values_of(combination)) else 0
+}
+
+pub fn values_of(combination: [Choice]) -> Text {
+  combination.map(choice => choice.value).join(" ")
 }

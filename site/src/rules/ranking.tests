@@ -11,7 +11,7 @@ fn made(name: Str, styles: Str, uses: u16 = 0, status: Status = :supported) -> V
     about: "",
     status,
     styles: Styles { rules },
-    uses: [("", uses)],
+    uses: Map.of([uses], count => (Text(""), count)),
   }
 
   variant.all_of(component)[0]
