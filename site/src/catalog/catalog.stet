@@ -29,6 +29,6 @@ pub fn variants() -> List<Variant> {
   }
 
   components.flat_map(component => {
-    variant.all_of(component) catch _ { panic("a component's styles are broken") }
+    variant.all_of(Frozen.of(component)) catch _ { panic("a component's styles are broken") }
   })
 }

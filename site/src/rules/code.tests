@@ -46,7 +46,7 @@ test "a new border is written whole, and a new fill comes with the hover fill" {
 }
 
 test "a tag has only the options that are left to choose" {
-  chip = variant.all_of(atlas.chip)[0]
+  chip = variant.all_of(Frozen.of(atlas.chip))[0]
   expect tag(chip, "A < B", Look { ..chip.look, height: 64 })
     == "<Chip state=\"idle\" class=\"adjusted-a173168dcd\">\n  A &lt; B\n</Chip>"
   expect tag(chip, "Go", chip.look) == "<Chip state=\"idle\">\n  Go\n</Chip>"

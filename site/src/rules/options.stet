@@ -84,6 +84,16 @@ pub fn Options.combinations(self) -> List<List<Choice>> {
   found
 }
 
+// How many combinations there are, banned or not. It's none if that's over the limit.
+pub fn Options.count_up_to(self, limit: Int) -> Int? {
+  var count = 1
+  for option in @offered {
+    count = try count.checked_mul(option.values.size)
+  }
+
+  if count <= limit { count } else { none }
+}
+
 // Says why a combination isn't permitted, if a ban is the cause.
 pub fn Options.objection(self, combination: [Choice]) -> Text? {
   @bans.first_where(ban => includes(combination, ban.choices))?.reason

@@ -1,5 +1,6 @@
 // The properties that make up a button's look, and the values that each can have.
 import colors { Color }
+import ./mistake
 import ./paint
 
 pub table State | label: Str | selector: Str {
@@ -69,6 +70,22 @@ pub table Property | label: Str           | state: State | css: Str           | 
   ring_offset      | "Ring offset"        | :focused     | "outline-offset"   | :number(0, 6, :pixels)
   opacity          | "Disabled opacity"   | :disabled    | "opacity"          | :number(10, 100, :percent)
   grayscale        | "Disabled grayscale" | :disabled    | "filter"           | :number(0, 100, :percent)
+}
+
+// What it accepts, in words.
+pub fn Property.limits(self) -> Text {
+  match @kind {
+    :color => "a color"
+    :number(least, most, unit) => "{least} to {most}{unit_words(unit)}"
+    :keyword(choices) => mistake.listed(choices.map(it => Text(it.name)), "or")
+  }
+}
+
+table unit_words(unit: Unit) -> Str {
+  :pixels => " pixels"
+  :percent => " percent"
+  :hundredths_of_em => " hundredths of an em"
+  :plain => ""
 }
 
 pub fn Property.accepts(self, value: Value) -> Bool {

@@ -14,7 +14,7 @@ fn made(name: Str, styles: Str, uses: u16 = 0, status: Status = :supported) -> V
     uses: Map.of([uses], count => (Text(""), count)),
   }
 
-  variant.all_of(component)[0]
+  variant.all_of(Frozen.of(component))[0]
 }
 
 const sample = Look { height: 40 }

@@ -18,7 +18,7 @@ pub type Variant {
   claim every property: Property { property.accepts(@look.get(property)) }
 
 // Fails if the component's styles are broken.
-pub fn all_of(component: Component) -> List<Variant> {
+pub fn all_of(component: Frozen<Component>) -> List<Variant> {
   // There's a variant for each combination that the component permits, and for nothing else.
   claim if succeeds {
     every combination: List<Choice> {
@@ -27,18 +27,17 @@ pub fn all_of(component: Component) -> List<Variant> {
   }
 
   claim if succeeds {
-    every it in result { identical(it.component.value, component) }
+    every it in result { identical(it.component, component) }
   }
 
   claim if succeeds {
     every it in result { it.look == component.styles.look(it.combination) }
   }
 
-  shared = Frozen.of(component)
   var variants = List<Variant>()
   for combination in component.options.permitted() {
     variants.push(Variant {
-      component: shared,
+      component,
       combination,
       look: component.styles.look(combination),
       uses: component.uses_of(combination),

@@ -1,0 +1,133 @@
+// A catalog that has been read from its text, and found to have no mistakes.
+import ./cascade { Broken, Setting }
+import ./component { Component }
+import ./definition { Definition }
+import ./family { Family }
+import ./mistake { Mistake, shortened }
+import ./options { Choice }
+import ./outline
+import ./variant { Variant }
+
+pub const max_bytes = 200_000
+const max_combinations = 2000
+
+pub const too_long = Mistake { problem: "A catalog can't have over 200,000 bytes." }
+
+// Only `read` can build one, so a catalog is used whole or not at all. `components` has no bases.
+pub type Catalog {
+  pub readonly text: Text,
+  pub readonly families: List<Family>,
+  pub readonly components: List<Frozen<Component>>,
+  pub readonly variants: List<Variant>,
+}
+
+// The mistakes are in the order of their lines.
+pub data Refusal { mistakes: List<Mistake> }
+
+pub fn read(text: Str) -> Catalog {
+  if text.size > max_bytes { fail Refusal { mistakes: [too_long] } }
+  var mistakes = List<Mistake>(), earlier = Map<Text, Definition>(), offered = List<Definition>()
+  whole = outline.of(text, edit mistakes)
+  for block in whole.blocks {
+    defined = definition.read(block, earlier, edit mistakes)
+    if not earlier.has(defined.component.name) { earlier[defined.component.name] = defined }
+    if not defined.is_base { offered.push(defined) }
+  }
+
+  var variants = List<Variant>()
+  if excess(offered) is some(too_many) {
+    mistakes.push(too_many)
+  } else {
+    variants = variants_of(offered, edit mistakes)
+  }
+
+  if mistakes.is_empty() and variants.is_empty() {
+    mistakes.push(Mistake {
+      problem: "This catalog offers nothing. It needs a family, and a component that isn't a base.",
+    })
+  }
+
+  if not mistakes.is_empty() {
+    fail Refusal { mistakes: mistakes.sorted_by(it => it.line else 0) }
+  }
+
+  Catalog { text, families: whole.families, components: offered.map(it => it.component), variants }
+}
+
+// The combinations are counted without being listed, since there may be any number of them.
+fn excess(offered: [Definition]) -> Mistake? {
+  var room = max_combinations
+  for defined in offered {
+    room -= defined.component.options.count_up_to(room) else {
+      problem = "takes the catalog over 2,000 combinations, counted before bans."
+      return Mistake { line: defined.line, word: defined.component.name, problem }
+    }
+  }
+
+  none
+}
+
+fn variants_of(offered: [Definition], edit mistakes: List<Mistake>) -> List<Variant> {
+  var variants = List<Variant>(), victims = Map<Complaint, Set<Text>>()
+  for defined in offered {
+    component = defined.component
+    found = variant.all_of(component) catch _ {
+      for complaint in complaints(defined) {
+        victims.get_or_insert(complaint, Set<Text>()).add(component.name)
+      }
+
+      continue
+    }
+
+    if found.is_empty() and not defined.is_partial {
+      problem = "permits nothing, since every combination of its options is banned."
+      mistakes.push(Mistake { line: defined.line, word: component.name, problem })
+    }
+
+    variants += found
+  }
+
+  for complaint, names in victims {
+    problem = "{complaint.verdict} in {roll_call(names.keys())}{complaint.reason}."
+    mistakes.push(Mistake { line: complaint.line, word: complaint.word, problem })
+  }
+
+  variants
+}
+
+// One setting can break many components, so it's listed once with their names.
+data Complaint { line: Int, word: Text, verdict: Text, reason: Text = "" }
+
+fn complaints(defined: Definition) -> List<Complaint> {
+  component = defined.component
+  component.options.permitted()
+    .flat_map(combination => component.styles.faults(combination))
+    .filter(fault => not (defined.is_partial and fault is :unknown(_)))
+    .map(complaint_of)
+}
+
+fn complaint_of(fault: Broken) -> Complaint {
+  (setting, verdict, reason): (Setting, Text, Text) = match fault {
+    :unknown(at) => (at, "names a shared value that's missing", "")
+    :circular(at) => (at, "is circular", "")
+    :unsuitable(property, start, end) => {
+      route = if end == start {
+        ""
+      } else {
+        "it comes to “{shortened(end.word)}” on line {end.line}, and "
+      }
+
+      (start, "is unsuitable", ", since {route}{property.name} takes {property.limits()}")
+    }
+  }
+
+  Complaint { line: setting.line, word: shortened(setting.word), verdict, reason }
+}
+
+const max_named = 5
+
+fn roll_call(names: [Text]) -> Text {
+  var shown = names[..min(names.size, max_named)].map(name => shortened(name))
+  if names.size > max_named { shown.push("{(names.size - max_named).with_commas()} more") }
+  mistake.listed(shown, "and")
+}
