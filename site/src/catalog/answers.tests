@@ -8,8 +8,8 @@ import ../rules/overrides
 import ../rules/property { Property }
 import ../rules/ranking { Weighting }
 import ../rules/variant { Variant }
-import ./catalog
 import ./designs { Design }
+import ./made_up
 
 fn digest(lines: [Text]) -> Text { codec.hex(sha256.sha256(lines.join("\n"))[..8]) }
 
@@ -24,7 +24,7 @@ fn origins(variant: Variant) -> List<Text> {
 }
 
 test "the made-up components are described as they were" {
-  lines = catalog.components.flat_map(it => {
+  lines = made_up.read().components.flat_map(it => {
     heading: List<Text> = [
       it.name,
       it.family.name,
@@ -42,7 +42,7 @@ test "the made-up components are described as they were" {
 }
 
 test "the made-up variants have the looks, uses and origins that they had" {
-  lines = catalog.variants().flat_map(it => {
+  lines = made_up.read().variants.flat_map(it => {
     origins(it) + ["{it.id} {it.title()} {it.uses} {link.write(it.look)}"]
   })
 
@@ -50,7 +50,7 @@ test "the made-up variants have the looks, uses and origins that they had" {
 }
 
 test "each design has the cards and overrides that it had" {
-  variants = catalog.variants()
+  variants = made_up.read().variants
   var lines = List<Text>()
   for design in Design.all {
     for weighting in Weighting.all {

@@ -5,7 +5,7 @@ import colors { Color }
 import ../rules/look { Look }
 import ../rules/overrides
 import ../rules/paint { hex, transparent, white }
-import ./catalog
+import ./made_up
 
 const blue = hex("#2563eb")
 const red = hex("#dc2626")
@@ -251,7 +251,7 @@ fn by_hand(id: Str) -> Look {
 }
 
 test "every variant has the look that was worked out by hand" {
-  variants = catalog.variants()
+  variants = made_up.read().variants
   expect variants.size == 118
   for variant in variants {
     wrong = overrides.needed(variant.look, by_hand(variant.id)).map(it => it.property)

@@ -20,6 +20,16 @@ pub type Catalog {
   pub readonly components: List<Frozen<Component>>,
   pub readonly variants: List<Variant>,
 }
+  // Every combination that any of the components permits is here.
+  claim every component in @components {
+    every combination: List<Choice> {
+      if component.options.permits(combination) {
+        any it in @variants {
+          identical(it.component, component) and it.combination == combination
+        }
+      }
+    }
+  }
 
 // The mistakes are in the order of their lines.
 pub data Refusal { mistakes: List<Mistake> }

@@ -1,5 +1,4 @@
-import ../catalog/atlas
-import ../catalog/catalog
+import ../catalog/made_up
 import ../catalog/designs { Design }
 import ./look { Look }
 import ./paint
@@ -46,14 +45,15 @@ test "a new border is written whole, and a new fill comes with the hover fill" {
 }
 
 test "a tag has only the options that are left to choose" {
-  chip = variant.all_of(Frozen.of(atlas.chip))[0]
+  chip =
+    made_up.read().variants.first_where(it => it.title() == "Chip idle") else panic("it's gone")
   expect tag(chip, "A < B", Look { ..chip.look, height: 64 })
     == "<Chip state=\"idle\" class=\"adjusted-a173168dcd\">\n  A &lt; B\n</Chip>"
   expect tag(chip, "Go", chip.look) == "<Chip state=\"idle\">\n  Go\n</Chip>"
 }
 
 test "two sets of overrides have the same class just when they have the same CSS" {
-  variants = catalog.variants()
+  variants = made_up.read().variants
   samples: List<Look> = Design.all.map(design => design.look()) + variants.map(it => it.look)
   var rules_by_class = Map<Text, Text>(), class_by_rules = Map<Text, Text>()
   for sample in samples {

@@ -1,4 +1,4 @@
-import ../catalog/catalog
+import ../catalog/made_up
 import ../catalog/designs { Design }
 import ./code
 import ./look { Look }
@@ -144,7 +144,7 @@ test "a font isn't known by letters that happen to be in its name" {
 test "no text makes the reader panic" (text: Text) { _ = read(text) }
 
 test "the CSS that's written for any variant, read back and applied, gives the sample" {
-  variants = catalog.variants()
+  variants = made_up.read().variants
   samples: List<Look> = Design.all.map(design => design.look()) + variants.map(it => it.look)
   for at, sample in samples {
     // Each sample is tried against a different eighth of the catalog, to keep this quick.

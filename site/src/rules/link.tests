@@ -1,7 +1,7 @@
-import ../catalog/catalog
+import ../catalog/made_up
 
 test "every look in the catalog reads back" {
-  for variant in catalog.variants() { expect read(write(variant.look)) == variant.look }
+  for variant in made_up.read().variants { expect read(write(variant.look)) == variant.look }
 }
 
 test "a link that's cut short or out of range is refused" {

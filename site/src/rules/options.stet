@@ -87,9 +87,7 @@ pub fn Options.combinations(self) -> List<List<Choice>> {
 // How many combinations there are, banned or not. It's none if that's over the limit.
 pub fn Options.count_up_to(self, limit: Int) -> Int? {
   var count = 1
-  for option in @offered {
-    count = try count.checked_mul(option.values.size)
-  }
+  for option in @offered { count = try count.checked_mul(option.values.size) }
 
   if count <= limit { count } else { none }
 }

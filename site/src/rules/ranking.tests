@@ -1,20 +1,13 @@
-import ./cascade { Styles }
-import ./component { Component, Status }
-import ./family { Family }
-import ./notation { always }
+import ./catalog
+import ./component { Status }
 
 fn made(name: Str, styles: Str, uses: u16 = 0, status: Status = :supported) -> Variant {
-  rules = [always(styles)]
-  component = Component {
-    name,
-    family: Family { name: "Kit" },
-    about: "",
-    status,
-    styles: Styles { rules },
-    uses: Map.of([uses], count => (Text(""), count)),
+  heading = "component {name} {if status == :retired { "retired" } else { "" }}"
+  read = catalog.read("family Kit\n{heading}\nstyle {styles}\nuses {uses}") catch _ {
+    panic("it has a mistake")
   }
 
-  variant.all_of(Frozen.of(component))[0]
+  read.variants[0]
 }
 
 const sample = Look { height: 40 }

@@ -1,9 +1,8 @@
 // What's being searched, and the results for the sample.
-import ../catalog/catalog
-import ../catalog/foundation
 import ../rules/family { Family }
 import ../rules/ranking { Weighting }
 import ./sample
+import ./source
 
 pub const first_weighting = Weighting.a_little
 
@@ -11,9 +10,9 @@ pub const first_weighting = Weighting.a_little
 pub var turned_off = Set<Text>()
 pub var weighting = first_weighting
 
-pub live families = foundation.families
+pub live families = source.current.families
 pub live left_out = @families.filter(family => @turned_off.has(family.name))
-pub live variants = catalog.variants()
+pub live variants = source.current.variants
 pub live searched = @variants.filter(variant => not @turned_off.has(variant.component.family.name))
 pub live folds = ranking.rank(@searched, sample.look, @weighting)
 

@@ -1,16 +1,16 @@
 // The whole catalog, a family at a time, with every variant of each component.
-import ../catalog/catalog
 import ../rules/component { Component }
 import ../state/inspection
 import ../state/search
+import ../state/source
 import ./specimen { Specimen }
 
 pub view Families() {
   for family in search.families {
     <section class="family">
       <header><h2>{family.name}</h2><p class="muted">{family.purpose}</p></header>
-      for component in catalog.components if component.family == family key component.name {
-        <Entry component={component}/>
+      for component in source.current.components if component.family == family key component.name {
+        <Entry component={component.value}/>
       }
     </section>
   }

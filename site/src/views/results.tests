@@ -1,5 +1,5 @@
 import test_tabs { css, open_tab, role, wait }
-import ../catalog/catalog
+import ../catalog/made_up
 import ../rules/appearance
 import ../rules/link
 import ./steps { enter }
@@ -51,7 +51,7 @@ test "a closer button that's retired is ranked, but isn't recommended" {
 
 test "no retired button leads its supported lookalike, even when the sample is that very button" {
   set_time_limit(120s)
-  variants = catalog.variants()
+  variants = made_up.read().variants
   tab = open_tab("/")
   var tried = 0
   for retired in variants.filter(it => it.is_retired()) {

@@ -1,12 +1,16 @@
 import ../rules/options { Choice }
 import ../rules/paint { hex }
+import ../rules/variant { Variant }
+
+fn variants() -> List<Variant> { read().variants }
 
 fn found(id: Str) -> Variant {
   variants().first_where(it => it.id == id) else panic("no such id")
 }
 
 test "each component has as many variants as its options and bans leave" {
-  counts = components.map(it => (it.name, variants().count(v => v.component.name == it.name)))
+  counts =
+    read().components.map(it => (it.name, variants().count(v => v.component.name == it.name)))
 
   expect counts == [
     ("Button", 4 * 3 * 2 - 3 - 2), ("DialogAction", 3 * 2 - 1), ("Chip", 2),
@@ -23,13 +27,15 @@ test "no two variants share an id" {
 }
 
 test "every use that's counted is of a permitted combination" {
-  counted = components.sum(component => component.uses.values().sum(count => Int(count)))
+  counted = read().components.sum(component => component.uses.values().sum(count => Int(count)))
   expect variants().sum(it => it.uses) == counted
 }
 
 test "every rule and ban names choices that the component or an ancestor has" {
+  components = read().components
   for component in components {
-    line = components.filter(it => it.name == component.name or component.ancestors.has(it.name))
+    line =
+      read().components.filter(it => it.name == component.name or component.ancestors.has(it.name))
     known: List<Choice> = line.flat_map(it => it.options.combinations().flat_map(each => each))
     for rule in component.styles.rules { expect rule.when.all(choice => known.has(choice)) }
     for ban in component.options.bans { expect ban.choices.all(choice => known.has(choice)) }

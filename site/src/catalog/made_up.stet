@@ -1,0 +1,8 @@
+// The catalog that the page searches until it's given another.
+import ../rules/catalog { Catalog }
+
+const text: Str = embed "made_up.txt"
+
+pub fn read() -> Catalog {
+  catalog.read(text) catch _ { panic("the made-up catalog has a mistake") }
+}
