@@ -3,7 +3,9 @@ import widgets/tabs
 import widgets/toasts
 import widgets/tooltips
 import ./state/address
+import ./state/drafting
 import ./state/inspection
+import ./views/catalog_dialog { CatalogDialog }
 import ./views/editor { Editor }
 import ./views/families { Families }
 import ./views/filters { Filters }
@@ -50,6 +52,7 @@ view Page() {
       <Tray/>
     </main>
     if inspection.inspected is some(variant) { <Inspector variant={variant}/> }
+    if drafting.opened is some(text) { <CatalogDialog first_text={text}/> }
     <toasts.ToastList/>
     <tooltips.Tooltips/>
   </div>

@@ -31,6 +31,16 @@ pub type Catalog {
     }
   }
 
+// The variant that makes the same choices as one of another catalog's, in whatever order.
+pub fn Catalog.counterpart(self, other: Variant) -> Variant? {
+  made = Map.of(other.combination, choice => (choice.option, choice.value))
+  @variants.first_where(it => {
+    it.component.name == other.component.name
+      and it.combination.size == made.size
+      and it.combination.all(choice => made.get(choice.option) == choice.value)
+  })
+}
+
 // The mistakes are in the order of their lines.
 pub data Refusal { mistakes: List<Mistake> }
 

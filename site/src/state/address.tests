@@ -1,4 +1,5 @@
-import test_tabs { BrowserTab, css, open_tab, role, wait }
+import test_tabs { css, open_tab, role, wait }
+import ../views/steps { answers }
 
 with test_tabs
 
@@ -59,12 +60,6 @@ test "a shared link recommends the same button, though a family was left out" {
   tab.click("Copy link")
   friend = open_tab(tab.copied() else panic("nothing was copied"), browser: "friend")
   expect friend.texts(css(".advice button")) == ["ToolButton accent solid roomy"]
-}
-
-fn answers(tab: BrowserTab) -> List<Text> {
-  [".verdict", ".tally", ".filters [aria-pressed=true]", ".result", ".tray"].flat_map(
-    part => tab.texts(css(part))
-  )
 }
 
 test "after any of these steps, a reload and a shared link give the same answers" {

@@ -11,7 +11,7 @@ pub var pinned_ids = List<Text>()
 pub var is_open = false
 
 // They're ranked as the results are, so here too a retired one follows its supported lookalike.
-live pinned: List<Variant> = ranking.rank(
+pub live pinned: List<Variant> = ranking.rank(
   search.variants.filter(variant => @pinned_ids.has(variant.id)),
   sample.look,
   search.weighting,

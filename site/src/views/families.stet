@@ -1,11 +1,18 @@
 // The whole catalog, a family at a time, with every variant of each component.
 import ../rules/component { Component }
+import ../state/drafting
 import ../state/inspection
 import ../state/search
 import ../state/source
 import ./specimen { Specimen }
 
 pub view Families() {
+  <div class="source row">
+    <p class="muted">
+      if source.own is none { "This catalog is made up. You can search your own." } else { "This is your own catalog." }
+    </p>
+    <button class="end" on.click={drafting.open()}>"Edit catalog"</button>
+  </div>
   for family in search.families {
     <section class="family">
       <header><h2>{family.name}</h2><p class="muted">{family.purpose}</p></header>

@@ -1,0 +1,47 @@
+import test_tabs { BrowserTab, css, open_tab, role }
+import ../rules/examples { harbor }
+import ../views/steps { use_catalog }
+
+with test_tabs
+
+fn pinned(tab: BrowserTab) -> List<Text> {
+  if not tab.has_text(css(".tray"), "pinned") { return [] }
+  tab.click("Compare states")
+  names = tab.texts(css(".tray .variant-name"))
+  tab.click("Close tray")
+  names
+}
+
+const without_buy = harbor.replace("component Buy extends Action\n  shared brand:#15803d\n", "")
+
+test "the pins that are still offered stay, and so does a family that's off" {
+  tab = open_tab("/")
+  use_catalog(tab, harbor)
+  for step in ["Pin Action solid small", "Pin Buy solid small", "Attic"] { tab.click(step) }
+  use_catalog(tab, without_buy.replace("corner:8", "corner:4"))
+  expect pinned(tab) == ["Action solid small"] and tab.has_text(css(".tray"), "1 of 4 pinned")
+  expect tab.is_checked(role(:checkbox, "Harbor")) and not tab.is_checked(role(:checkbox, "Attic"))
+  expect tab.texts(css(".result .difference strong"))[0] == "3 points off"
+  expect tab.texts(css(".advice"))
+    == ["Use Harbor's Action solid regular. It matches exactly with 1 override."]
+}
+
+test "the sample and the weight of use stay, and a pin or a family that has gone is forgotten" {
+  tab = open_tab("/")
+  use_catalog(tab, harbor)
+  for step in ["Pin Buy solid small", "Attic", "A lot", "Toolbar"] { tab.click(step) }
+  use_catalog(tab, without_buy.replace("Attic", "attic"))
+  expect tab.value("Label") == "Export" and tab.is_checked(role(:checkbox, "attic"))
+  expect tab.texts(css(".filters [aria-pressed=true]")) == ["A lot"]
+  use_catalog(tab, harbor)
+  expect pinned(tab).is_empty() and tab.is_checked(role(:checkbox, "Attic"))
+}
+
+test "a pin keeps its choices when the options change places" {
+  (top, left) = ("option top on off\n", "option left on off\n")
+  tab = open_tab("/")
+  use_catalog(tab, "family Kit\ncomponent Go\n{top}{left}style top=on left=off height:40")
+  tab.click("Pin Go on off")
+  use_catalog(tab, "family Kit\ncomponent Go\n{left}{top}style top=on left=off height:40")
+  expect pinned(tab) == ["Go off on"]
+}

@@ -1,0 +1,21 @@
+.catalog-dialog {
+  --code-min-height: min(24rem, 42dvh);
+  --code-max-height: min(24rem, 42dvh);
+  width: min(56rem, 100vw - 2rem);
+  max-width: none;
+}
+
+h2, p { margin: 0; }
+.counts { font-weight: 600; }
+
+.mistakes {
+  max-height: 7rem;
+  margin: -0.5rem 0 0;
+  padding: 0;
+  overflow-y: auto;
+  overflow-wrap: anywhere;
+  font-size: 0.8125rem;
+  list-style: none;
+}
+
+.mistakes li { margin: 0; padding-block: 0.125rem; }

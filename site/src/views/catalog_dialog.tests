@@ -1,0 +1,138 @@
+import test_tabs { BrowserTab, css, open_tab, role }
+import ../rules/examples { harbor, option_line, plain, two_thousand }
+import ./steps { answers, edit_catalog, paste_over, use_catalog }
+
+with test_tabs
+
+fn findings(tab: BrowserTab) -> List<Text> {
+  tab.texts(css(".catalog-dialog .counts")) + tab.texts(css(".mistakes li"))
+}
+
+fn each_designs_answers(tab: BrowserTab) -> List<Text> {
+  ["Sign-up", "Delete", "Campaign", "Toolbar"].flat_map(design => {
+    tab.click(design)
+    answers(tab)
+  })
+}
+
+test "the made-up catalog's text, with a comment, gives the same answers" {
+  tab = open_tab("/")
+  tab.click("Compare states")
+  before = each_designs_answers(tab)
+  edit_catalog(tab)
+  expect findings(tab) == ["It has 5 families, 12 components and 118 combinations."]
+  text = "// Mine now.\n{tab.value("Catalog text")}"
+  tab.click("Cancel")
+  use_catalog(tab, text)
+  expect tab.has_text(css(".tally"), "118 permitted combinations fold into 99 appearances.")
+  expect each_designs_answers(tab) == before
+  edit_catalog(tab)
+  expect tab.value("Catalog text") == text
+}
+
+test "Harbor is counted, and then searched in place of the made-up catalog" {
+  tab = open_tab("/")
+  edit_catalog(tab, harbor)
+  expect findings(tab) == ["It has 2 families, 3 components and 8 combinations."]
+  tab.click("Use it")
+  expect tab.texts(css(".family h2")) == ["Harbor", "Attic"]
+  expect tab.texts(css(".entry h3")) == ["Action", "Buy", "OldAction Retired"]
+  tab.click("Matches")
+  expect tab.has_text(css(".tally"), "8 permitted combinations fold into 6 appearances.")
+  expect tab.texts(css(".advice"))
+    == ["Use Harbor's Action solid regular just as it is. It matches in every state."]
+  expect tab.texts(css(".result h3"))[..3]
+    == ["Action solid regular", "Action solid small", "Buy solid regular"]
+  expect tab.texts(css(".result .difference strong"))[..3]
+    == ["Looks the same", "12 points off", "45 points off"]
+  expect tab.texts(css(".result .uses"))[0] == "12 uses"
+  expect tab.texts(css(".result .twins"))[0] == "+1 lookalike"
+  expect not tab.has_text(css(".results"), "Core")
+  tab.click("Details of Action solid regular")
+  expect tab.texts(css(".lookalikes .variant-name"))
+    == ["Action solid regular", "OldAction regular"]
+  tab.click("Close")
+  tab.click(role(:checkbox, "Harbor"))
+  expect tab.is_visible("No supported button is being searched.")
+}
+
+test "Harbor's details have its origins, overrides and bans" {
+  tab = open_tab("/")
+  use_catalog(tab, harbor)
+  tab.click("Details of Buy solid regular")
+  expect tab.texts(css(".inspector .overrides li > span:first-child"))
+    == ["Fill", "Hover fill", "Ring color"]
+  tab.click("Where its styles come from")
+  expect [".value", ".winner", ".through"].flat_map(part => {
+    tab.texts(css(".origins tbody tr:nth-of-type(1) {part}"))
+  }) == ["#15803d", "Action tone=solid", "$action → $brand"]
+
+  tab.click("quiet")
+  expect tab.texts(css(".inspector h2")) == ["Buy quiet regular"] and tab.is_disabled("small")
+  expect tab.texts(css(".objection")) == ["Not small: It would be too easy to miss."]
+}
+
+test "a text with a mistake can't be used, and changes nothing" {
+  tab = open_tab("/")
+  before = answers(tab)
+  edit_catalog(tab, harbor.replace("brand:#15803d", "brand:$action").replace("uses 12", "uses x"))
+  expect findings(tab) == [
+    "It has 2 mistakes.",
+    "Line 13: “x” isn't a count from 0 to 50,000.",
+    "Line 15: “brand:$action” is circular in Buy.",
+  ]
+  expect tab.is_disabled("Use it")
+  tab.click("Cancel")
+  tab.click("Matches")
+  expect answers(tab) == before and tab.has_text(css(".tally"), "118 permitted combinations")
+}
+
+test "a bare component has one combination, which needs ten overrides" {
+  tab = open_tab("/")
+  edit_catalog(tab, plain)
+  expect findings(tab) == ["It has 1 family, 1 component and 1 combination."]
+  tab.click("Use it")
+  tab.click("Matches")
+  expect tab.texts(css(".advice")) == ["Use Plain's Bare. It matches exactly with 10 overrides."]
+}
+
+test "2,000 combinations can be used, but not more, or none" {
+  set_time_limit(120s)
+  tab = open_tab("/")
+  edit_catalog(tab)
+  seventy = List.filled_by(70, at => option_line("o{at}", 2)).join("")
+  for text in ["{two_thousand}component More", plain + seventy, ""] {
+    paste_over(tab, text)
+    expect findings(tab).size == 2 and tab.is_disabled("Use it")
+  }
+
+  paste_over(tab, two_thousand)
+  expect findings(tab) == ["It has 1 family, 1 component and 2,000 combinations."]
+  tab.click("Use it")
+  tab.click("Matches")
+  expect tab.texts(css(".result .twins")) == ["+1,999 lookalikes"]
+}
+
+test "edits outlast Escape, but not Cancel" {
+  tab = open_tab("/")
+  edit_catalog(tab, harbor)
+  tab.press_in("Cancel", "escape")
+  expect tab.count(css(".catalog-dialog")) == 0 and tab.count(css(".family")) == 5
+  tab.click("Edit catalog")
+  expect tab.value("Catalog text") == harbor
+  tab.click("Cancel")
+  tab.click("Edit catalog")
+  expect findings(tab) == ["It has 5 families, 12 components and 118 combinations."]
+}
+
+test "a catalog can be entered without a mouse" {
+  tab = open_tab("/")
+  edit_catalog(tab, harbor)
+  tab.press("escape")
+  for _ in 0..10 {
+    if not tab.is_focused("Use it") { tab.press("tab") }
+  }
+
+  tab.press("enter")
+  expect tab.texts(css(".family h2")) == ["Harbor", "Attic"]
+}
