@@ -5,6 +5,7 @@ import widgets/tooltips
 import ./state/address
 import ./state/drafting
 import ./state/inspection
+import ./state/search
 import ./views/catalog_dialog { CatalogDialog }
 import ./views/editor { Editor }
 import ./views/families { Families }
@@ -13,6 +14,7 @@ import ./views/inspector { Inspector }
 import ./views/results { Results }
 import ./views/tray { Tray }
 import ./views/verdict { Verdict }
+import ./views/wording
 
 table Screen | label: Str {
   matches    | "Matches"
@@ -34,9 +36,7 @@ view Page() {
       >
         view label(tab) { {tab.label} }
       </tabs.Tabs>
-      <p class="muted">
-        "You have five families of buttons. Adjust the sample before you add a sixth."
-      </p>
+      <p class="muted">{wording.tagline(search.families.size)}</p>
       <button class="ghost small" aria-label="Copy link" on.click={address.copy_link()}>
         <Icon name={icons.link}/><span class="wide-only">"Copy link"</span>
       </button>

@@ -110,6 +110,7 @@ test "2,000 combinations can be used, but not more, or none" {
   expect findings(tab) == ["It has 1 family, 1 component and 2,000 combinations."]
   tab.click("Use it")
   tab.click("Matches")
+  expect tab.has_text(css(".tally"), "2,000 permitted combinations fold into 1 appearance.")
   expect tab.texts(css(".result .twins")) == ["+1,999 lookalikes"]
 }
 

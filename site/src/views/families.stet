@@ -7,17 +7,25 @@ import ../state/source
 import ./specimen { Specimen }
 
 pub view Families() {
+  live members = source.current.components.group_by(component => component.family.place)
+
   <div class="source row">
     <p class="muted">
-      if source.own is none { "This catalog is made up. You can search your own." } else { "This is your own catalog." }
+      if source.own is none {
+        "This catalog is made up. You can search your own."
+      } else {
+        "This is your own catalog."
+      }
     </p>
     <button class="end" on.click={drafting.open()}>"Edit catalog"</button>
   </div>
   for family in search.families {
     <section class="family">
       <header><h2>{family.name}</h2><p class="muted">{family.purpose}</p></header>
-      for component in source.current.components if component.family == family key component.name {
-        <Entry component={component.value}/>
+      if @members.get(family.place) is some(components) {
+        for component in components key component.name { <Entry component={component.value}/> }
+      } else {
+        <p class="muted">"This family offers no components."</p>
       }
     </section>
   }
@@ -25,7 +33,8 @@ pub view Families() {
 
 view Entry(component: Component) {
   variants = search.variants.filter(variant => variant.component.name == component.name)
-  uses = variants.sum(variant => variant.uses)
+  possible = component.options.combinations().size.with_noun("combination", "combinations")
+  uses = variants.sum(variant => variant.uses).with_noun("use", "uses")
 
   <article class="entry">
     <div class="about">
@@ -33,18 +42,18 @@ view Entry(component: Component) {
         {component.name}
         if component.status == :retired { " " <span class="badge warning">"Retired"</span> }
       </h3>
-      <p class="lineage">"extends {component.ancestors.join(" › ")}"</p>
-      <p>{component.about}</p>
-      <p class="counts muted">
-        "{variants.size} of {component.options.combinations().size} combinations permitted, {uses} uses"
-      </p>
+      if not component.ancestors.is_empty() {
+        <p class="lineage">"extends {component.ancestors.join(" › ")}"</p>
+      }
+      if not component.about.is_empty() { <p>{component.about}</p> }
+      <p class="counts muted">"{variants.size.with_commas()} of {possible} permitted, {uses}"</p>
     </div>
     <div class="artboard wall">
       for variant in variants key variant.id {
         <button
           class="plain"
           aria-label="Details of {variant.title()}"
-          data-tip={variant.summary()}
+          data-tip={if variant.summary().is_empty() { variant.title() } else { variant.summary() }}
           on.click={inspection.open(variant)}
         >
           <Specimen look={variant.look} label={component.name}/>

@@ -6,7 +6,7 @@ pub view Filters() {
   <div class="filters">
     <div class="families" role="group" aria-label="Families to search">
       for family in search.families {
-        <label data-tip={family.purpose}>
+        <label data-tip={if family.purpose.is_empty() { none } else { family.purpose }}>
           <input
             type="checkbox"
             checked={not search.turned_off.has(family.name)}
@@ -30,7 +30,8 @@ pub view Filters() {
       </div>
     </div>
     <p class="tally muted">
-      "{search.searched.size} permitted combinations fold into {search.folds.size} appearances. "
+      {search.searched.size.with_noun("permitted combination folds", "permitted combinations fold")}
+      " into {search.folds.size.with_noun("appearance", "appearances")}. "
       "A point of difference is about a pixel of height."
     </p>
   </div>

@@ -41,7 +41,12 @@ pub view Inspector(variant: Variant) {
       </header>
       <p class="about">
         <Badges component={component}/>
-        <span>"{component.about} It inherits from {component.ancestors.join(", then ")}."</span>
+        <span>
+          {component.about}
+          if not component.ancestors.is_empty() {
+            " It inherits from {component.ancestors.join(", then ")}."
+          }
+        </span>
       </p>
       <SideBySide variant={variant}/>
       <section>

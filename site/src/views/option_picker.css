@@ -17,3 +17,4 @@ code { padding: 0; background: none; }
 
 .segmented button:disabled { text-decoration: line-through; }
 .objection { grid-column: 2; margin-top: -0.25rem; }
+.fixed { margin: 0; }

@@ -4,6 +4,7 @@ import ../rules/variant { Variant }
 import ../state/inspection
 
 pub view OptionPicker(variant: Variant) {
+  if variant.open_choices().is_empty() { <p class="fixed muted">"It has no options to choose."</p> }
   <div class="options">
     for option in variant.component.options.offered if option.values.size > 1 key option.name {
       <OptionRow variant={variant} option={option}/>

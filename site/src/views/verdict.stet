@@ -6,6 +6,7 @@ import ../state/inspection
 import ../state/sample
 import ../state/search
 import ./specimen { Specimen }
+import ./wording
 
 pub view Verdict() {
   <section class="verdict" aria-label="Verdict">
@@ -14,8 +15,12 @@ pub view Verdict() {
     } else {
       <div class="words">
         <h2>"No supported button is being searched."</h2>
-        <p>"Turn on a family that's still supported, or search all five."</p>
-        <button on.click={search.search_every_family()}>"Search every family"</button>
+        if search.variants.all(variant => variant.is_retired()) {
+          <p>"Every button in this catalog is retired."</p>
+        } else {
+          <p>{wording.turn_one_on(search.families.size)}</p>
+          <button on.click={search.search_every_family()}>"Search every family"</button>
+        }
       </div>
     }
   </section>
