@@ -76,9 +76,19 @@ fn declaration(property: Property, overrides: [Override], sample: Look) -> Text?
 
 pub fn tag(variant: Variant, label: Str, sample: Look) -> Text {
   name = variant.component.name
-  choices = variant.open_choices().map(choice => " {choice.option}=\"{choice.value}\"").join("")
+  var choices = "", classes = List<Text>()
+  for choice in variant.open_choices() {
+    // A browser would only heed the first of two class attributes.
+    if choice.option == "class" {
+      classes.push(choice.value)
+    } else {
+      choices.add(" {choice.option}=\"{choice.value}\"")
+    }
+  }
+
   needed = overrides.needed(variant.look, sample)
-  class = if needed.is_empty() { "" } else { " class=\"{class_name(needed, sample)}\"" }
+  if not needed.is_empty() { classes.push(class_name(needed, sample)) }
+  class = if classes.is_empty() { "" } else { " class=\"{classes.join(" ")}\"" }
   "<{name}{choices}{class}>\n  {escaped(label)}\n</{name}>"
 }
 

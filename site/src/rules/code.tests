@@ -1,5 +1,6 @@
 import ../catalog/made_up
 import ../catalog/designs { Design }
+import ./catalog
 import ./look { Look }
 import ./paint
 
@@ -66,4 +67,13 @@ test "two sets of overrides have the same class just when they have the same CSS
       expect class_by_rules.get_or_insert(rules, class) == class
     }
   }
+}
+
+test "an option that's called class shares that attribute with the overrides" {
+  go = catalog.read(
+    "family Kit\ncomponent Go\noption class loud quiet\noption size s m"
+  ).variants[0]
+  expect tag(go, "Go", go.look) == "<Go size=\"s\" class=\"loud\">\n  Go\n</Go>"
+  expect tag(go, "Go", Look { height: 64 })
+    == "<Go size=\"s\" class=\"loud adjusted-a173168dcd\">\n  Go\n</Go>"
 }

@@ -61,13 +61,16 @@ Line is fields.Fields
 const lines: List<Line> = State.all.map(state => Line { title: state.label, state })
   + [Line { title: "Overrides", state: none }]
 
-fn finalist(id: Str) -> Variant? { tray.finalists.first_where(variant => variant.id == id) }
+// An id alone could be "title" or "sample".
+fn field_of(variant: Variant) -> Text { "finalist-{variant.id}" }
+
+fn finalist(field: Str) -> Variant? { tray.finalists.first_where(it => field_of(it) == field) }
 
 view Comparison(is_overridden: Bool) {
   live columns = [
     data_table.column("title", "State", sortable: false),
     data_table.column("sample", "Your sample", has_data: false),
-  ] + tray.finalists.map(variant => data_table.column(variant.id, variant.title(), has_data: false))
+  ] + tray.finalists.map(it => data_table.column(field_of(it), it.title(), has_data: false))
   live table = data_table.table(lines, line => line.title, @columns)
 
   <data_table.Table

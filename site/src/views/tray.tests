@@ -1,4 +1,5 @@
 import test_tabs { BrowserTab, css, open_tab }
+import ./steps { use_catalog }
 
 with test_tabs
 
@@ -66,4 +67,22 @@ test "pins replace the top three, outlast a filter, and stop at four" {
   expect finalists(tab) == [names[2], names[1], names[3]]
   tab.click("Unpin all")
   expect finalists(tab)[0] == "Button primary medium rounded"
+}
+
+test "a component can have the name of one of the tray's own columns" {
+  tab = open_tab("/")
+  use_catalog(tab, """
+    family Odd
+    component title
+      style height:40
+    component sample
+      style height:39
+    component __proto__
+      style height:38
+    """)
+  tab.click("Compare states")
+  expect finalists(tab) == ["title", "sample", "__proto__"]
+  expect tab.texts(css(".tray tbody td:first-child"))
+    == ["At rest", "Hovered", "Focused", "Disabled", "Overrides"]
+  expect tab.count(css(".tray .wanted")) == 4 and tab.count(css(".tray .finalist")) == 12
 }
