@@ -1,4 +1,5 @@
 import icons { Icon }
+import widgets/dialog
 import widgets/tabs
 import widgets/toasts
 import widgets/tooltips
@@ -6,15 +7,21 @@ import ./state/address
 import ./state/drafting
 import ./state/inspection
 import ./state/search
+import ./state/source
 import ./views/catalog_dialog { CatalogDialog }
 import ./views/editor { Editor }
 import ./views/families { Families }
 import ./views/filters { Filters }
 import ./views/inspector { Inspector }
+import ./views/notices { Notices }
 import ./views/results { Results }
 import ./views/tray { Tray }
 import ./views/verdict { Verdict }
 import ./views/wording
+
+// Her catalog is only forgotten once she has said so, and nothing else writes to the storage.
+claim before source.forget() { dialog.confirm returned true }
+claim never uses Storage.set except [source.use, source.forget]
 
 table Screen | label: Str {
   matches    | "Matches"
@@ -44,6 +51,7 @@ view Page() {
     <Editor/>
     <main class="main">
       <tabs.Panel id="screens" class="content" key={@screen}>
+        <Notices/>
         match @screen {
           :matches => { <Verdict/><Filters/><Results/> }
           :catalog => <Families/>
@@ -53,6 +61,7 @@ view Page() {
     </main>
     if inspection.inspected is some(variant) { <Inspector variant={variant}/> }
     if drafting.opened is some(text) { <CatalogDialog first_text={text}/> }
+    <dialog.ConfirmDialog/>
     <toasts.ToastList/>
     <tooltips.Tooltips/>
   </div>

@@ -9,6 +9,8 @@ var set_aside: Text? = none
 
 pub fn open() { @opened = @set_aside else source.current.text }
 
+pub fn open_with(text: Str) { @opened = text }
+
 pub fn put_aside(text: Str) {
   @set_aside = if text == source.current.text { none } else { text }
   @opened = none

@@ -1,18 +1,35 @@
 // Changes the catalog, and carries over what the next one still has.
+import storage
+import widgets/dialog
 import ../rules/catalog { Catalog }
-import ../rules/variant { Variant }
+import ./drafting
 import ./inspection
 import ./search
 import ./source
 import ./tray
 
-pub fn use(take next: Catalog) {
-  pinned = tray.pinned
-  source.use(next)
-  carry_over(pinned)
+live other_tabs =
+  storage.watch(source.storage_key, on.outside_change: carrying_over(() => source.read_again()))
+
+pub fn use(next: Catalog) {
+  carrying_over(() => source.use(next))
+  drafting.finish()
 }
 
-fn carry_over(pinned: [Variant]) {
+pub action go_back() {
+  skip if running
+
+  detail = "This browser will forget your catalog. To keep a copy, download it from Edit catalog."
+  question = "Go back to the made-up catalog?"
+  if await dialog.confirm(question, detail: detail, accept: "Forget mine", is_destructive: true) {
+    carrying_over(() => source.forget())
+    drafting.finish()
+  }
+}
+
+fn carrying_over(change: fn()) {
+  pinned = tray.pinned
+  change()
   inspection.close()
   search.forget_lost_families()
   tray.restore(pinned.filter_map(variant => source.current.counterpart(variant)?.id))

@@ -17,9 +17,7 @@ pub view CatalogDialog(first_text: Str) {
   live reading = reading_of(@text)
 
   fn accept() {
-    :accepted(next) = @reading else return
-    switching.use(next)
-    drafting.finish()
+    if @reading is :accepted(next) { switching.use(next) }
   }
 
   <dialog.Dialog

@@ -1,3 +1,6 @@
+.source p { flex: 1 1 12rem; }
+.source button:not(.ghost) { border: 1px solid var(--edge); background: var(--card); }
+
 .family { display: flex; flex-direction: column; gap: 0.75rem; margin-bottom: 0.75rem; }
 header { display: flex; flex-wrap: wrap; align-items: baseline; column-gap: 0.875rem; }
 h2 { margin: 0; font: 700 1.625rem var(--font-heading); }

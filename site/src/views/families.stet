@@ -4,6 +4,7 @@ import ../state/drafting
 import ../state/inspection
 import ../state/search
 import ../state/source
+import ../state/switching
 import ./specimen { Specimen }
 
 pub view Families() {
@@ -11,13 +12,16 @@ pub view Families() {
 
   <div class="source row">
     <p class="muted">
-      if source.own is none {
-        "This catalog is made up. You can search your own."
-      } else {
+      if source.own is :in_use(_) {
         "This is your own catalog."
+      } else {
+        "This catalog is made up. You can search your own."
       }
     </p>
-    <button class="end" on.click={drafting.open()}>"Edit catalog"</button>
+    if source.own is not :absent {
+      <button class="ghost" on.click={switching.go_back()}>"Back to the made-up catalog"</button>
+    }
+    <button on.click={drafting.open()}>"Edit catalog"</button>
   </div>
   for family in search.families {
     <section class="family">

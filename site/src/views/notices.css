@@ -1,0 +1,1 @@
+.notice { flex: none; margin: 0; }
