@@ -1,15 +1,20 @@
 // Keeps the sample, the search and the pins in the address, for a reload or a shared link.
 import router
 import widgets/toasts
+import ../rules/fingerprint
 import ../rules/link
 import ./sample { Sample }
 import ./search
+import ./source
 import ./tray
 
 // Browsers limit how often the address may change, so it waits for a slider to rest.
 const delay = 300ms
 
 var is_restored = false
+
+live catalog_code = fingerprint.of(source.current)
+live made_up_code = fingerprint.of(source.built_in)
 
 task restore {
   if router.query("look") is some(written) {
@@ -20,9 +25,25 @@ task restore {
     }
   }
 
-  search.restore(listed("without"), router.query("use") else "")
+  if is_link() and (router.query("catalog") else @made_up_code) != @catalog_code {
+    toasts.show("This link was made with another catalog.", kind: :warning)
+  }
+
+  search.restore(left_out_names(), router.query("use") else "")
   tray.restore(listed("pins"))
   @is_restored = true
+}
+
+fn is_link() -> Bool {
+  ["look", "label", "without", "use", "pins", "catalog"].any(name => router.query(name) is not none)
+}
+
+// The made-up catalog's links are as they always were. They don't name their catalog, and have its
+// families in lower case.
+fn left_out_names() -> List<Text> {
+  names = listed("without")
+  if router.query("catalog") is not none { return names }
+  source.built_in.families.map(family => family.name).filter(name => names.has(name.lower_ascii()))
 }
 
 fn listed(name: Str) -> List<Text> {
@@ -34,19 +55,30 @@ task follow {
   restart on sample.current, search.left_out, search.weighting, tray.pinned_ids
 
   await sleep(delay)
+  catch_up()
+}
+
+pub fn catch_up() {
   is_untouched = sample.current == sample.first
     and search.left_out.is_empty()
     and search.weighting == search.first_weighting
     and tray.pinned_ids.is_empty()
-  if not is_untouched or router.query("look") is not none { update() }
+  if not is_untouched or is_link() { update() }
 }
 
 fn update() {
   (look, label) = (link.write(sample.look), sample.current.label)
-  (without, use) =
-    (search.left_out.map(family => family.name.lower_ascii()).join("~"), search.weighting.name)
+  (without, use) = (search.left_out.map(family => family.name).join("~"), search.weighting.name)
   pins = tray.pinned_ids.join("~")
-  router.replace("?look={look}&label={label}&without={without}&use={use}&pins={pins}")
+  if @catalog_code == @made_up_code {
+    router.replace(
+      "?look={look}&label={label}&without={without.lower_ascii()}&use={use}&pins={pins}"
+    )
+  } else {
+    router.replace(
+      "?look={look}&label={label}&without={without}&use={use}&pins={pins}&catalog={@catalog_code}"
+    )
+  }
 }
 
 pub action copy_link() {

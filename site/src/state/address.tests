@@ -1,5 +1,7 @@
-import test_tabs { css, open_tab, role, wait }
-import ../views/steps { answers }
+import test_tabs { BrowserTab, css, open_tab, role, wait }
+import ../catalog/made_up
+import ../rules/examples { harbor }
+import ../views/steps { answers, use_catalog }
 
 with test_tabs
 
@@ -83,4 +85,63 @@ test "after any of these steps, a reload and a shared link give the same answers
   tab.click("Copy link")
   friend = open_tab(tab.copied() else panic("nothing was copied"), browser: "friend")
   expect answers(friend) == before
+}
+
+const another_catalog = "This link was made with another catalog."
+
+fn link_from(tab: BrowserTab) -> Text {
+  tab.click("Copy link")
+  tab.copied() else panic("nothing was copied")
+}
+
+test "a link that's opened with another catalog restores what it can, and warns" {
+  tab = open_tab("/")
+  use_catalog(tab, harbor)
+  for step in ["Toolbar", "Pin Action solid small"] { tab.click(step) }
+  link = link_from(tab)
+  for step in ["Catalog", "Back to the made-up catalog", "Forget mine"] { tab.click(step) }
+  tab.visit(link)
+  expect tab.is_visible(another_catalog) and tab.value("Label") == "Export"
+  expect tab.is_visible("The top results, until you pin your own")
+  expect tab.texts(css(".advice button")) == ["ToolButton neutral outline cozy"]
+
+  use_catalog(tab, harbor)
+  tab.visit(link)
+  tab.click("Compare states")
+  expect tab.texts(css(".tray .variant-name")) == ["Action solid small"]
+  expect not tab.is_visible(another_catalog)
+}
+
+test "a link keeps the pins and families that two catalogs share" {
+  (tab, friend) = (open_tab("/"), open_tab("/", browser: "friend"))
+  use_catalog(tab, "{harbor}\nfamily attic")
+  use_catalog(friend, harbor.replace("Buy", "Pay") + "\nfamily attic")
+  for step in ["Pin Action solid small", "Pin Buy solid small", "Attic"] { tab.click(step) }
+  friend.visit(link_from(tab))
+  expect friend.is_visible(another_catalog) and friend.has_text(css(".tray"), "1 of 4 pinned")
+  expect friend.texts(css(".filters label:has(:checked)")) == ["Harbor", "attic"]
+}
+
+test "an old link counts as the made-up catalog's" {
+  old_link = "/?without=bedrock&pins=Chip.secondary.small.pill.idle"
+  tab = open_tab("/")
+  tab.click("Bedrock")
+  expect link_from(tab).ends_with("&without=bedrock&use=a_little&pins=")
+  text = made_up.read().text
+  for (mine, is_another) in [
+    ("// Mine.\n{text}", false),
+    (text.replace("uses 9 ", "uses 8 "), true),
+  ] {
+    use_catalog(tab, mine)
+    tab.visit(old_link)
+    expect tab.is_visible(another_catalog) == is_another
+    expect tab.has_text(css(".tally"), "96 permitted") and tab.has_text(css(".tray"), "1 of 4")
+  }
+}
+
+test "a visit with no link has no warning, and nor has a reload straight after a new catalog" {
+  tab = open_tab(each("/", "/?from=chat", "/?use=a_little", "/?use=a_lot"))
+  use_catalog(tab, harbor)
+  tab.reload()
+  expect tab.is_visible("Harbor") and not tab.is_visible(another_catalog)
 }

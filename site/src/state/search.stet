@@ -29,7 +29,7 @@ pub fn set_weighting(next: Weighting) { @weighting = next }
 
 // The names come from a link, so any that's unknown or missing is as it was at first.
 pub fn restore(left_out_names: [Text], weighting_name: Str) {
-  @turned_off =
-    Set.of(@families.map(it => it.name).filter(name => left_out_names.has(name.lower_ascii())))
+  @turned_off = Set.of(left_out_names)
+  forget_lost_families()
   @weighting = Weighting.from_name(weighting_name) else first_weighting
 }

@@ -2,6 +2,7 @@
 import storage
 import widgets/dialog
 import ../rules/catalog { Catalog }
+import ./address
 import ./drafting
 import ./inspection
 import ./search
@@ -33,4 +34,7 @@ fn carrying_over(change: fn()) {
   inspection.close()
   search.forget_lost_families()
   tray.restore(pinned.filter_map(variant => source.current.counterpart(variant)?.id))
+
+  // Until then, a reload would take the address for another catalog's link.
+  address.catch_up()
 }

@@ -1,6 +1,6 @@
 import test_tabs { BrowserTab, css, open_tab, role }
 import ../rules/examples { harbor }
-import ../views/steps { use_catalog }
+import ../views/steps { edit_catalog, use_catalog }
 
 with test_tabs
 
@@ -14,16 +14,21 @@ fn pinned(tab: BrowserTab) -> List<Text> {
 
 const without_buy = harbor.replace("component Buy extends Action\n  shared brand:#15803d\n", "")
 
-test "the pins that are still offered stay, and so does a family that's off" {
+test "the pins that are still offered stay, and so does a family that's off, even after a reload" {
   tab = open_tab("/")
   use_catalog(tab, harbor)
   for step in ["Pin Action solid small", "Pin Buy solid small", "Attic"] { tab.click(step) }
-  use_catalog(tab, without_buy.replace("corner:8", "corner:4"))
+  edited = without_buy.replace("corner:8", "corner:4")
+  use_catalog(tab, edited)
+  if each(false, true) { tab.reload() }
+  expect tab.count(css(".toast, .notice")) == 0
   expect pinned(tab) == ["Action solid small"] and tab.has_text(css(".tray"), "1 of 4 pinned")
   expect tab.is_checked(role(:checkbox, "Harbor")) and not tab.is_checked(role(:checkbox, "Attic"))
   expect tab.texts(css(".result .difference strong"))[0] == "3 points off"
   expect tab.texts(css(".advice"))
     == ["Use Harbor's Action solid regular. It matches exactly with 1 override."]
+  edit_catalog(tab)
+  expect tab.value("Catalog text") == edited
 }
 
 test "the sample and the weight of use stay, and a pin or a family that has gone is forgotten" {
