@@ -6,6 +6,7 @@
 }
 
 h2, p { margin: 0; }
+.trouble { overflow-wrap: anywhere; }
 .counts { font-weight: 600; }
 
 .mistakes {

@@ -1,10 +1,15 @@
 // A dialog that edits the catalog as text.
+import icons { Icon }
+import uploads
 import extra/code_view
 import widgets/dialog
 import ../rules/catalog { Catalog }
 import ../rules/mistake { Mistake }
 import ../state/drafting
 import ../state/switching
+
+// A file may start with one, which is no part of its text.
+const byte_order_mark_size = 3
 
 type Reading = accepted(Catalog) | refused(List<Mistake>)
 
@@ -14,7 +19,22 @@ fn reading_of(text: Str) -> Reading {
 
 pub view CatalogDialog(first_text: Str) {
   var text = first_text
+  var file_trouble: Text? = none
   live reading = reading_of(@text)
+
+  action open_file(file: File) {
+    restart if running
+
+    @file_trouble = none
+    refusal = "{mistake.shortened(Files.name(file))} wasn't opened."
+    if Files.size(file) > catalog.max_bytes + byte_order_mark_size {
+      @file_trouble = "{refusal} {catalog.too_long.sentence()}"
+    } else if await Files.read_text(file) is some(contents) and not contents.has(0) {
+      @text = contents
+    } else {
+      @file_trouble = "{refusal} It couldn't be read as UTF-8 text."
+    }
+  }
 
   fn accept() {
     if @reading is :accepted(next) { switching.use(next) }
@@ -26,13 +46,32 @@ pub view CatalogDialog(first_text: Str) {
     on.close={drafting.put_aside(@text)}
   >
     <div class="stack">
-      <h2>"Your catalog"</h2>
+      <header class="row">
+        <h2>"Your catalog"</h2>
+        <uploads.FileButton
+          class="small end"
+          multiple={false}
+          on.files={for file in value { open_file(file) }}
+        >
+          <Icon name={icons.folder_open}/>"Open a file"
+        </uploads.FileButton>
+        <button
+          class="small"
+          on.click={Files.download(Files.from_bytes("catalog.txt", "text/plain", @text))}
+        >
+          <Icon name={icons.download}/>"Download"
+        </button>
+      </header>
+      if @file_trouble is some(trouble) {
+        <p class="trouble alert danger" role="alert">{trouble}</p>
+      }
       // The field keeps Tab until Escape is pressed, so there Escape mustn't close the dialog.
       <code_view.CodeField
         value={edit @text}
         aria-label="Catalog text"
         aria-describedby="catalog-keys"
         autofocus
+        on.input={@file_trouble = none}
         on.keydown.escape={event.prevent_default()}
       />
       <Findings reading={@reading}/>

@@ -137,3 +137,53 @@ test "a catalog can be entered without a mouse" {
   tab.press("enter")
   expect tab.texts(css(".family h2")) == ["Harbor", "Attic"]
 }
+
+fn choose_file(tab: BrowserTab, bytes: [u8]) {
+  tab.add_file("buttons.txt", "text/plain", bytes)
+  tab.type(css(".catalog-dialog [type=file]"), "buttons.txt")
+}
+
+test "a download has exactly the text, and opening it changes no result until it's used" {
+  tab = open_tab("/")
+  use_catalog(tab, harbor)
+  edit_catalog(tab)
+  tab.click("Download")
+  [file] = tab.downloads() else panic("there isn't just one")
+  expect file.name == "catalog.txt" and file.body == harbor.bytes
+
+  friend = open_tab("/", browser: "friend")
+  edit_catalog(friend)
+  choose_file(friend, file.body)
+  expect findings(friend) == ["It has 2 families, 3 components and 8 combinations."]
+  expect friend.count(css(".wall button")) == 118
+  friend.click("Use it")
+  expect friend.count(css(".wall button")) == 8
+}
+
+test "a file keeps its line endings through a reload and a download" {
+  text = "// Café\r\n{harbor.replace("\n", "\r\n")}"
+  tab = open_tab("/")
+  edit_catalog(tab)
+  choose_file(tab, text)
+  tab.click("Use it")
+  tab.reload()
+  edit_catalog(tab)
+  tab.click("Download")
+  expect tab.downloads()[0].body == text.bytes
+}
+
+test "a file that isn't UTF-8 text, or is too long, is refused and leaves the text alone" {
+  not_text = "It couldn't be read as UTF-8 text."
+  (bytes, reason) = each<(List<u8>, Str)>(
+    (concat(["family Caf", [0xe9]]), not_text),
+    (plain.bytes.flat_map(byte => [byte, 0]), not_text),
+    (List.filled(200_004, u8(' ')), "A catalog can't have over 200,000 bytes."),
+  )
+  tab = open_tab("/")
+  edit_catalog(tab, harbor)
+  choose_file(tab, bytes)
+  expect tab.texts(css(".trouble")) == ["buttons.txt wasn't opened. {reason}"]
+  expect tab.value("Catalog text") == harbor
+  choose_file(tab, plain)
+  expect tab.value("Catalog text") == plain and tab.count(css(".trouble")) == 0
+}
