@@ -12,6 +12,11 @@ test "every screen fits a phone" {
 
   tab.click("Details of Cta pink poster jumbo caps")
   expect not tab.overflows_horizontally(css(".inspector"))
+  for step in ["Close", "Edit catalog", "How to write it, and the 19 properties"] {
+    tab.click(step)
+  }
+
+  expect not tab.overflows_horizontally(css(".catalog-dialog"))
 }
 
 // The arrow keys reach the tabs. A family's tooltip is in plain sight in the catalog, and a

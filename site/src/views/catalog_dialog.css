@@ -3,9 +3,13 @@
   --code-max-height: min(24rem, 42dvh);
   width: min(56rem, 100vw - 2rem);
   max-width: none;
+
+  /* If it were centered, the text would move whenever a mistake came or went. */
+  margin-top: 1rem;
 }
 
 h2, p { margin: 0; }
+header h2 { flex: 1 1 auto; }
 .trouble { overflow-wrap: anywhere; }
 .counts { font-weight: 600; }
 

@@ -7,6 +7,7 @@ import ../rules/catalog { Catalog }
 import ../rules/mistake { Mistake }
 import ../state/drafting
 import ../state/switching
+import ./reference { Reference }
 
 // A file may start with one, which is no part of its text.
 const byte_order_mark_size = 3
@@ -19,6 +20,7 @@ fn reading_of(text: Str) -> Reading {
 
 pub view CatalogDialog(first_text: Str) {
   var text = first_text
+  var follows_escape = false
   var file_trouble: Text? = none
   live reading = reading_of(@text)
 
@@ -48,31 +50,36 @@ pub view CatalogDialog(first_text: Str) {
     <div class="stack">
       <header class="row">
         <h2>"Your catalog"</h2>
-        <uploads.FileButton
-          class="small end"
-          multiple={false}
-          on.files={for file in value { open_file(file) }}
-        >
-          <Icon name={icons.folder_open}/>"Open a file"
-        </uploads.FileButton>
-        <button
-          class="small"
-          on.click={Files.download(Files.from_bytes("catalog.txt", "text/plain", @text))}
-        >
-          <Icon name={icons.download}/>"Download"
-        </button>
+        <div class="row">
+          <uploads.FileButton
+            class="small"
+            multiple={false}
+            on.files={for file in value { open_file(file) }}
+          >
+            <Icon name={icons.folder_open}/>"Open a file"
+          </uploads.FileButton>
+          <button
+            class="small"
+            on.click={Files.download(Files.from_bytes("catalog.txt", "text/plain", @text))}
+          >
+            <Icon name={icons.download}/>"Download"
+          </button>
+        </div>
       </header>
       if @file_trouble is some(trouble) {
         <p class="trouble alert danger" role="alert">{trouble}</p>
       }
-      // The field keeps Tab until Escape is pressed, so there Escape mustn't close the dialog.
       <code_view.CodeField
         value={edit @text}
         aria-label="Catalog text"
         aria-describedby="catalog-keys"
         autofocus
         on.input={@file_trouble = none}
-        on.keydown.escape={event.prevent_default()}
+        on.keydown={
+          // The field keeps Tab until Escape is pressed, so it takes a second to close the dialog.
+          if event.key == "Escape" and not @follows_escape { event.prevent_default() }
+          @follows_escape = event.key == "Escape"
+        }
       />
       <Findings reading={@reading}/>
       <footer class="row">
@@ -84,6 +91,7 @@ pub view CatalogDialog(first_text: Str) {
           "Use it"
         </button>
       </footer>
+      <Reference/>
     </div>
   </dialog.Dialog>
 }

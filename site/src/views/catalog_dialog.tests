@@ -117,7 +117,9 @@ test "2,000 combinations can be used, but not more, or none" {
 test "edits outlast Escape, but not Cancel" {
   tab = open_tab("/")
   edit_catalog(tab, harbor)
-  tab.press_in("Cancel", "escape")
+  tab.press("escape")
+  expect tab.count(css(".catalog-dialog")) == 1
+  tab.press("escape")
   expect tab.count(css(".catalog-dialog")) == 0 and tab.count(css(".family")) == 5
   tab.click("Edit catalog")
   expect tab.value("Catalog text") == harbor
@@ -186,4 +188,31 @@ test "a file that isn't UTF-8 text, or is too long, is refused and leaves the te
   expect tab.value("Catalog text") == harbor
   choose_file(tab, plain)
   expect tab.value("Catalog text") == plain and tab.count(css(".trouble")) == 0
+}
+
+test "the dialog lists each property's name, limits and default" {
+  tab = open_tab("/")
+  edit_catalog(tab)
+  tab.click("How to write it, and the 19 properties")
+  expect tab.texts(css(".properties tbody td")).chunks(3).map(row => row.join(" | ")) == [
+    "fill | a color | transparent",
+    "ink | a color | #000000",
+    "height | 20 to 64 pixels | 32",
+    "padding | 0 to 48 pixels | 8",
+    "radius | 0 to 999 pixels | 0",
+    "border_width | 0 to 4 pixels | 0",
+    "border_color | a color | transparent",
+    "shadow | flat, soft, raised or hard | flat",
+    "typeface | sans, serif or mono | sans",
+    "font_size | 10 to 24 pixels | 14",
+    "weight | 300 to 900 | 400",
+    "tracking | 0 to 20 hundredths of an em | 0",
+    "letter_case | as_written or uppercase | as_written",
+    "hover_fill | a color | transparent",
+    "ring_color | a color | #000000",
+    "ring_width | 0 to 6 pixels | 1",
+    "ring_offset | 0 to 6 pixels | 0",
+    "opacity | 10 to 100 percent | 50",
+    "grayscale | 0 to 100 percent | 0",
+  ]
 }
