@@ -99,7 +99,7 @@ fn variants_of(offered: [Definition], edit mistakes: List<Mistake>) -> List<Vari
       continue
     }
 
-    if found.is_empty() and not defined.is_partial {
+    if found.is_empty() and not defined.gaps.in_options {
       problem = "permits nothing, since every combination of its options is banned."
       mistakes.push(Mistake { line: defined.line, word: component.name, problem })
     }
@@ -122,7 +122,7 @@ fn complaints(defined: Definition) -> List<Complaint> {
   component = defined.component
   component.options.permitted()
     .flat_map(combination => component.styles.faults(combination))
-    .filter(fault => not (defined.is_partial and fault is :unknown(_)))
+    .filter(fault => not (defined.gaps.in_shared and fault is :unknown(_)))
     .map(complaint_of)
 }
 

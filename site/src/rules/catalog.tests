@@ -98,6 +98,15 @@ test "a shared value that can't be read isn't called missing too" {
   expect mistakes_in(harbor.replace("#2563eb", "#2563e")).size == 1
 }
 
+test "a mistake in a shared value hides none about options, and the other way round" {
+  expect mistakes_in(
+    harbor.replace("#2563eb", "#2563e").replace("size=small h", "size=smal h")
+  ).size == 2
+  expect mistakes_in(
+    harbor.replace("regular small", "regular sm.ll").replace("radius:$corner", "radius:$corne")
+  ).size == 2
+}
+
 test "a setting that breaks many components names the first few" {
   children = List.filled_by(7, at => "component C{at} extends Bare\n").join("")
   expect mistakes_in("{plain}style shadow:serif\n{children}") == [

@@ -8,15 +8,19 @@ import ./property { Property, Value }
 
 const max_uses: u16 = 50_000
 
-// `is_partial` says that the component or an ancestor has a mistake where it may have declared a
-// name. So a name that it seems to lack isn't held against it as well.
-pub data Definition { component: Frozen<Component>, line: Int, is_base: Bool, is_partial: Bool }
+// Whether the component or an ancestor has a mistake where it may have declared an option, or a
+// shared value. If so, one that it seems to lack isn't held against it as well.
+pub data Gaps { in_options: Bool = false, in_shared: Bool = false }
+
+const unknown_gaps = Gaps { in_options: true, in_shared: true }
+
+pub data Definition { component: Frozen<Component>, line: Int, is_base: Bool, gaps: Gaps }
 
 // `own` is what the component says for itself, and `options` includes what it inherits.
 type Reader {
   own: Component,
   options: Options = Options {},
-  is_partial: Bool,
+  gaps: Gaps = Gaps {},
   mistakes: List<Mistake> = [],
 }
 
@@ -27,8 +31,9 @@ pub fn read(
   edit mistakes: List<Mistake>,
 ) -> Definition {
   own = Component { name: block.heading.words.first() else "", family: block.family, about: "" }
-  var reader = Reader { own, is_partial: block.is_partial }
+  var reader = Reader { own }
   (parent, is_base) = reader.read_heading(block.heading, earlier)
+  if block.is_partial { reader.gaps = unknown_gaps }
   inherited = parent?.options else Options {}
 
   // The lines can be in any order, but the options are needed first, and the bans before the uses.
@@ -48,12 +53,7 @@ pub fn read(
 
   mistakes += reader.mistakes
   whole = if parent is some(it) { component.extend(it.value, reader.own) } else { reader.own }
-  Definition {
-    component: Frozen.of(whole),
-    line: block.heading.number,
-    is_base,
-    is_partial: reader.is_partial,
-  }
+  Definition { component: Frozen.of(whole), line: block.heading.number, is_base, gaps: reader.gaps }
 }
 
 // Gives the parent, and whether this is a base.
@@ -77,9 +77,9 @@ fn Reader.read_heading(
   if rest is ["extends", parent_name, ..] {
     if earlier.get(parent_name) is some(found) {
       parent = found.component
-      if found.is_partial { @is_partial = true }
+      @gaps = found.gaps
     } else {
-      @leave_out(
+      @lose_parent(
         line.mistake(parent_name, "can't be the parent, since no such component is above.")
       )
     }
@@ -90,21 +90,25 @@ fn Reader.read_heading(
   match rest {
     [] | ["base"] => {}
     ["retired"] => @own.status = :retired
-    ["retired" | "base", extra, ..] => @leave_out(line.unreadable(extra))
-    else => @leave_out(line.unreadable(rest[0]))
+    ["retired" | "base", extra, ..] => @lose_parent(line.unreadable(extra))
+    else => @lose_parent(line.unreadable(rest[0]))
   }
 
   (parent, rest.has("base"))
 }
 
-// For a mistake that may cost the component a name.
-fn Reader.leave_out(edit self, mistake: Mistake) {
+fn Reader.lose_parent(edit self, mistake: Mistake) {
   @mistakes.push(mistake)
-  @is_partial = true
+  @gaps = unknown_gaps
+}
+
+fn Reader.lose_option(edit self, mistake: Mistake) {
+  @mistakes.push(mistake)
+  @gaps.in_options = true
 }
 
 fn Reader.lacks(edit self, line: Line, word: Str, what: Str) {
-  if @is_partial { return }
+  if @gaps.in_options { return }
   @mistakes.push(line.mistake(word, "names {what} that {shortened(@own.name)} doesn't have."))
 }
 
@@ -114,14 +118,14 @@ fn Reader.read_about(edit self, line: Line) {
 }
 
 fn Reader.read_option(edit self, line: Line) {
-  if line.words.size < 2 { return @leave_out(line.unfinished()) }
+  if line.words.size < 2 { return @lose_option(line.unfinished()) }
   if line.words.first_where(word => not is_name(word)) is some(word) {
-    return @leave_out(line.misnamed(word))
+    return @lose_option(line.misnamed(word))
   }
 
   name = line.words[0]
   if @own.options.offered.any(option => option.name == name) {
-    return @leave_out(line.mistake(name, "is already an option of {shortened(@own.name)}."))
+    return @lose_option(line.mistake(name, "is already an option of {shortened(@own.name)}."))
   }
 
   var values = Set<Text>()
@@ -185,7 +189,7 @@ fn Reader.read_shared(edit self, line: Line) {
   if line.words.is_empty() { @mistakes.push(line.unfinished()) }
   for word in line.words {
     (name, setting) = @read_setting(line, word) else {
-      @is_partial = true
+      @gaps.in_shared = true
       continue
     }
 
@@ -239,7 +243,7 @@ fn Reader.read_uses(edit self, line: Line) {
     else return @mistakes.push(line.mistake(written, "isn't a count from 0 to 50,000."))
 
   choices = @read_choices(line, line.words[1..]) else return
-  if @is_partial { return }
+  if @gaps.in_options { return }
   var combination = List<Choice>()
   for option in @options.offered {
     combination.push(
