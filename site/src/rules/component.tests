@@ -31,8 +31,14 @@ fn term_of(written: Written) -> Term {
 
 fn choices_of(size: Size?, tone: Tone?) -> List<Choice> {
   var choices = List<Choice>()
-  if size is some(chosen) { choices.push(Choice { option: "size", value: chosen.name }) }
-  if tone is some(chosen) { choices.push(Choice { option: "tone", value: chosen.name }) }
+  if size is some(chosen) {
+    choices.push(Choice { place: 0, option: "size", value: chosen.name })
+  }
+
+  if tone is some(chosen) {
+    choices.push(Choice { place: 1, option: "tone", value: chosen.name })
+  }
+
   choices
 }
 

@@ -2,7 +2,7 @@
 import ./cascade { Declaration, Rule, Setting, Styles, Term }
 import ./component { Component }
 import ./mistake { Mistake, shortened }
-import ./options { Ban, Choice, Option, Options }
+import ./options { Ban, Choice, Options }
 import ./outline { Block, Line, is_name }
 import ./property { Property, Value }
 
@@ -20,6 +20,7 @@ pub data Definition { component: Frozen<Component>, line: Int, is_base: Bool, ga
 type Reader {
   own: Component,
   options: Options = Options {},
+  added_options: Int = 0,
   gaps: Gaps = Gaps {},
   mistakes: List<Mistake> = [],
 }
@@ -37,7 +38,7 @@ pub fn read(
   inherited = parent?.options else Options {}
 
   // The lines can be in any order, but the options are needed first, and the bans before the uses.
-  for line in block.lines.filter(it => it.kind == :option) { reader.read_option(line) }
+  for line in block.lines.filter(it => it.kind == :option) { reader.read_option(line, inherited) }
   reader.options = inherited.extended(reader.own.options)
   for line in block.lines.filter(it => it.kind == :ban) { reader.read_ban(line) }
   reader.options.bans += reader.own.options.bans
@@ -117,7 +118,7 @@ fn Reader.read_about(edit self, line: Line) {
   @own.about.add(if @own.about.is_empty() { line.rest } else { " {line.rest}" })
 }
 
-fn Reader.read_option(edit self, line: Line) {
+fn Reader.read_option(edit self, line: Line, inherited: Options) {
   if line.words.size < 2 { return @lose_option(line.unfinished()) }
   if line.words.first_where(word => not is_name(word)) is some(word) {
     return @lose_option(line.misnamed(word))
@@ -135,7 +136,12 @@ fn Reader.read_option(edit self, line: Line) {
     }
   }
 
-  @own.options.offered.push(Option { name, values: values.into_list() })
+  place = inherited.offered.find_where(option => option.name == name) else {
+    @added_options += 1
+    inherited.offered.size + @added_options - 1
+  }
+
+  @own.options.offered.push(options.option_at(place, name, values.into_list()))
 }
 
 // It's none unless each word chooses one of the component's values, for a different option.
@@ -148,8 +154,8 @@ fn Reader.read_choices(edit self, line: Line, words: [Text]) -> List<Choice>? {
     } else if not named.add(name) {
       @mistakes.push(line.mistake(word, "names an option that this line has named already."))
     } else if @options.offered.first_where(it => it.name == name) is some(option) {
-      if option.values.has(value) {
-        choices.push(Choice { option: name, value })
+      if option.choices.first_where(it => it.value == value) is some(choice) {
+        choices.push(choice)
       } else {
         @lacks(line, word, "a value")
       }
@@ -244,13 +250,11 @@ fn Reader.read_uses(edit self, line: Line) {
 
   choices = @read_choices(line, line.words[1..]) else return
   if @gaps.in_options { return }
-  var combination = List<Choice>()
-  for option in @options.offered {
-    combination.push(
-      choices.first_where(it => it.option == option.name) else return @mistakes.push(
-        line.mistake(option.name, "is left out, and uses names every option.")
-      )
-    )
+  combination = choices.sorted_by(choice => choice.place)
+  for place, option in @options.offered {
+    if combination.get(place)?.place != place {
+      return @mistakes.push(line.mistake(option.name, "is left out, and uses names every option."))
+    }
   }
 
   word = if choices.is_empty() { "uses" } else { line.after(1) }

@@ -1,7 +1,14 @@
 // A component's options, and the combinations of them that it permits.
 
-pub data Option { name: Text, values: List<Text> }
-pub data Choice { option: Text, value: Text }
+// `place` is the option's among the component's, and so the choice's in any combination. A child
+// keeps its parent's places. With it, a choice is found at once however many options there are.
+pub data Choice { place: Int, option: Text, value: Text }
+
+pub data Option { name: Text, choices: List<Choice> }
+
+pub fn option_at(place: Int, name: Str, values: [Text]) -> Option {
+  Option { name, choices: values.map(value => Choice { place, option: name, value }) }
+}
 
 // Choices that can't all be made together.
 pub data Ban { choices: List<Choice>, reason: Text }
@@ -16,9 +23,13 @@ pub fn Options.permits(self, combination: [Choice]) -> Bool {
 }
 
 spec fn is_complete(combination: [Choice], options: [Option]) -> Bool {
-  combination.size == options.size and every at, option in options {
-    combination[at].option == option.name and option.values.has(combination[at].value)
+  combination.size == options.size and is_in_place(combination) and every at, option in options {
+    combination[at].option == option.name and option.choices.has(combination[at])
   }
+}
+
+pub spec fn is_in_place(combination: [Choice]) -> Bool {
+  every at, choice in combination { choice.place == at }
 }
 
 spec fn is_banned(combination: [Choice], bans: [Ban]) -> Bool {
@@ -28,7 +39,11 @@ spec fn is_banned(combination: [Choice], bans: [Ban]) -> Bool {
 }
 
 pub fn includes(combination: [Choice], choices: [Choice]) -> Bool {
-  choices.all(choice => combination.has(choice))
+  claim if is_in_place(combination) {
+    result == every choice in choices { combination.has(choice) }
+  }
+
+  choices.all(choice => combination.get(choice.place) == choice)
 }
 
 pub fn with_choice(combination: [Choice], choice: Choice) -> List<Choice> {
@@ -39,7 +54,9 @@ fn answers(combination: [Choice], options: [Option]) -> Bool {
   if combination.size != options.size { return false }
   for at, option in options {
     choice = combination[at]
-    if choice.option != option.name or not option.values.has(choice.value) { return false }
+    if choice.place != at or choice.option != option.name or not option.choices.has(choice) {
+      return false
+    }
   }
 
   true
@@ -69,9 +86,7 @@ pub fn Options.combinations(self) -> List<List<Choice>> {
       if is_complete(start, @offered[..at]) { found.has(start) }
     }
 
-    found = found.flat_map(start => {
-      option.values.map(value => start + [Choice { option: option.name, value }])
-    })
+    found = followed_by_each(found, option.choices)
 
     // Each longer combination is a shorter one with one more choice.
     prove every longer: List<Choice> {
@@ -84,10 +99,22 @@ pub fn Options.combinations(self) -> List<List<Choice>> {
   found
 }
 
+fn followed_by_each(take starts: List<List<Choice>>, choices: [Choice]) -> List<List<Choice>> {
+  claim every start in old starts {
+    every choice in choices { result.has(start + [choice]) }
+  }
+
+  [only] = choices else return starts.flat_map(start => choices.map(choice => start + [choice]))
+
+  // The limit on combinations allows thousands of options with one value, so those copy nothing.
+  for edit start in starts { start.push(only) }
+  starts
+}
+
 // How many combinations there are, banned or not. It's none if that's over the limit.
 pub fn Options.count_up_to(self, limit: Int) -> Int? {
   var count = 1
-  for option in @offered { count = try count.checked_mul(option.values.size) }
+  for option in @offered { count = try count.checked_mul(option.choices.size) }
 
   if count <= limit { count } else { none }
 }
@@ -97,7 +124,7 @@ pub fn Options.objection(self, combination: [Choice]) -> Text? {
   @bans.first_where(ban => includes(combination, ban.choices))?.reason
 }
 
-// A child keeps its parent's options and bans. It narrows an option by declaring it again.
+// A child keeps its parent's options and bans. Declaring an option again replaces its values.
 pub fn Options.extended(self, own: Options) -> Options {
   claim every ban in @bans { result.bans.has(ban) }
   claim every ban in own.bans { result.bans.has(ban) }
@@ -127,9 +154,7 @@ pub fn Options.extended(self, own: Options) -> Options {
 pub proof fn permitted_is_safe_to_use(options: Options, combination: [Choice]) {
   require options.permits(combination)
   claim every choice in combination {
-    any option in options.offered {
-      option.name == choice.option and option.values.has(choice.value)
-    }
+    any option in options.offered { option.name == choice.option and option.choices.has(choice) }
   }
 
   claim every ban in options.bans {

@@ -1,14 +1,13 @@
-fn choice(option: Str, value: Str) -> Choice { Choice { option, value } }
+fn choice(option: Str, value: Str) -> Choice {
+  Choice { place: if option == "tone" { 0 } else { 1 }, option, value }
+}
 
 fn spelled(combinations: [List<Choice>]) -> List<Text> {
   combinations.map(combination => combination.map(it => it.value).join(" "))
 }
 
 const parent = Options {
-  offered: [
-    Option { name: "tone", values: ["loud", "quiet"] },
-    Option { name: "size", values: ["s", "m", "l"] },
-  ],
+  offered: [option_at(0, "tone", ["loud", "quiet"]), option_at(1, "size", ["s", "m", "l"])],
   bans: [Ban { choices: [choice("size", "l"), choice("tone", "quiet")], reason: "Too big." }],
 }
 
@@ -31,10 +30,7 @@ test "a component with no options has one combination" {
 
 test "a child narrows and adds options, and keeps its parent's bans" {
   child = parent.extended(Options {
-    offered: [
-      Option { name: "icon", values: ["no", "yes"] },
-      Option { name: "size", values: ["l"] },
-    ],
+    offered: [option_at(2, "icon", ["no", "yes"]), option_at(1, "size", ["l"])],
   })
 
   expect spelled(child.permitted()) == ["loud l no", "loud l yes"]

@@ -62,11 +62,7 @@ pub fn Variant.trace(self, property: Property) -> Trace {
 
 // The choices that a caller has to make. An option with just one value is already settled.
 pub fn Variant.open_choices(self) -> List<Choice> {
-  @combination.filter(choice => {
-    @component.options.offered.any(
-      option => option.name == choice.option and option.values.size > 1
-    )
-  })
+  @combination.filter(choice => @component.options.offered[choice.place].choices.size > 1)
 }
 
 // Such as "primary medium rounded".

@@ -1,6 +1,6 @@
 // The variant whose details are open.
 import ../rules/appearance
-import ../rules/options { Choice }
+import ../rules/options
 import ../rules/ranking
 import ../rules/variant { Variant }
 import ./sample
@@ -12,10 +12,12 @@ pub fn open(chosen: Variant) { @inspected = chosen }
 
 pub fn close() { @inspected = none }
 
-// The variant that one different choice leads to. It's none if that isn't permitted.
-pub fn neighbor(from: Variant, choice: Choice) -> Variant? {
-  id = variant.id_of(from.component.name, options.with_choice(from.combination, choice))
-  search.variants.first_where(it => it.id == id)
+// The permitted variants that differ from this one in no option but the one at `place`.
+pub fn neighbors(from: Variant, place: Int) -> List<Variant> {
+  others = from.open_choices().filter(choice => choice.place != place)
+  search.variants.filter(it => {
+    it.component.name == from.component.name and options.includes(it.combination, others)
+  })
 }
 
 // Every variant in the catalog that looks like this one, itself included, in their ranked order.

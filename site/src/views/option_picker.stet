@@ -1,26 +1,27 @@
 // A component's options. A value that would make a banned combination can't be chosen.
-import ../rules/options { Choice, Option }
+import ../rules/options { Choice }
 import ../rules/variant { Variant }
 import ../state/inspection
 
 pub view OptionPicker(variant: Variant) {
   if variant.open_choices().is_empty() { <p class="fixed muted">"It has no options to choose."</p> }
   <div class="options">
-    for option in variant.component.options.offered if option.values.size > 1 key option.name {
-      <OptionRow variant={variant} option={option}/>
+    for chosen in variant.open_choices() key chosen.option {
+      <OptionRow variant={variant} chosen={chosen}/>
     }
   </div>
 }
 
-view OptionRow(variant: Variant, option: Option) {
-  choices = option.values.map(value => Choice { option: option.name, value })
+view OptionRow(variant: Variant, chosen: Choice) {
+  choices = variant.component.options.offered[chosen.place].choices
+  neighbors = inspection.neighbors(variant, chosen.place)
 
-  <code>{option.name}</code>
-  <div class="segmented" role="group" aria-label={option.name}>
+  <code>{chosen.option}</code>
+  <div class="segmented" role="group" aria-label={chosen.option}>
     for choice in choices key choice.value {
-      next = inspection.neighbor(variant, choice)
+      next = neighbors.first_where(it => it.combination[choice.place] == choice)
       <button
-        aria-pressed={variant.combination.has(choice)}
+        aria-pressed={choice == chosen}
         disabled={next is none}
         on.click={if next is some(permitted) { inspection.open(permitted) }}
       >
