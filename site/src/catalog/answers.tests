@@ -19,7 +19,7 @@ fn origins(variant: Variant) -> List<Text> {
   Property.all.map(property => {
     trace = variant.trace(property)
     sources = trace.sources.map(source => "{source.owner} {spelled(source.when)}")
-    "{sources.join(",")} {trace.through.join(",")} {trace.is_shade}"
+    "{sources.join(",")} {trace.through.map(it => it.text).join(",")} {trace.is_shade}"
   })
 }
 

@@ -52,6 +52,6 @@ test "a chip takes something from each of its three generations" {
 test "a fork's shared value reaches all that its parent derives from it" {
   pay = found("PayButton.primary.medium.rounded.flat")
   expect pay.look.fill == hex("#15803d") and pay.look.ring_color == hex("#15803d")
-  expect pay.component.styles.trace(pay.combination, :ring_color).through
+  expect pay.component.styles.trace(pay.combination, :ring_color).through.map(it => it.text)
     == ["focus", "action", "green-700"]
 }

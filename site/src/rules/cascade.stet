@@ -4,9 +4,13 @@ import ./options { Choice, includes }
 import ./paint
 import ./property { Property, Value }
 
+// A shared value's name. `place` is its number among all of the catalog's, since thousands of
+// components can each inherit thousands of them, and a list is far smaller and quicker than a Map.
+pub data Name { place: Size, text: Text }
+
 // `hover_shade` stands for the usual shade of whatever the fill turns out to be. `out_of_range` is
 // a number that no property takes.
-pub type Term = exactly(Value) | shared(Text) | hover_shade | out_of_range
+pub type Term = exactly(Value) | shared(Name) | hover_shade | out_of_range
 
 // A term, and where it was written. `word` is all of one such as "fill:$action".
 pub data Setting { term: Term, line: Int = 0, word: Text = "" }
@@ -16,8 +20,8 @@ pub data Declaration { property: Property, setting: Setting }
 // A rule applies to the combinations that include all of `when`. `owner` names its component.
 pub data Rule { owner: Text = "", when: List<Choice>, declarations: List<Declaration> }
 
-// A later rule beats an earlier one.
-pub data Styles { shared: Map<Text, Setting> = Map(), rules: List<Rule> = [] }
+// `shared` has each name's setting at its place. A later rule beats an earlier one.
+pub data Styles { shared: List<Setting?> = [], rules: List<Rule> = [] }
 
 pub data Source { owner: Text, when: List<Choice> }
 
@@ -27,7 +31,7 @@ pub data Trace {
   property: Property,
   value: Value,
   sources: List<Source>,
-  through: List<Text>,
+  through: List<Name>,
   is_shade: Bool,
 }
 
@@ -37,19 +41,30 @@ pub type Broken =
   | circular(Setting)
   | unsuitable(Property, start: Setting, end: Setting)
 
-data Resolution { value: Value, through: List<Text>, is_shade: Bool }
+data Resolution { value: Value, through: List<Name>, is_shade: Bool }
 
 // A child's rules come after its parent's. If it redefines a shared value, that changes the rules
 // that it inherits too.
 pub fn Styles.extended(self, own: Styles) -> Styles {
   claim result.rules == @rules + own.rules
-  claim every name: Text {
-    result.shared.get(name) == (own.shared.get(name) else @shared.get(name))
+  claim every name: Name {
+    result.meaning(name) == (own.meaning(name) else @meaning(name))
   }
 
-  var shared = @shared
-  for name, setting in own.shared { shared[name] = setting }
+  shared = List.filled_by(max(@shared.size, own.shared.size), place => {
+    setting_at(own.shared, place) else setting_at(@shared, place)
+  })
+
   Styles { shared, rules: @rules + own.rules }
+}
+
+fn setting_at(shared: [Setting?], place: Int) -> Setting? { try shared.get(place) }
+
+pub fn Styles.meaning(self, name: Name) -> Setting? { setting_at(@shared, name.place) }
+
+pub fn Styles.share(edit self, name: Name, setting: Setting) {
+  if name.place >= @shared.size { @shared.grow_by(name.place + 1 - @shared.size, none) }
+  @shared[name.place] = setting
 }
 
 pub fn Styles.look(self, combination: [Choice]) -> Look {
@@ -117,9 +132,9 @@ fn Styles.winners(self, combination: [Choice]) -> List<Setting> {
 
 fn Styles.resolve(self, winners: [Setting], property: Property) -> Resolution fails Broken {
   start = winners[Int(property)]
-  var through = List<Text>(), setting = start
+  var through = List<Name>(), setting = start
   while setting.term is :shared(name) {
-    next = @shared.get(name) else fail Broken.unknown(setting)
+    next = @meaning(name) else fail Broken.unknown(setting)
 
     // Only a circle can lead through more names than there are.
     if through.size == @shared.size { fail Broken.circular(@closing(name)) }
@@ -142,11 +157,11 @@ fn Styles.resolve(self, winners: [Setting], property: Property) -> Resolution fa
 }
 
 // Of the settings in a name's circle, the one that was written last, and so closed it.
-fn Styles.closing(self, first: Str) -> Setting {
-  var setting = @shared[first], latest = setting
-  while setting.term is :shared(name) and name != first {
-    setting = @shared[name]
+fn Styles.closing(self, first: Name) -> Setting {
+  var latest = @meaning(first) else panic("it's in the circle"), term = latest.term
+  while term is :shared(name) and name.place != first.place and @meaning(name) is some(setting) {
     if (setting.line, setting.word[..]) > (latest.line, latest.word[..]) { latest = setting }
+    term = setting.term
   }
 
   latest
@@ -168,6 +183,6 @@ spec fn winning_term(rules: [Rule], combination: [Choice], property: Property) -
   }
 }
 
-spec fn Styles.term_after(self, start: Term, names: [Text]) -> Term? {
-  if names.last() is some(name) { @shared.get(name)?.term } else { start }
+spec fn Styles.term_after(self, start: Term, names: [Name]) -> Term? {
+  if names.last() is some(name) { @meaning(name)?.term } else { start }
 }

@@ -1,5 +1,5 @@
 import ./component
-import ./definition { Definition }
+import ./definition { Scope }
 import ./mistake { Mistake }
 import ./outline
 
@@ -16,10 +16,10 @@ const parent = """
 
 // The styles of a child that has these lines, which may be broken, and one of its combinations.
 fn child(lines: Str = "", values: Str = "large loud") -> (Styles, List<Choice>) {
-  var mistakes = List<Mistake>(), earlier = Map<Text, Definition>()
+  var mistakes = List<Mistake>(), scope = Scope {}
   blocks = outline.of("{parent}\ncomponent Child extends Parent\n{lines}", edit mistakes).blocks
-  earlier["Parent"] = definition.read(blocks[0], earlier, edit mistakes)
-  whole = definition.read(blocks[1], earlier, edit mistakes).component
+  _ = definition.read(blocks[0], edit scope, edit mistakes)
+  whole = definition.read(blocks[1], edit scope, edit mistakes).component
   combination = whole.options.permitted().first_where(it => component.values_of(it) == values)
   (whole.styles, combination else panic("it isn't permitted"))
 }
@@ -42,7 +42,7 @@ test "a rule applies only if all of its choices were made, and the last one wins
 
 test "a shared value is followed to its end" {
   trace = trace_of(:fill)
-  expect trace.value.short() == "#0000ff" and trace.through == ["action", "blue"]
+  expect trace.value.short() == "#0000ff" and trace.through.map(it => it.text) == ["action", "blue"]
 }
 
 test "a property that nothing sets has its default" {

@@ -1,7 +1,7 @@
 // A catalog that has been read from its text, and found to have no mistakes.
 import ./cascade { Broken, Setting }
 import ./component { Component }
-import ./definition { Definition }
+import ./definition { Definition, Scope }
 import ./family { Family }
 import ./mistake { Mistake, shortened }
 import ./options { Choice }
@@ -46,11 +46,10 @@ pub data Refusal { mistakes: List<Mistake> }
 
 pub fn read(text: Str) -> Catalog {
   if text.size > max_bytes { fail Refusal { mistakes: [too_long] } }
-  var mistakes = List<Mistake>(), earlier = Map<Text, Definition>(), offered = List<Definition>()
+  var mistakes = List<Mistake>(), scope = Scope {}, offered = List<Definition>()
   whole = outline.of(text, edit mistakes)
   for block in whole.blocks {
-    defined = definition.read(block, earlier, edit mistakes)
-    if not earlier.has(defined.component.name) { earlier[defined.component.name] = defined }
+    defined = definition.read(block, edit scope, edit mistakes)
     if not defined.is_base { offered.push(defined) }
   }
 

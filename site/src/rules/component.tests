@@ -20,12 +20,14 @@ type Few<T> = List<T> where it.size <= 4
 data DrawnRule { size: Size?, tone: Tone?, sets: Few<(Part, Written)> }
 data Generation { rules: Few<DrawnRule>, names: Few<(Name, Written)> }
 
+fn numbered(name: Name) -> cascade.Name { cascade.Name { place: Int(name), text: name.name } }
+
 fn term_of(written: Written) -> Term {
   match written {
     :red => :exactly(:color(hex("#ff0000")))
     :blue => :exactly(:color(hex("#0000ff")))
     :shade => :hover_shade
-    :named(name) => :shared(name.name)
+    :named(name) => :shared(numbered(name))
   }
 }
 
@@ -53,16 +55,12 @@ fn built(line: [Generation]) -> Component {
       }),
     })
 
-    shared = Map.of(
-      generation.names,
-      ((name, written)) => (Text(name.name), Setting { term: term_of(written) }),
-    )
-    own = Component {
-      name: "{place}",
-      family: Family { name: "Kit" },
-      about: "",
-      styles: Styles { shared, rules },
+    var styles = Styles { rules }
+    for (name, written) in generation.names {
+      styles.share(numbered(name), Setting { term: term_of(written) })
     }
+
+    own = Component { name: "{place}", family: Family { name: "Kit" }, about: "", styles: styles }
 
     component = extend(component, own)
   }

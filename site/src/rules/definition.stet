@@ -1,5 +1,5 @@
 // Reads one component from its block of lines, and joins it to its parent.
-import ./cascade { Declaration, Rule, Setting, Styles, Term }
+import ./cascade { Declaration, Name, Rule, Setting, Term }
 import ./component { Component }
 import ./mistake { Mistake, shortened }
 import ./options { Ban, Choice, Options }
@@ -25,15 +25,13 @@ type Reader {
   mistakes: List<Mistake> = [],
 }
 
-// `earlier` has the components above this one, by name.
-pub fn read(
-  block: Block,
-  earlier: Map<Text, Definition>,
-  edit mistakes: List<Mistake>,
-) -> Definition {
+// The components that have been read so far, and the names of the shared values that they mention.
+pub data Scope { earlier: Map<Text, Definition> = Map(), names: Set<Text> = Set() }
+
+pub fn read(block: Block, edit scope: Scope, edit mistakes: List<Mistake>) -> Definition {
   own = Component { name: block.heading.words.first() else "", family: block.family, about: "" }
   var reader = Reader { own }
-  (parent, is_base) = reader.read_heading(block.heading, earlier)
+  (parent, is_base) = reader.read_heading(block.heading, scope.earlier)
   if block.is_partial { reader.gaps = unknown_gaps }
   inherited = parent?.options else Options {}
 
@@ -45,8 +43,8 @@ pub fn read(
   for line in block.lines {
     match line.kind {
       :about => reader.read_about(line)
-      :shared => reader.read_shared(line)
-      :style => reader.read_style(line)
+      :shared => reader.read_shared(line, edit scope.names)
+      :style => reader.read_style(line, edit scope.names)
       :uses => reader.read_uses(line)
       :family | :component | :option | :ban => {}
     }
@@ -54,7 +52,18 @@ pub fn read(
 
   mistakes += reader.mistakes
   whole = if parent is some(it) { component.extend(it.value, reader.own) } else { reader.own }
-  Definition { component: Frozen.of(whole), line: block.heading.number, is_base, gaps: reader.gaps }
+  defined = Definition {
+    component: Frozen.of(whole),
+    line: block.heading.number,
+    is_base,
+    gaps: reader.gaps,
+  }
+
+  if not scope.earlier.has(defined.component.name) {
+    scope.earlier[defined.component.name] = defined
+  }
+
+  defined
 }
 
 // Gives the parent, and whether this is a base.
@@ -191,29 +200,30 @@ fn Reader.read_ban(edit self, line: Line) {
   @own.options.bans.push(Ban { choices, reason: line.after(count + 1) })
 }
 
-fn Reader.read_shared(edit self, line: Line) {
+fn Reader.read_shared(edit self, line: Line, edit names: Set<Text>) {
   if line.words.is_empty() { @mistakes.push(line.unfinished()) }
   for word in line.words {
-    (name, setting) = @read_setting(line, word) else {
+    (name, setting) = @read_setting(line, word, edit names) else {
       @gaps.in_shared = true
       continue
     }
 
-    if @own.styles.shared.has(name) {
+    shared = numbered(name, edit names)
+    if @own.styles.meaning(shared) is not none {
       @mistakes.push(line.mistake(name, "is already a shared value of {shortened(@own.name)}."))
     } else {
-      @own.styles.shared[name] = setting
+      @own.styles.share(shared, setting)
     }
   }
 }
 
-fn Reader.read_style(edit self, line: Line) {
+fn Reader.read_style(edit self, line: Line, edit names: Set<Text>) {
   count = line.words.find_where(word => not word.has('=')) else line.words.size
   if count == line.words.size { @mistakes.push(line.unfinished()) }
   when = @read_choices(line, line.words[..count])
   var declarations = List<Declaration>()
   for word in line.words[count..] {
-    (name, setting) = @read_setting(line, word) else continue
+    (name, setting) = @read_setting(line, word, edit names) else continue
     if Property.from_name(name) is some(property) {
       declarations.push(Declaration { property, setting })
     } else {
@@ -226,19 +236,36 @@ fn Reader.read_style(edit self, line: Line) {
   }
 }
 
-fn Reader.read_setting(edit self, line: Line, word: Str) -> (Text, Setting)? {
+fn Reader.read_setting(
+  edit self,
+  line: Line,
+  word: Str,
+  edit names: Set<Text>,
+) -> (Text, Setting)? {
   (name, text) = try @read_pair(line, word, ':')
-  if term_of(text) is some(term) { return (name, Setting { term, line: line.number, word }) }
+  if term_of(text, edit names) is some(term) {
+    return (name, Setting { term, line: line.number, word })
+  }
+
   problem = "can't be read. A setting is a color, a whole number, a keyword, $NAME or shade."
   @mistakes.push(line.mistake(word, problem))
   none
 }
 
-fn term_of(text: Str) -> Term? {
+fn term_of(text: Str, edit names: Set<Text>) -> Term? {
   if text == "shade" { return :hover_shade }
-  if text.strip_prefix("$") is some(name) and is_name(name) { return :shared(name) }
+  if text.strip_prefix("$") is some(name) and is_name(name) {
+    return :shared(numbered(name, edit names))
+  }
+
   if Value.read(text) is some(value) { return :exactly(value) }
   if is_digits(text.trim_prefix("-")) { :out_of_range } else { none }
+}
+
+fn numbered(text: Str, edit names: Set<Text>) -> Name {
+  place = names.position(text) else names.size
+  names.add(text)
+  Name { place, text }
 }
 
 fn is_digits(text: Str) -> Bool { not text.is_empty() and text.bytes.all(it => it.is_digit()) }

@@ -2,14 +2,13 @@ import ./outline
 
 // The last component, and every mistake. Line 1 is the first of `lines`.
 fn defined(lines: [Str]) -> (Definition, List<Text>) {
-  var mistakes = List<Mistake>(), earlier = Map<Text, Definition>()
+  var mistakes = List<Mistake>(), scope = Scope {}
   for block in outline.of("family Kit\n{lines.join("\n")}", edit mistakes).blocks {
-    definition = read(block, earlier, edit mistakes)
-    earlier[definition.component.name] = definition
+    _ = read(block, edit scope, edit mistakes)
   }
 
   sentences = mistakes.map(it => Mistake { ..it, line: it.line.map(line => line - 1) }.sentence())
-  (earlier.value_at(earlier.size - 1), sentences)
+  (scope.earlier.value_at(scope.earlier.size - 1), sentences)
 }
 
 fn mistakes_in(lines: [Str]) -> List<Text> { defined(lines).1 }

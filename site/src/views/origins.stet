@@ -55,6 +55,6 @@ fn route(trace: Trace) -> Text {
   if trace.is_shade {
     "a shade of the fill"
   } else {
-    trace.through.map(name => "${name}").join(" → ")
+    trace.through.map(name => "${name.text}").join(" → ")
   }
 }
