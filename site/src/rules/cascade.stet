@@ -20,8 +20,9 @@ pub data Declaration { property: Property, setting: Setting }
 // A rule applies to the combinations that include all of `when`. `owner` names its component.
 pub data Rule { owner: Text = "", when: List<Choice>, declarations: List<Declaration> }
 
-// `shared` has each name's setting at its place. A later rule beats an earlier one.
-pub data Styles { shared: List<Setting?> = [], rules: List<Rule> = [] }
+// `shared` has each name's setting at its place. A later rule beats an earlier one. The rules are
+// frozen so that a child shares those that it inherits.
+pub data Styles { shared: List<Setting?> = [], rules: List<Frozen<Rule>> = [] }
 
 pub data Source { owner: Text, when: List<Choice> }
 
@@ -173,7 +174,7 @@ fn shade_of(fill: Value) -> Value? {
 
 // The last declaration of the property among the rules whose choices were all made, or else the
 // default.
-spec fn winning_term(rules: [Rule], combination: [Choice], property: Property) -> Term {
+spec fn winning_term(rules: [Frozen<Rule>], combination: [Choice], property: Property) -> Term {
   rule = rules.last() else return :exactly(Look {}.get(property))
   if (every choice in rule.when { combination.has(choice) })
       and rule.declarations.last_where(it => it.property == property) is some(declaration) {

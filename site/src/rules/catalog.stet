@@ -25,7 +25,7 @@ pub type Catalog {
     every combination: List<Choice> {
       if component.options.permits(combination) {
         any it in @variants {
-          identical(it.component, component) and it.combination == combination
+          identical(it.component, component) and it.combination.value == combination
         }
       }
     }

@@ -1,5 +1,5 @@
 // A component, with all that it inherits.
-import ./cascade { Rule, Styles }
+import ./cascade { Styles }
 import ./family { Family }
 import ./options { Choice, Options }
 
@@ -21,14 +21,14 @@ pub data Component {
 // Builds a component from what it says for itself and what its parent gives it.
 pub fn extend(parent: Component, own: Component) -> Component {
   claim result.options == parent.options.extended(own.options)
+  claim result.styles == parent.styles.extended(own.styles)
   claim result.status == own.status
 
-  rules = own.styles.rules.map(rule => Rule { ..rule, owner: own.name })
   Component {
     ..own,
     ancestors: [parent.name] + parent.ancestors,
     options: parent.options.extended(own.options),
-    styles: parent.styles.extended(Styles { ..own.styles, rules }),
+    styles: parent.styles.extended(own.styles),
   }
 }
 

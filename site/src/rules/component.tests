@@ -1,6 +1,6 @@
 // Drawn lines of components, resolved by `extend` and the cascade, and by a model that never merges
 // them. It asks the child, then the parent, and so on, and stops at the first answer.
-import ./cascade { Declaration, Setting, Term }
+import ./cascade { Declaration, Rule, Setting, Term }
 import ./paint { hex }
 import ./property { Property, Value }
 
@@ -48,12 +48,13 @@ fn choices_of(size: Size?, tone: Tone?) -> List<Choice> {
 fn built(line: [Generation]) -> Component {
   var component = Component { name: "Base", family: Family { name: "Kit" }, about: "" }
   for place, generation in line {
-    rules = generation.rules.map(rule => Rule {
+    rules = generation.rules.map(rule => Frozen.of(Rule {
+      owner: "{place}",
       when: choices_of(rule.size, rule.tone),
       declarations: rule.sets.map(((part, written)) => {
         Declaration { property: part.property, setting: Setting { term: term_of(written) } }
       }),
-    })
+    }))
 
     var styles = Styles { rules }
     for (name, written) in generation.names {

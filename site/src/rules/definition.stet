@@ -197,7 +197,7 @@ fn Reader.read_ban(edit self, line: Line) {
   }
 
   choices = @read_choices(line, line.words[..count]) else return
-  @own.options.bans.push(Ban { choices, reason: line.after(count + 1) })
+  @own.options.bans.push(Frozen.of(Ban { choices, reason: line.after(count + 1) }))
 }
 
 fn Reader.read_shared(edit self, line: Line, edit names: Set<Text>) {
@@ -232,7 +232,7 @@ fn Reader.read_style(edit self, line: Line, edit names: Set<Text>) {
   }
 
   if when is some(choices) {
-    @own.styles.rules.push(Rule { owner: @own.name, when: choices, declarations })
+    @own.styles.rules.push(Frozen.of(Rule { owner: @own.name, when: choices, declarations }))
   }
 }
 

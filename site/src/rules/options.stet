@@ -6,14 +6,15 @@ pub data Choice { place: Int, option: Text, value: Text }
 
 pub data Option { name: Text, choices: List<Choice> }
 
-pub fn option_at(place: Int, name: Str, values: [Text]) -> Option {
-  Option { name, choices: values.map(value => Choice { place, option: name, value }) }
+pub fn option_at(place: Int, name: Str, values: [Text]) -> Frozen<Option> {
+  Frozen.of(Option { name, choices: values.map(value => Choice { place, option: name, value }) })
 }
 
 // Choices that can't all be made together.
 pub data Ban { choices: List<Choice>, reason: Text }
 
-pub data Options { offered: List<Option> = [], bans: List<Ban> = [] }
+// They're frozen so that a child shares those that it inherits.
+pub data Options { offered: List<Frozen<Option>> = [], bans: List<Frozen<Ban>> = [] }
 
 // A combination has one choice for each option, in the order of the options.
 pub fn Options.permits(self, combination: [Choice]) -> Bool {
@@ -22,7 +23,7 @@ pub fn Options.permits(self, combination: [Choice]) -> Bool {
   answers(combination, @offered) and not @bans.any(ban => includes(combination, ban.choices))
 }
 
-spec fn is_complete(combination: [Choice], options: [Option]) -> Bool {
+spec fn is_complete(combination: [Choice], options: [Frozen<Option>]) -> Bool {
   combination.size == options.size and is_in_place(combination) and every at, option in options {
     combination[at].option == option.name and option.choices.has(combination[at])
   }
@@ -32,7 +33,7 @@ pub spec fn is_in_place(combination: [Choice]) -> Bool {
   every at, choice in combination { choice.place == at }
 }
 
-spec fn is_banned(combination: [Choice], bans: [Ban]) -> Bool {
+spec fn is_banned(combination: [Choice], bans: [Frozen<Ban>]) -> Bool {
   any ban in bans {
     every choice in ban.choices { combination.has(choice) }
   }
@@ -50,7 +51,7 @@ pub fn with_choice(combination: [Choice], choice: Choice) -> List<Choice> {
   combination.map(made => if made.option == choice.option { choice } else { made })
 }
 
-fn answers(combination: [Choice], options: [Option]) -> Bool {
+fn answers(combination: [Choice], options: [Frozen<Option>]) -> Bool {
   if combination.size != options.size { return false }
   for at, option in options {
     choice = combination[at]

@@ -8,7 +8,9 @@ fn spelled(combinations: [List<Choice>]) -> List<Text> {
 
 const parent = Options {
   offered: [option_at(0, "tone", ["loud", "quiet"]), option_at(1, "size", ["s", "m", "l"])],
-  bans: [Ban { choices: [choice("size", "l"), choice("tone", "quiet")], reason: "Too big." }],
+  bans: [
+    Frozen.of(Ban { choices: [choice("size", "l"), choice("tone", "quiet")], reason: "Too big." }),
+  ],
 }
 
 test "every combination is permitted but the banned one" {

@@ -8,7 +8,7 @@ import ./property { Property }
 // Only this file can build a Variant, since other files may only read its fields.
 pub type Variant {
   pub readonly component: Frozen<Component>,
-  pub readonly combination: List<Choice>,
+  pub readonly combination: Frozen<List<Choice>>,
   pub readonly look: Look,
   pub readonly uses: Int,
   pub readonly id: Text,
@@ -22,7 +22,7 @@ pub fn all_of(component: Frozen<Component>) -> List<Variant> {
   // There's a variant for each combination that the component permits, and for nothing else.
   claim if succeeds {
     every combination: List<Choice> {
-      component.options.permits(combination) == any it in result { it.combination == combination }
+      component.options.permits(combination) == any it in result { it.combination.value == combination }
     }
   }
 
@@ -38,7 +38,7 @@ pub fn all_of(component: Frozen<Component>) -> List<Variant> {
   for combination in component.options.permitted() {
     variants.push(Variant {
       component,
-      combination,
+      combination: Frozen.of(combination),
       look: component.styles.look(combination),
       uses: component.uses_of(combination),
       id: id_of(component.name, combination),
@@ -48,8 +48,9 @@ pub fn all_of(component: Frozen<Component>) -> List<Variant> {
   variants
 }
 
-pub fn id_of(component_name: Str, combination: [Choice]) -> Text {
-  component_name + combination.map(choice => ".{choice.value}").join("")
+fn id_of(component_name: Str, combination: [Choice]) -> Text {
+  if combination.is_empty() { return component_name }
+  "{component_name}.{combination.map(choice => choice.value).join(".")}"
 }
 
 pub fn Variant.is_retired(self) -> Bool { @component.status == :retired }
