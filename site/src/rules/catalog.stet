@@ -3,13 +3,15 @@ import ./cascade { Broken, Setting }
 import ./component { Component }
 import ./definition { Definition, Scope }
 import ./family { Family }
-import ./mistake { Mistake, shortened }
+import ./mistake { Mistake }
 import ./options { Choice }
 import ./outline
 import ./variant { Variant }
+import ./words { first_few, listed, shortened }
 
 pub const max_bytes = 200_000
 const max_combinations = 2000
+const max_components_named = 5
 
 pub const too_long = Mistake { problem: "A catalog can't have over 200,000 bytes." }
 
@@ -107,7 +109,8 @@ fn variants_of(offered: [Definition], edit mistakes: List<Mistake>) -> List<Vari
   }
 
   for complaint, names in victims {
-    problem = "{complaint.verdict} in {roll_call(names.keys())}{complaint.reason}."
+    components = listed(first_few(names.keys(), max_components_named), "and")
+    problem = "{complaint.verdict} in {components}{complaint.reason}."
     mistakes.push(Mistake { line: complaint.line, word: complaint.word, problem })
   }
 
@@ -141,12 +144,4 @@ fn complaint_of(fault: Broken) -> Complaint {
   }
 
   Complaint { line: setting.line, word: shortened(setting.word), verdict, reason }
-}
-
-const max_named = 5
-
-fn roll_call(names: [Text]) -> Text {
-  var shown = names[..min(names.size, max_named)].map(name => shortened(name))
-  if names.size > max_named { shown.push("{(names.size - max_named).with_commas()} more") }
-  mistake.listed(shown, "and")
 }

@@ -1,10 +1,11 @@
 // Reads one component from its block of lines, and joins it to its parent.
 import ./cascade { Declaration, Name, Rule, Setting, Term }
 import ./component { Component }
-import ./mistake { Mistake, shortened }
+import ./mistake { Mistake }
 import ./options { Ban, Choice, Options }
 import ./outline { Block, Line, is_name }
 import ./property { Property, Value }
+import ./words { shortened }
 
 const max_uses: u16 = 50_000
 

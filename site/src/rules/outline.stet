@@ -2,6 +2,7 @@
 import unicode
 import ./family { Family }
 import ./mistake { Mistake }
+import ./words { listed }
 
 pub table Kind | form: Str {
   family       | "family NAME [DESCRIPTION]"
@@ -30,7 +31,7 @@ pub fn of(text: Str, edit mistakes: List<Mistake>) -> Outline {
     (first, rest) = first_word(unicode.trim(written))
     if first.is_empty() or first.starts_with("//") { continue }
     kind = Kind.from_name(first) else {
-      kinds = mistake.listed(Kind.all.map(it => Text(it.name)), "or")
+      kinds = listed(Kind.all.map(it => Text(it.name)), "or")
       problem = "can't be read. A line starts with {kinds}."
       mistakes.push(Mistake { line: at + 1, word: first, problem })
       if edit blocks.last() is some(block) { block.is_partial = true }

@@ -1,7 +1,7 @@
 // The properties that make up a button's look, and the values that each can have.
 import colors { Color }
-import ./mistake
 import ./paint
+import ./words { listed }
 
 pub table State | label: Str | selector: Str {
   rest          | "At rest"  | ""
@@ -77,7 +77,7 @@ pub fn Property.limits(self) -> Text {
   match @kind {
     :color => "a color"
     :number(least, most, unit) => "{least} to {most}{unit_words(unit)}"
-    :keyword(choices) => mistake.listed(choices.map(it => Text(it.name)), "or")
+    :keyword(choices) => listed(choices.map(it => Text(it.name)), "or")
   }
 }
 

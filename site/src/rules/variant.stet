@@ -4,6 +4,7 @@ import ./component { Component }
 import ./look { Look }
 import ./options { Choice }
 import ./property { Property }
+import ./words { shortened }
 
 // Only this file can build a Variant, since other files may only read its fields.
 pub type Variant {
@@ -67,6 +68,6 @@ pub fn Variant.open_choices(self) -> List<Choice> {
 }
 
 // Such as "primary medium rounded".
-pub fn Variant.summary(self) -> Text { @open_choices().map(choice => choice.value).join(" ") }
+pub fn Variant.summary(self) -> Text { @open_choices().map(choice => shortened(choice.value)).join(" ") }
 
-pub fn Variant.title(self) -> Text { "{@component.name} {@summary()}".trim() }
+pub fn Variant.title(self) -> Text { "{shortened(@component.name)} {@summary()}".trim() }

@@ -5,6 +5,7 @@ import extra/code_view
 import widgets/dialog
 import ../rules/catalog { Catalog }
 import ../rules/mistake { Mistake }
+import ../rules/words { shortened }
 import ../state/drafting
 import ../state/switching
 import ./reference { Reference }
@@ -28,7 +29,7 @@ pub view CatalogDialog(first_text: Str) {
     restart if running
 
     @file_trouble = none
-    refusal = "{mistake.shortened(Files.name(file))} wasn't opened."
+    refusal = "{shortened(Files.name(file))} wasn't opened."
     if Files.size(file) > catalog.max_bytes + byte_order_mark_size {
       @file_trouble = "{refusal} {catalog.too_long.sentence()}"
     } else if await Files.read_text(file) is some(contents) and not contents.has(0) {

@@ -1,11 +1,15 @@
 // The whole catalog, a family at a time, with every variant of each component.
 import ../rules/component { Component }
+import ../rules/words { first_few, shortened }
 import ../state/drafting
 import ../state/inspection
 import ../state/search
 import ../state/source
 import ../state/switching
 import ./specimen { Specimen }
+
+// The details have them all.
+const max_ancestors_shown = 8
 
 pub view Families() {
   live members = source.current.components.group_by(component => component.family.place)
@@ -43,24 +47,26 @@ view Entry(component: Component) {
   <article class="entry">
     <div class="about">
       <h3>
-        {component.name}
+        {shortened(component.name)}
         if component.status == :retired { " " <span class="badge warning">"Retired"</span> }
       </h3>
       if not component.ancestors.is_empty() {
-        <p class="lineage">"extends {component.ancestors.join(" › ")}"</p>
+        <p class="lineage">
+          "extends {first_few(component.ancestors, max_ancestors_shown).join(" › ")}"
+        </p>
       }
       if not component.about.is_empty() { <p>{component.about}</p> }
       <p class="counts muted">"{variants.size.with_commas()} of {possible} permitted, {uses}"</p>
     </div>
     <div class="artboard wall">
-      for variant in variants key variant.id {
+      for place, variant in variants key place {
         <button
           class="plain"
           aria-label="Details of {variant.title()}"
           data-tip={if variant.summary().is_empty() { variant.title() } else { variant.summary() }}
           on.click={inspection.open(variant)}
         >
-          <Specimen look={variant.look} label={component.name}/>
+          <Specimen look={variant.look} label={shortened(component.name)}/>
         </button>
       }
     </div>

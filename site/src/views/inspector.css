@@ -47,7 +47,8 @@ figure > .overlay { display: grid; padding: 0; overflow: hidden; isolation: isol
 
 .overlay > div + div { mix-blend-mode: difference; }
 
-.lookalikes { margin: 0; padding: 0; list-style: none; }
+/* A catalog can have 2,000 of them. The padding leaves room for the focus ring. */
+.lookalikes { max-height: 18rem; margin: -4px; padding: 4px; overflow-y: auto; list-style: none; }
 .lookalikes li { margin: 0; }
 
 .lookalikes button {

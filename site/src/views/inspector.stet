@@ -105,7 +105,7 @@ view Lookalikes(variant: Variant) {
       if lookalikes.size > 1 { "These look the same at rest" } else { "Nothing else looks like it" }
     </h3>
     <ol class="lookalikes">
-      for other in lookalikes key other.id {
+      for place, other in lookalikes key place row_height 33 {
         count = overrides.needed(other.look, sample.look).size
         <li>
           <button

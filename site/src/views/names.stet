@@ -2,10 +2,11 @@
 import ../rules/component { Component }
 import ../rules/family { Family }
 import ../rules/variant { Variant }
+import ../rules/words { shortened }
 
 pub view VariantName(variant: Variant) {
   <span class="variant-name">
-    <strong>{variant.component.name}</strong>
+    <strong>{shortened(variant.component.name)}</strong>
     " "
     <span class="muted">{variant.summary()}</span>
   </span>
@@ -17,5 +18,5 @@ pub view Badges(component: Component) {
 }
 
 pub view FamilyBadge(family: Family) {
-  <span class="badge hue-{family.place % 6 + 1}">{family.name}</span>
+  <span class="badge hue-{family.place % 6 + 1}">{shortened(family.name)}</span>
 }

@@ -4,6 +4,7 @@ import extra/data_table
 import ../rules/cascade { Source, Trace }
 import ../rules/property { Property }
 import ../rules/variant { Variant }
+import ../rules/words { shortened }
 import ./values { ValueText }
 
 data Line { property: Property }
@@ -48,7 +49,7 @@ view Rules(trace: Trace) {
 }
 
 fn described(source: Source) -> Text {
-  source.owner + source.when.map(choice => " {choice.option}={choice.value}").join("")
+  shortened(source.owner) + source.when.map(choice => " {choice.option}={choice.value}").join("")
 }
 
 fn route(trace: Trace) -> Text {
