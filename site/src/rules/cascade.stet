@@ -1,6 +1,6 @@
 // Works out a final look from inherited rules and shared values, and records how it got there.
 import ./look { Look }
-import ./options { Choice, includes }
+import ./options { Choice, includes, is_in_place }
 import ./paint
 import ./property { Property, Value }
 
@@ -69,12 +69,15 @@ pub fn Styles.share(edit self, name: Name, setting: Setting) {
 }
 
 pub fn Styles.look(self, combination: [Choice]) -> Look {
+  proved require is_in_place(combination)
+
   // What's drawn is what the origins explain, and is within each property's limits.
   claim if succeeds {
-    every property: Property {
-      result.get(property) == @trace(combination, property).value
-        and property.accepts(result.get(property))
-    }
+    every property: Property { result.get(property) == @trace(combination, property).value }
+  }
+
+  claim if succeeds {
+    every property: Property { property.accepts(result.get(property)) }
   }
 
   winners = @winners(combination)
@@ -95,6 +98,7 @@ pub fn Styles.faults(self, combination: [Choice]) -> List<Broken> {
 }
 
 pub fn Styles.trace(self, combination: [Choice], property: Property) -> Trace {
+  proved require is_in_place(combination)
   claim if succeeds { property.accepts(result.value) }
 
   // The value is at the end of the shared values that the winning declaration leads through.
@@ -120,6 +124,13 @@ pub fn Styles.trace(self, combination: [Choice], property: Property) -> Trace {
 
 // The setting that each property ends up with, in the order of the properties.
 fn Styles.winners(self, combination: [Choice]) -> List<Setting> {
+  claim result.size == Property.all.size
+  claim if is_in_place(combination) {
+    every property: Property {
+      result[Int(property)].term == winning_term(@rules, combination, property)
+    }
+  }
+
   var winners = Property.all.map(property => Setting { term: :exactly(Look {}.get(property)) })
   for rule in @rules {
     if not includes(combination, rule.when) { continue }
@@ -132,9 +143,26 @@ fn Styles.winners(self, combination: [Choice]) -> List<Setting> {
 }
 
 fn Styles.resolve(self, winners: [Setting], property: Property) -> Resolution fails Broken {
+  proved require winners.size == Property.all.size
+  claim if succeeds { property.accepts(result.value) }
+
+  spec first = winners[Int(property)].term
+  claim if succeeds {
+    every at, name in result.through {
+      @term_after(first, result.through[..at]) == some(:shared(name))
+    }
+  }
+
+  claim if succeeds {
+    @term_after(first, result.through)
+      == some(if result.is_shade { :hover_shade } else { :exactly(result.value) })
+  }
+
   start = winners[Int(property)]
   var through = List<Name>(), setting = start
   while setting.term is :shared(name) {
+    invariant @term_after(first, through) == some(setting.term)
+
     next = @meaning(name) else fail Broken.unknown(setting)
 
     // Only a circle can lead through more names than there are.

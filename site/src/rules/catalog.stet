@@ -15,6 +15,10 @@ const max_components_named = 5
 
 pub const too_long = Mistake { problem: "A catalog can't have over 200,000 bytes." }
 
+const offers_nothing = Mistake {
+  problem: "This catalog offers nothing. It needs a family, and a component that isn't a base.",
+}
+
 // Only `read` can build one, so a catalog is used whole or not at all. `components` has no bases.
 pub type Catalog {
   pub readonly text: Text,
@@ -22,16 +26,22 @@ pub type Catalog {
   pub readonly components: List<Frozen<Component>>,
   pub readonly variants: List<Variant>,
 }
+  claim @text.size <= 200_000 and 1 <= @variants.size <= 2000
+  claim every variant in @variants {
+    any it in @components { identical(variant.component, it) }
+  }
   // Every combination that any of the components permits is here.
-  claim every component in @components {
-    every combination: List<Choice> {
-      if component.options.permits(combination) {
-        any it in @variants {
-          identical(it.component, component) and it.combination.value == combination
-        }
+  claim every component in @components { has_all_of(@variants, component) }
+
+spec fn has_all_of(variants: [Variant], component: Frozen<Component>) -> Bool {
+  every combination: List<Choice> {
+    if component.options.permits(combination) {
+      any it in variants {
+        identical(it.component, component) and it.combination.value == combination
       }
     }
   }
+}
 
 // The variant that makes the same choices as one of another catalog's, in whatever order.
 pub fn Catalog.counterpart(self, other: Variant) -> Variant? {
@@ -47,6 +57,8 @@ pub fn Catalog.counterpart(self, other: Variant) -> Variant? {
 pub data Refusal { mistakes: List<Mistake> }
 
 pub fn read(text: Str) -> Catalog {
+  claim if succeeds { result.text == text }
+
   if text.size > max_bytes { fail Refusal { mistakes: [too_long] } }
   var mistakes = List<Mistake>(), scope = Scope {}, offered = List<Definition>()
   whole = outline.of(text, edit mistakes)
@@ -55,30 +67,29 @@ pub fn read(text: Str) -> Catalog {
     if not defined.is_base { offered.push(defined) }
   }
 
-  var variants = List<Variant>()
   if excess(offered) is some(too_many) {
     mistakes.push(too_many)
-  } else {
-    variants = variants_of(offered, edit mistakes)
+  } else if variants_of(offered, edit mistakes) is some(variants) and mistakes.is_empty() {
+    if variants.is_empty() { fail Refusal { mistakes: [offers_nothing] } }
+    components = offered.map(it => it.component)
+    return Catalog { text, families: whole.families, components, variants }
   }
 
-  if mistakes.is_empty() and variants.is_empty() {
-    mistakes.push(Mistake {
-      problem: "This catalog offers nothing. It needs a family, and a component that isn't a base.",
-    })
-  }
+  fail Refusal { mistakes: mistakes.sorted_by(it => it.line else 0) }
+}
 
-  if not mistakes.is_empty() {
-    fail Refusal { mistakes: mistakes.sorted_by(it => it.line else 0) }
-  }
-
-  Catalog { text, families: whole.families, components: offered.map(it => it.component), variants }
+spec fn total(offered: [Definition]) -> Int {
+  offered.sum(it => options.product(it.component.options.offered))
 }
 
 // The combinations are counted without being listed, since there may be any number of them.
 fn excess(offered: [Definition]) -> Mistake? {
+  claim if result is none { total(offered) <= 2000 }
+
   var room = max_combinations
-  for defined in offered {
+  for at, defined in offered {
+    invariant 0 <= room == 2000 - total(offered[..at])
+
     room -= defined.component.options.count_up_to(room) else {
       problem = "takes the catalog over 2,000 combinations, counted before bans."
       return Mistake { line: defined.line, word: defined.component.name, problem }
@@ -88,15 +99,21 @@ fn excess(offered: [Definition]) -> Mistake? {
   none
 }
 
-fn variants_of(offered: [Definition], edit mistakes: List<Mistake>) -> List<Variant> {
-  var variants = List<Variant>(), victims = Map<Complaint, Set<Text>>()
-  for defined in offered {
+// It's none if any component's styles are broken.
+fn variants_of(offered: [Definition], edit mistakes: List<Mistake>) -> List<Variant>? {
+  claim if result is some(variants) { are_those_of(variants, offered) }
+
+  var variants = List<Variant>(), victims = Map<Complaint, Set<Text>>(), is_whole = true
+  for at, defined in offered {
+    invariant if is_whole { are_those_of(variants, offered[..at]) }
+
     component = defined.component
     found = variant.all_of(component) catch _ {
       for complaint in complaints(defined) {
         victims.get_or_insert(complaint, Set<Text>()).add(component.name)
       }
 
+      is_whole = false
       continue
     }
 
@@ -114,7 +131,15 @@ fn variants_of(offered: [Definition], edit mistakes: List<Mistake>) -> List<Vari
     mistakes.push(Mistake { line: complaint.line, word: complaint.word, problem })
   }
 
-  variants
+  if is_whole { variants } else { none }
+}
+
+spec fn are_those_of(variants: [Variant], offered: [Definition]) -> Bool {
+  variants.size <= total(offered)
+    and (every defined in offered { has_all_of(variants, defined.component) })
+    and every variant in variants {
+      any it in offered { identical(variant.component, it.component) }
+    }
 }
 
 // One setting can break many components, so it's listed once with their names.

@@ -65,6 +65,7 @@ fn answers(combination: [Choice], options: [Frozen<Option>]) -> Bool {
 
 pub fn Options.permitted(self) -> List<List<Choice>> {
   claim every combination in result { @permits(combination) }
+  claim result.size <= product(@offered)
 
   // None is missed.
   claim every combination: List<Choice> {
@@ -76,12 +77,15 @@ pub fn Options.permitted(self) -> List<List<Choice>> {
 
 // Every combination, banned or not. The last option changes fastest.
 pub fn Options.combinations(self) -> List<List<Choice>> {
+  claim result.size == product(@offered)
   claim every combination: List<Choice> {
     if is_complete(combination, @offered) { result.has(combination) }
   }
 
   var found: List<List<Choice>> = [[]]
   for at, option in @offered {
+    invariant found.size == product(@offered[..at])
+
     // Every way to answer the options so far has been found.
     invariant every start: List<Choice> {
       if is_complete(start, @offered[..at]) { found.has(start) }
@@ -101,6 +105,7 @@ pub fn Options.combinations(self) -> List<List<Choice>> {
 }
 
 fn followed_by_each(take starts: List<List<Choice>>, choices: [Choice]) -> List<List<Choice>> {
+  claim result.size == old starts.size * choices.size
   claim every start in old starts {
     every choice in choices { result.has(start + [choice]) }
   }
@@ -114,10 +119,23 @@ fn followed_by_each(take starts: List<List<Choice>>, choices: [Choice]) -> List<
 
 // How many combinations there are, banned or not. It's none if that's over the limit.
 pub fn Options.count_up_to(self, limit: Int) -> Int? {
+  claim if result is some(count) { count == product(@offered) and 0 <= count <= limit }
+
   var count = 1
-  for option in @offered { count = try count.checked_mul(option.choices.size) }
+  for at, option in @offered {
+    invariant count == product(@offered[..at])
+
+    count = try count.checked_mul(option.choices.size)
+  }
 
   if count <= limit { count } else { none }
+}
+
+pub spec fn product(options: [Frozen<Option>]) -> Int {
+  claim result >= 0
+
+  last = options.last() else return 1
+  product(options[..options.size - 1]) * last.choices.size
 }
 
 // Says why a combination isn't permitted, if a ban is the cause.

@@ -82,10 +82,10 @@ pub fn Property.limits(self) -> Text {
 }
 
 table unit_words(unit: Unit) -> Str {
-  :pixels => " pixels"
-  :percent => " percent"
+  :pixels           => " pixels"
+  :percent          => " percent"
   :hundredths_of_em => " hundredths of an em"
-  :plain => ""
+  :plain            => ""
 }
 
 pub fn Property.accepts(self, value: Value) -> Bool {

@@ -23,7 +23,8 @@ pub fn all_of(component: Frozen<Component>) -> List<Variant> {
   // There's a variant for each combination that the component permits, and for nothing else.
   claim if succeeds {
     every combination: List<Choice> {
-      component.options.permits(combination) == any it in result { it.combination.value == combination }
+      component.options.permits(combination)
+        == any it in result { it.combination.value == combination }
     }
   }
 
@@ -34,6 +35,8 @@ pub fn all_of(component: Frozen<Component>) -> List<Variant> {
   claim if succeeds {
     every it in result { it.look == component.styles.look(it.combination) }
   }
+
+  claim if succeeds { result.size <= options.product(component.options.offered) }
 
   var variants = List<Variant>()
   for combination in component.options.permitted() {
@@ -68,6 +71,8 @@ pub fn Variant.open_choices(self) -> List<Choice> {
 }
 
 // Such as "primary medium rounded".
-pub fn Variant.summary(self) -> Text { @open_choices().map(choice => shortened(choice.value)).join(" ") }
+pub fn Variant.summary(self) -> Text {
+  @open_choices().map(choice => shortened(choice.value)).join(" ")
+}
 
 pub fn Variant.title(self) -> Text { "{shortened(@component.name)} {@summary()}".trim() }
