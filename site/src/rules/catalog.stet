@@ -58,6 +58,7 @@ pub data Refusal { mistakes: List<Mistake> }
 
 pub fn read(text: Str) -> Catalog {
   claim if succeeds { result.text == text }
+  claim never panics except ["deep recursion"]
 
   if text.size > max_bytes { fail Refusal { mistakes: [too_long] } }
   var mistakes = List<Mistake>(), scope = Scope {}, offered = List<Definition>()
