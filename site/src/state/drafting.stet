@@ -7,9 +7,7 @@ pub var opened: Text? = none
 // Edits outlast the dialog, which Escape or a stray click can close.
 var set_aside: Text? = none
 
-pub fn open() { @opened = @set_aside else source.current.text }
-
-pub fn open_with(text: Str) { @opened = text }
+pub fn open(text: Str) { @opened = @set_aside else text }
 
 pub fn put_aside(text: Str) {
   @set_aside = if text == source.current.text { none } else { text }

@@ -65,6 +65,8 @@ test "a saved text that has become unusable is warned of, and can be mended" {
   tab.click("Mend it")
   expect tab.value("Catalog text") == broken and tab.is_disabled("Use it")
   paste_over(tab, harbor)
+  tab.press_in("Cancel", "escape")
+  tab.click("Mend it")
   tab.click("Use it")
   expect families(tab) == "Harbor Attic" and tab.count(css(".notice")) == 0
 }

@@ -7,6 +7,7 @@ import ../rules/catalog { Catalog }
 import ../rules/mistake { Mistake }
 import ../rules/words { shortened }
 import ../state/drafting
+import ../state/source
 import ../state/switching
 import ./reference { Reference }
 
@@ -67,6 +68,9 @@ pub view CatalogDialog(first_text: Str) {
           </button>
         </div>
       </header>
+      if first_text != source.current.text {
+        <p class="muted">"This text isn't the one that's being searched."</p>
+      }
       if @file_trouble is some(trouble) {
         <p class="trouble alert danger" role="alert">{trouble}</p>
       }

@@ -122,9 +122,11 @@ test "edits outlast Escape, but not Cancel" {
   tab.press("escape")
   expect tab.count(css(".catalog-dialog")) == 0 and tab.count(css(".family")) == 5
   tab.click("Edit catalog")
-  expect tab.value("Catalog text") == harbor
+  notice = "This text isn't the one that's being searched."
+  expect tab.value("Catalog text") == harbor and tab.is_visible(notice)
   tab.click("Cancel")
   tab.click("Edit catalog")
+  expect not tab.is_visible(notice)
   expect findings(tab) == ["It has 5 families, 12 components and 118 combinations."]
 }
 
