@@ -1,4 +1,6 @@
 import test_tabs { css, open_tab }
+import ./rules/examples { option_line }
+import ./views/steps { use_catalog }
 
 with test_tabs
 
@@ -17,6 +19,27 @@ test "every screen fits a phone" {
   }
 
   expect not tab.overflows_horizontally(css(".catalog-dialog"))
+}
+
+test "long names and many values fit a phone too" {
+  long = "VeryLongLegacyCheckoutButtonWithNoSpaces".repeat(3)
+  tab = open_tab("/")
+  tab.resize(390, 800)
+  use_catalog(tab, """
+    family {long} {long}
+    component {long}Base base
+    component {long} extends {long}Base
+      {option_line(long, 30)}
+      option size {long} small
+      ban {long}=v0 size=small because {long}
+    """)
+  expect not tab.overflows_horizontally(css("html"))
+  expect not tab.overflows_horizontally(css(".result"))
+  tab.click(css(".advice button"))
+  expect not tab.overflows_horizontally(css(".inspector"))
+  for step in ["Close", "Catalog"] { tab.click(step) }
+  expect not tab.overflows_horizontally(css("html"))
+  expect not tab.overflows_horizontally(css(".entry"))
 }
 
 // The arrow keys reach the tabs. A family's tooltip is in plain sight in the catalog, and a

@@ -2,6 +2,7 @@
 .source button:not(.ghost) { border: 1px solid var(--edge); background: var(--card); }
 
 .family { display: flex; flex-direction: column; gap: 0.75rem; margin-bottom: 0.75rem; }
+header, .about { overflow-wrap: anywhere; }
 header { display: flex; flex-wrap: wrap; align-items: baseline; column-gap: 0.875rem; }
 h2 { margin: 0; font: 700 1.625rem var(--font-heading); }
 h3, p { margin: 0; }
@@ -36,5 +37,5 @@ h3 { font-size: 1rem; }
   padding: 0.75rem;
 }
 
-.wall button { display: flex; padding: 0.3125rem; border-radius: 8px; }
+.wall button { display: flex; max-width: 100%; padding: 0.3125rem; border-radius: 8px; }
 .wall button:hover { background: #0000000f; }

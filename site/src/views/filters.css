@@ -11,7 +11,8 @@
 
 .families, .weighting { display: flex; flex-wrap: wrap; align-items: center; gap: 0.375rem 1rem; }
 .families label { display: flex; align-items: center; gap: 0.375rem; font-size: inherit; }
-.families input { margin: 0; }
+.families label { overflow-wrap: anywhere; }
+.families input { flex: none; margin: 0; }
 .weighting { column-gap: 0.5rem; }
 .weighting button { height: 1.625rem; min-height: 0; font-size: inherit; }
 .tally { flex-basis: 100%; margin: 0 0 -0.375rem; }

@@ -11,6 +11,7 @@ h3 { margin: 0; font-size: 1rem; }
   align-items: center;
   gap: 0.25rem 0.5rem;
   margin: -0.875rem 0 0;
+  overflow-wrap: anywhere;
 }
 
 section { display: flex; flex-direction: column; gap: 0.5rem; }
@@ -69,4 +70,5 @@ figure > .overlay { display: grid; padding: 0; overflow: hidden; isolation: isol
 
 .topics { margin: 0; }
 .topic { margin: -0.5rem 0 0; padding: 0; }
+.alert { overflow-wrap: anywhere; }
 .needed { max-width: 22rem; }

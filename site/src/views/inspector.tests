@@ -1,4 +1,6 @@
 import test_tabs { BrowserTab, css, open_tab }
+import ../rules/examples { option_line, plain }
+import ./steps { use_catalog }
 
 with test_tabs
 
@@ -73,4 +75,12 @@ test "the origins show the rule that won, those that it beat, and the shared val
   expect tab.texts(css("{height} .winner")) == ["BtnCompat size=md"]
   expect tab.texts(css("{height} del")) == ["Btn size=md", "Pressable"]
   expect tab.count(css(".through", text: "a shade of the fill")) == 1
+}
+
+test "the last of many lookalikes can be scrolled to" {
+  tab = open_tab("/")
+  use_catalog(tab, "{plain}{option_line("a", 20)}{option_line("b", 10)}component Old retired")
+  tab.click("Details of Bare v0 v0")
+  tab.scroll_by(css(".lookalikes"), 0.0, 20_000.0)
+  expect tab.texts(css(".lookalikes .variant-name")).last() == "Old"
 }

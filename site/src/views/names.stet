@@ -18,5 +18,5 @@ pub view Badges(component: Component) {
 }
 
 pub view FamilyBadge(family: Family) {
-  <span class="badge hue-{family.place % 6 + 1}">{shortened(family.name)}</span>
+  <span class="family-badge badge hue-{family.place % 6 + 1}">{shortened(family.name)}</span>
 }

@@ -17,7 +17,7 @@
 
 .words > * { margin: 0; }
 h2 { font: 700 1.875rem / 1.1 var(--font-heading); letter-spacing: -0.015em; }
-p { font-size: 0.9375rem; }
+p { font-size: 0.9375rem; overflow-wrap: anywhere; }
 .link { font: inherit; font-weight: 600; }
 
 .pair {
