@@ -84,8 +84,6 @@ pub fn Options.combinations(self) -> List<List<Choice>> {
 
   var found: List<List<Choice>> = [[]]
   for at, option in @offered {
-    invariant found.size == product(@offered[..at])
-
     // Every way to answer the options so far has been found.
     invariant every start: List<Choice> {
       if is_complete(start, @offered[..at]) { found.has(start) }
@@ -122,11 +120,7 @@ pub fn Options.count_up_to(self, limit: Int) -> Int? {
   claim if result is some(count) { count == product(@offered) and 0 <= count <= limit }
 
   var count = 1
-  for at, option in @offered {
-    invariant count == product(@offered[..at])
-
-    count = try count.checked_mul(option.choices.size)
-  }
+  for option in @offered { count = try count.checked_mul(option.choices.size) }
 
   if count <= limit { count } else { none }
 }
