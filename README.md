@@ -3,14 +3,14 @@
 You've inherited five families of buttons, and a design has just arrived with a sixth. This page
 searches a made-up catalog by the look that you want. It resolves 118 permitted combinations of
 options through inherited rules and shared values, and tells you which button to reuse and what to
-override.
+override. You can give it your own catalog in place of that one.
 
 It's written in Stet, whose pages are experimental. It has no server, and has only been tried in
 Chromium.
 
     stet run --watch      # serves it at http://127.0.0.1:8080
     stet test             # runs the tests, some of which need Chromium
-    stet test --scripts   # also runs those in test/, which compare what Chromium draws
+    stet test --scripts   # also runs those in test/, which compare and time what Chromium draws
     stet prove            # proves the claims
     stet release          # writes the site to site/dist
 
@@ -98,16 +98,53 @@ catalog" asks first, and then forgets yours.
 **A link doesn't carry the catalog.** Opened with a different one, it restores what it can, and warns
 "This link was made with another catalog." Old links count as the made-up catalog's.
 
+### What it decides about a catalog
+
+- **A line can't name one option twice,** as in `style size=s size=m …`, which would never apply.
+  Several `about` lines are joined. If a style sets a property twice, the later setting wins.
+- **A word that's no setting,** such as `4px`, is a mistake wherever it is. A number that's out of
+  range, even 9999, is only one if a permitted combination ends up with it.
+- **A broken setting is listed once,** with up to five of the components that it breaks. A circle is
+  blamed on its latest line. A name that may have been lost to one mistake isn't listed as missing too.
+- **Every family counts,** even one that offers nothing.
+- **A pin is still offered** if the same component has the same choices, in any order of options. A
+  pin or a family that leaves the catalog is forgotten. A link only has a pin's values, so with another
+  catalog they have to be in the same order.
+- **For links, it's the same catalog** if only its comments or spacing have changed, or the order of
+  a component's lines. Options, bans, styles and `about` lines have to keep their own order.
+- **A catalog that can't be saved** is still searched until the page is reloaded. A saved text that
+  has become unusable is kept, and the warning offers to open it. Other tabs follow a change of catalog.
+- **A file is refused,** and leaves the dialog's text alone, if it's too long, isn't UTF-8 or has a
+  zero byte. A byte order mark is dropped.
+- **The dialog keeps its edits** until they're used or canceled, but not across a reload. In the text,
+  Tab indents, Escape lets Tab move on, and a second Escape closes the dialog.
+- **A name of over 80 characters is cut short** in cards, lists and mistakes, but never in the code to
+  copy. The Catalog tab names eight of a component's ancestors, and its details have them all.
+
+**Speed.** At 2,000 combinations, the results follow a change to the sample in 15 to 45 ms. The text
+is checked at each keystroke, which for that many takes 0.05 to 0.4 s. Texts that were built to be
+hard, such as a circle of 16,000 shared values under 2,000 components, take up to 6 s to check or to
+show, and 450 MB. Pasting megabytes holds the page while the browser lays them out, for about 2 s
+for each 100,000 lines.
+
 ## The rules that it keeps
 
 | Rule | Proved | Only tested |
 |-|-|-|
-| Only combinations that a component permits are offered. | Every `Variant` has one allowed value for each option, and breaks none of its component's bans. The catalog has a variant for every such combination. A child has its parent's bans and its own, and loses no option. | That none is found twice, that the families' options and bans are read as they're written, and that the page offers nothing but Variants, even from a link. |
+| Only combinations that a component permits are offered. | Every `Variant` has one allowed value for each option, and breaks none of its component's bans. The catalog has a variant for every such combination. A child has its parent's bans and its own, and loses no option. | That none is found twice, that options and bans are read as they're written, with each choice at its option's place, and that the page offers nothing but Variants, even from a link. |
 | Applying the listed overrides reproduces the sample exactly. | For any look and any sample, applying them gives the sample in all 19 properties, and each one changes something. | That the CSS written for them does the same in a browser, even beside other buttons' overrides, and that the page lists and draws them. |
 | A retired component never ranks above a supported one with the same appearance. | Two such variants are in the same fold, with the supported one first. A retired one is never recommended. | That the same appearance means the same pixels, and that the cards, the tray and the details keep this order. |
 
-It's also proved that:
+Those hold for any catalog that's accepted. It's also proved that:
 
+- **A catalog is used whole or not at all.** One that's accepted has exactly the text that was given,
+  of at most 200,000 bytes. It has 1 to 2,000 variants, which are all that its components permit and no
+  other component's. Which texts are accepted, that each line is read as it's written, that no base is
+  among the components, and the mistakes' words are only tested.
+- **No text makes the reader panic,** unless it runs out of memory or stack. Its speed and memory, and
+  that the rest of the page can draw what it accepts, are only tested.
+- **The page only calls for your catalog to be forgotten** after a yes to a question, and only writes
+  to the browser's storage as it uses or forgets one. What it writes and reads back is only tested.
 - **The search** loses no variant, adds none and repeats none. No appearance is listed twice, and
   every fold has a variant for its card.
 - **The ranking** puts a result with the sample's appearance first, and only that has a difference
@@ -123,8 +160,8 @@ It's also proved that:
 - **Corners** cost points just when both buttons show them and they differ. Unless both show them, a
   radius never changes the points, and one that can't be seen never splits a card.
 - **Each of a variant's properties** is within its limits, and comes from the last rule that applies
-  and sets it, through any shared values, or else is the default. When styles are merged, the child's
-  rules come last and its shared values win. That `extend` merges the right ones, the color of a
+  and sets it, through any shared values, or else is the default. A child's rules come after its
+  parent's, and its shared values win. That a component is given the right parent, the color of a
   hover shade, the list of rules that lost, and that only broken styles are refused are only tested.
 - **Whatever CSS is pasted,** each value that's read from it is within its property's limits. Which
   element and which state a pasted rule is for is only tested, and so is that anything is read at all.
@@ -135,15 +172,19 @@ It's also proved that:
 - **A change or a paste leaves the sample's other properties alone,** apart from the hover fill when
   it sets the fill, and the border's color when it sets its width.
 
-Those proofs are about calls that return, so they don't rule out a panic. The catalog's styles are
-checked as the page loads, and it panics if one is broken. The size of each difference, links, undo
-and all that's drawn are only tested.
+Apart from the reader's, those proofs are about calls that return, so they don't rule out a panic. The
+made-up catalog is read like any other, and the page panics if it has a mistake. The size of each
+difference, links, undo, what outlasts a change of catalog and all that's drawn are only tested.
 
 ### Where the tests take over
 
 - **Inheritance.** All 118 variants are compared with looks that were worked out by hand, in
   site/src/catalog/looks.tests, so a change to the catalog has to be made there too. Generated lines
-  of components are compared with a model that never merges them.
+  of components are compared with a model that never merges them. answers.tests, beside it, has digests
+  of all that the made-up catalog answered before it was written as text.
+- **Catalogs.** Generated ones are written as text, with their lines shuffled, and what's refused or
+  offered is compared with a model. test/largest.mjs times three of 2,000 combinations in Chromium.
+  slow/extremes.mjs takes 24 of the hardest texts through the page, and has to be run by hand.
 - **The overrides' CSS.** test/overrides.mjs has Chromium apply it to a real button, for every variant
   and seven samples, and compares the pixels and computed styles with the sample's in each state, and
   when it's hovered as well as focused or disabled. All of those overrides share one sheet, in both
@@ -249,21 +290,22 @@ A list inside `:is(…)` or `:where(…)` has just one state, the first of the t
 
 | In site/src | Has |
 |-|-|
-| rules/ | Plain functions and their claims. Start with variant.stet, overrides.stet and ranking.stet. |
-| catalog/ | The five families, their shared values and the four designs. |
-| state/ | The sample, the search, the tray and the address. |
+| rules/ | Plain functions and their claims. Start with variant.stet, overrides.stet and ranking.stet. A catalog's text goes through outline.stet, definition.stet and catalog.stet. |
+| catalog/ | The made-up catalog's text, and the four designs. |
+| state/ | The catalog in use, the sample, the search, the tray and the address. |
 | views/ | What's drawn, with the styles and page tests for each part. |
 
 The scripts in test/ are JavaScript, and drive Chromium themselves, since a page test can't add a
 style sheet or read a picture's pixels.
 
-It uses Stet's look, data_table, code_view, undo, dialog, tabs, toasts, tooltips and icons. These
-parts might have fitted, and were left:
+It uses Stet's look, data_table, code_view, undo, dialog, tabs, toasts, tooltips, icons and
+uploads' FileButton. These parts might have fitted, and were left:
 
-- **code_view's CodeField** keeps Tab until Escape is pressed, and in the paste dialog Escape closes
-  it, so the keyboard couldn't reach "Use it".
+- **code_view's CodeField** edits the catalog, whose mistakes need line numbers. The paste dialog has a
+  plain field, since a CodeField keeps Tab until Escape is pressed, and there Escape closes it.
+- **The rest of uploads** queues files for a server, and a catalog is one file that's read at once.
 - **diff_view** compares lines of text, and an override reads better as two values with swatches.
-- **tree_view** would hide rows to open, and a component's ancestry is a line of three names at most.
+- **tree_view** would hide rows to open, and a component's ancestry is just one line of names.
 - **sortable** would let the tray's order be changed, and that order is the ranking.
 - **panes** would resize the sample's panel, whose controls need just one width.
 - **shortcuts** has nothing to do here, since every command is a button in sight.
