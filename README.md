@@ -23,8 +23,13 @@ Chromium.
 4. **Compare states** in the tray, which shows the finalists hovered, focused and disabled, with the
    overrides that each needs. It holds the top three until you pin up to four of your own.
 
-The Catalog tab lays out every component. The address keeps the sample, the families, the weight of
-use and the pins, so you can reload it or share it. It follows a change after 300 ms.
+**"I work in"** puts your family's buttons first among those that look the same, so one of them names
+the card, the verdict and the finalist. It doesn't change the cards' points, uses or order, or which
+families are searched. A retired button of yours still comes after any supported lookalike.
+
+The Catalog tab lays out every component. The address keeps the sample, the families that are searched,
+the one that you work in, the weight of use and the pins, so you can reload it or share it. It follows
+a change after 300 ms.
 
 ## Your own catalog
 
@@ -89,7 +94,8 @@ A catalog is also refused if it offers nothing, has over 200,000 bytes, or has o
 combinations, counted before bans and without bases.
 
 **Using it** replaces the made-up catalog everywhere. The sample and the weight of use stay. So do
-the pins that are still offered, and a family that was off stays off. The others are on.
+the pins that are still offered, and a family that was off stays off. The others are on. The family
+that you work in stays if there's still one of that name, and otherwise goes back to "Any family".
 
 **The browser keeps the text** just as it was written, and the page says so if it can't. If the saved
 text has become unusable, the page warns you and searches the made-up catalog. "Back to the made-up
@@ -218,7 +224,11 @@ difference, links, undo, what outlasts a change of catalog and all that's drawn 
 - **Use earns a head start** at 1, 10, 50 and 200 uses. Each step is worth 0, 1 or 4 points, so
   with "A lot", use may make up 16. A retired component's uses earn nothing, though it's still ranked
   by how it looks.
-- **Within a fold,** supported variants come first, then those with fewer overrides, then the more used.
+- **Within a fold,** supported variants come first, then those of the family that you work in, then
+  those with fewer overrides, then the more used. So your family's retired buttons only pass other
+  retired ones: the brief's rule about retired components outranks the choice.
+- **The family that you work in comes first in the details and among the pins even while it's off,**
+  since those show buttons that aren't searched. A link has to spell its name exactly, case and all.
 - **A later rule wins,** and a child's rules follow its parent's. A shared value that a child
   redefines also changes the rules that it inherits.
 - **The overrides' CSS is all `!important`,** so that it beats any of the component's rules that
