@@ -54,7 +54,7 @@ test "each design has the cards and overrides that it had" {
   var lines = List<Text>()
   for design in Design.all {
     for weighting in Weighting.all {
-      for fold in ranking.rank(variants, design.look(), weighting) {
+      for fold in ranking.rank(variants, design.look(), weighting, none) {
         lines.push("{fold.difference} {fold.uses}")
         for it in fold.variants {
           needed = overrides.needed(it.look, design.look())

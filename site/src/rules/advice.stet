@@ -61,11 +61,12 @@ pub proof fn no_good_button_is_passed_over(
   variants: [Variant],
   sample: Look,
   weighting: Weighting,
+  home: Text?,
   other: Variant,
 ) {
   require variants.has(other) and other.component.status == :supported
 
-  spec folds = ranking.rank(variants, sample, weighting)
+  spec folds = ranking.rank(variants, sample, weighting, home)
   claim recommended(folds) is some(fold)
     and variants.has(fold.lead())
     and points_off(fold.lead(), sample) <= points_off(other, sample) + 4 * weighting.points
@@ -75,22 +76,29 @@ pub proof fn no_good_button_is_passed_over(
     appearance.of(fold.lead().look) == appearance.of(sample)
   }
 
-  // If one is right just as it is, she has nothing to override.
-  claim if other.look == sample and recommended(folds) is some(fold) { fold.lead().look == sample }
+  // If one is right just as it is, she has nothing to override, unless that would take her out of
+  // her own family.
+  claim if other.look == sample and recommended(folds) is some(fold) {
+    fold.lead().look == sample
+      or (fold.lead().component.family.name == home and other.component.family.name != home)
+  }
 
   // The other button's fold has a supported variant, so the recommended one is that or ranks above.
   prove any it in folds { it.variants.has(other) }
   prove folds.first_where(it => it.variants.has(other)) is not none
-  if folds.first_where(it => it.variants.has(other)) is some(home)
+  if folds.first_where(it => it.variants.has(other)) is some(others)
       and recommended(folds) is some(fold) {
-    prove has_supported(home)
-    prove home.difference == points_off(other, sample)
+    prove has_supported(others)
+    prove others.difference == points_off(other, sample)
     prove fold.difference == points_off(fold.lead(), sample)
-    prove fold == home
-      or (fold.appearance != home.appearance and ranking.ranks_as_high(fold, home, weighting))
-    prove if appearance.of(other.look) == appearance.of(sample) { fold == home }
+    prove fold == others
+      or (fold.appearance != others.appearance and ranking.ranks_as_high(fold, others, weighting))
+    prove if appearance.of(other.look) == appearance.of(sample) { fold == others }
     prove if other.look == sample { overrides.needed(other.look, sample).size == 0 }
-    prove if other.look == sample { overrides.needed(fold.lead().look, sample).size == 0 }
+    prove if other.look == sample
+        and (fold.lead().component.family.name != home or other.component.family.name == home) {
+      overrides.needed(fold.lead().look, sample).size == 0
+    }
   }
 }
 

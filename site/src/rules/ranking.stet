@@ -45,7 +45,8 @@ pub fn Fold.lead(self) -> read Variant {
 
 pub fn Fold.head_start(self, weighting: Weighting) -> Int { popularity(@uses) * weighting.points }
 
-pub fn rank(variants: [Variant], sample: Look, weighting: Weighting) -> List<Fold> {
+// `home` names the family that she works in, which only counts among lookalikes.
+pub fn rank(variants: [Variant], sample: Look, weighting: Weighting, home: Text?) -> List<Fold> {
   // Nothing is left out, and nothing is added.
   claim every variant in variants {
     any fold in result { fold.variants.has(variant) }
@@ -60,7 +61,7 @@ pub fn rank(variants: [Variant], sample: Look, weighting: Weighting) -> List<Fol
     is_permutation(fold.variants, variants.filter(it => appearance.of(it.look) == fold.appearance))
   }
 
-  claim every fold in result { is_in_order(fold.variants, sample) }
+  claim every fold in result { is_in_order(fold.variants, sample, home) }
 
   claim every fold in result {
     fold.difference == difference.between(fold.appearance, appearance.of(sample))
@@ -76,7 +77,7 @@ pub fn rank(variants: [Variant], sample: Look, weighting: Weighting) -> List<Fol
   }
 
   groups = variants.group_by(variant => appearance.of(variant.look))
-  var folds = groups.map((shared, alike) => fold_of(shared, alike, sample))
+  var folds = groups.map((shared, alike) => fold_of(shared, alike, sample, home))
   folds.sort_by(
     fold => (fold.difference != 0, fold.difference - fold.head_start(weighting), -fold.uses)
   )
@@ -101,15 +102,22 @@ spec fn net_points(fold: Fold, weighting: Weighting) -> Int {
   fold.difference - step * [1, 10, 50, 200].count(threshold => fold.uses >= threshold)
 }
 
-// Among lookalikes of one status, fewer overrides come first, and then more uses.
-spec fn is_in_order(variants: [Variant], sample: Look) -> Bool {
+// Among lookalikes of one status, her own family's come first. Within that family, and among the
+// rest, fewer overrides come first, and then more uses.
+spec fn is_in_order(variants: [Variant], sample: Look, home: Text?) -> Bool {
   every later, lower in variants {
     every upper in variants[..later] {
       mine = overrides.needed(upper.look, sample).size
       theirs = overrides.needed(lower.look, sample).size
-      upper.component.status != lower.component.status
-        or mine < theirs
-        or (mine == theirs and upper.uses >= lower.uses)
+      is_upper_hers = home == upper.component.family.name
+      is_lower_hers = home == lower.component.family.name
+      if upper.component.status == lower.component.status {
+        if is_upper_hers != is_lower_hers {
+          is_upper_hers
+        } else {
+          mine < theirs or (mine == theirs and upper.uses >= lower.uses)
+        }
+      }
     }
   }
 }
@@ -125,7 +133,7 @@ spec fn may_come_before(upper: Fold, lower: Fold, weighting: Weighting) -> Bool 
     and (upper.difference != lower.difference or upper.uses >= lower.uses)
 }
 
-fn fold_of(shared: Appearance, variants: [Variant], sample: Look) -> Fold {
+fn fold_of(shared: Appearance, variants: [Variant], sample: Look, home: Text?) -> Fold {
   proved require not variants.is_empty()
   proved require every variant in variants { appearance.of(variant.look) == shared }
   claim result.appearance == shared
@@ -134,10 +142,15 @@ fn fold_of(shared: Appearance, variants: [Variant], sample: Look) -> Fold {
   claim every variant in variants { result.variants.has(variant) }
   claim every variant in result.variants { variants.has(variant) }
   claim is_permutation(result.variants, variants)
-  claim is_in_order(result.variants, sample)
+  claim is_in_order(result.variants, sample, home)
 
   alike = variants.sorted_by(
-    variant => (variant.is_retired(), overrides.needed(variant.look, sample).size, -variant.uses)
+    variant => (
+      variant.is_retired(),
+      variant.component.family.name != home,
+      overrides.needed(variant.look, sample).size,
+      -variant.uses,
+    )
   )
   Fold {
     appearance: shared,
@@ -147,9 +160,15 @@ fn fold_of(shared: Appearance, variants: [Variant], sample: Look) -> Fold {
   }
 }
 
-// A retired component never ranks above a supported one with the same appearance.
-pub proof fn retired_never_outranks(variants: [Variant], sample: Look, weighting: Weighting) {
-  spec folds = rank(variants, sample, weighting)
+// A retired component never ranks above a supported one with the same appearance, even if it's in
+// the family that she works in.
+pub proof fn retired_never_outranks(
+  variants: [Variant],
+  sample: Look,
+  weighting: Weighting,
+  home: Text?,
+) {
+  spec folds = rank(variants, sample, weighting, home)
   claim every i, retired_fold in folds {
     every j, supported_fold in folds {
       every m, retired in retired_fold.variants {

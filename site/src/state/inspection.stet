@@ -24,5 +24,5 @@ pub fn neighbors(from: Variant, place: Int) -> List<Variant> {
 pub fn lookalikes(variant: Variant) -> List<Variant> {
   seen = appearance.of(variant.look)
   alike = search.variants.filter(it => appearance.of(it.look) == seen)
-  ranking.rank(alike, sample.look, search.weighting).flat_map(fold => fold.variants)
+  ranking.rank(alike, sample.look, search.weighting, search.home).flat_map(fold => fold.variants)
 }

@@ -10,11 +10,14 @@ pub const first_weighting = Weighting.a_little
 pub var turned_off = Set<Text>()
 pub var weighting = first_weighting
 
+// The name of the family that she works in, or none for any family.
+pub var home: Text? = none
+
 pub live families = source.current.families
 pub live left_out = @families.filter(family => @turned_off.has(family.name))
 pub live variants = source.current.variants
 pub live searched = @variants.filter(variant => not @turned_off.has(variant.component.family.name))
-pub live folds = ranking.rank(@searched, sample.look, @weighting)
+pub live folds = ranking.rank(@searched, sample.look, @weighting, @home)
 
 pub fn toggle(family: Family) {
   if not @turned_off.swap_remove(family.name) { @turned_off.add(family.name) }

@@ -15,6 +15,7 @@ pub live pinned: List<Variant> = ranking.rank(
   search.variants.filter(variant => @pinned_ids.has(variant.id)),
   sample.look,
   search.weighting,
+  search.home,
 ).flat_map(fold => fold.variants)
 
 live top: List<Variant> =
