@@ -44,7 +44,7 @@ test "long names and many values fit a phone too" {
 
 // The arrow keys reach the tabs. A family's tooltip is in plain sight in the catalog, and a
 // thumbnail's is in the open tray.
-const offered = ":is(button, input, textarea, [data-tip])"
+const offered = ":is(button, input, select, textarea, [data-tip])"
   + ":not(:disabled, [role=tab], .filters label, .thumbnails *)"
 
 test "one round of Tab reaches every control and tooltip, on every screen" {

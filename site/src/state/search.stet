@@ -28,6 +28,8 @@ pub fn search_every_family() { @turned_off.clear() }
 // A family that leaves the catalog is on again if it comes back.
 pub fn forget_lost_families() { @turned_off = Set.of(@left_out.map(family => family.name)) }
 
+pub fn set_home(name: Text?) { @home = name }
+
 pub fn set_weighting(next: Weighting) { @weighting = next }
 
 // The names come from a link, so any that's unknown or missing is as it was at first.

@@ -4,7 +4,7 @@ import ../views/steps { edit_catalog, paste_over, use_catalog }
 
 with test_tabs
 
-fn families(tab: BrowserTab) -> Text { tab.texts(css(".filters label")).join(" ") }
+fn families(tab: BrowserTab) -> Text { tab.texts(css(".families label")).join(" ") }
 
 const made_up_families = "Atlas Till Billboard Console Bedrock"
 

@@ -13,6 +13,10 @@
 .families label { display: flex; align-items: center; gap: 0.375rem; font-size: inherit; }
 .families label { overflow-wrap: anywhere; }
 .families input { flex: none; margin: 0; }
+.home { display: flex; align-items: center; gap: 0.5rem; margin-inline-end: auto; }
+.home label { flex: none; font-size: inherit; font-weight: inherit; }
+.home select { width: auto; max-width: 12rem; height: 1.875rem; min-height: 0; padding-block: 0; }
+.home select { font-size: inherit; text-overflow: ellipsis; }
 .weighting { column-gap: 0.5rem; }
 .weighting button { height: 1.625rem; min-height: 0; font-size: inherit; }
 .tally { flex-basis: 100%; margin: 0 0 -0.375rem; }

@@ -1,5 +1,6 @@
-// Which families are searched, and how the results are ranked.
+// Which families are searched, which one she works in, and how the results are ranked.
 import ../rules/ranking { Weighting }
+import ../rules/words { shortened }
 import ../state/search
 
 pub view Filters() {
@@ -15,6 +16,15 @@ pub view Filters() {
           {family.name}
         </label>
       }
+    </div>
+    <div class="home">
+      <label class="muted" for="home">"I work in"</label>
+      <select id="home" value={search.home} on.change={search.set_home(value)}>
+        <option value="">"Any family"</option>
+        for family in search.families {
+          <option value={family.name}>{shortened(family.name)}</option>
+        }
+      </select>
     </div>
     <div class="weighting">
       <span class="muted">"Existing use counts"</span>

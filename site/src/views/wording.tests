@@ -27,7 +27,7 @@ test "a catalog that's all retired has no family to suggest" {
 test "nothing is said of a parent, an option or a description that isn't there" {
   tab = open_tab("/")
   use_catalog(tab, "{plain}family Empty")
-  expect tab.count(css(".filters label")) == 2 and tab.count(css(".filters [data-tip]")) == 0
+  expect tab.count(css(".families label")) == 2 and tab.count(css(".filters [data-tip]")) == 0
   tab.click("Catalog")
   expect tab.texts(css(".entry .about > *")) == ["Bare", "1 of 1 combination permitted, 0 uses"]
   expect tab.texts(css(".family > p")) == ["This family offers no components."]
