@@ -29,13 +29,15 @@ task restore {
     toasts.show("This link was made with another catalog.", kind: :warning)
   }
 
-  search.restore(left_out_names(), router.query("use") else "")
+  search.restore(left_out_names(), router.query("family"), router.query("use") else "")
   tray.restore(listed("pins"))
   @is_restored = true
 }
 
 fn is_link() -> Bool {
-  ["look", "label", "without", "use", "pins", "catalog"].any(name => router.query(name) is not none)
+  ["look", "label", "without", "family", "use", "pins", "catalog"].any(
+    name => router.query(name) is not none
+  )
 }
 
 // The made-up catalog's links are as they always were. They don't name their catalog, and have its
@@ -52,7 +54,7 @@ fn listed(name: Str) -> List<Text> {
 
 task follow {
   run while @is_restored
-  restart on sample.current, search.left_out, search.weighting, tray.pinned_ids
+  restart on sample.current, search.left_out, search.home, search.weighting, tray.pinned_ids
 
   await sleep(delay)
   catch_up()
@@ -61,6 +63,7 @@ task follow {
 pub fn catch_up() {
   is_untouched = sample.current == sample.first
     and search.left_out.is_empty()
+    and search.home is none
     and search.weighting == search.first_weighting
     and tray.pinned_ids.is_empty()
   if not is_untouched or is_link() { update() }
@@ -70,15 +73,13 @@ fn update() {
   (look, label) = (link.write(sample.look), sample.current.label)
   (without, use) = (search.left_out.map(family => family.name).join("~"), search.weighting.name)
   pins = tray.pinned_ids.join("~")
-  if @catalog_code == @made_up_code {
-    router.replace(
-      "?look={look}&label={label}&without={without.lower_ascii()}&use={use}&pins={pins}"
-    )
+  query: Href = if @catalog_code == @made_up_code {
+    "?look={look}&label={label}&without={without.lower_ascii()}&use={use}&pins={pins}"
   } else {
-    router.replace(
-      "?look={look}&label={label}&without={without}&use={use}&pins={pins}&catalog={@catalog_code}"
-    )
+    "?look={look}&label={label}&without={without}&use={use}&pins={pins}&catalog={@catalog_code}"
   }
+
+  router.replace(if search.home is some(name) { "{query}&family={name}" } else { query })
 }
 
 pub action copy_link() {

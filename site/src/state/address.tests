@@ -145,3 +145,48 @@ test "a visit with no link has no warning, and nor has a reload straight after a
   tab.reload()
   expect tab.is_visible("Harbor") and not tab.is_visible(another_catalog)
 }
+
+test "the family that she works in outlasts a reload, and goes with a link" {
+  tab = open_tab("/")
+  tab.type("I work in", "Console")
+  wait(1s)
+  tab.reload()
+  friend = open_tab(link_from(tab), browser: "friend")
+  for it in [tab, friend] {
+    expect it.value("I work in") == "Console" and not it.is_visible(another_catalog)
+    expect it.texts(css(".result h3"))[3] == "ToolButton accent solid roomy"
+  }
+
+  tab.type("I work in", "Any family")
+  wait(1s)
+  tab.reload()
+  expect tab.value("I work in") == "" and not tab.address().contains("family")
+}
+
+test "a link with no choice of family, or one that the catalog lacks, opens with any family" {
+  look = "%232563eb~%23ffffff~40~20~8~0~transparent~flat~sans~14~600~0~as_written"
+    + "~%232055ca~%232563eb~2~2~50~0"
+  old_link = "/?look={look}&label=Create%20account&without=&use=a_little&pins="
+  tab = open_tab("/")
+  expect link_from(tab).ends_with(old_link)
+  tab.type("I work in", "Console")
+  tab.visit(old_link + each("", "&family=", "&family=Harbor", "&family=console"))
+  expect tab.texts(css(".home option:checked")) == ["Any family"] and tab.count(css(".toast")) == 0
+  expect tab.texts(css(".result h3"))[3] == "Button primary small rounded"
+}
+
+test "a link keeps the rest of the search beside her family, in any catalog that has its name" {
+  (tab, friend) = (open_tab("/"), open_tab("/", browser: "friend"))
+  use_catalog(tab, "{harbor}\nfamily attic")
+  use_catalog(friend, "family attic\n{harbor}")
+  tab.type("Label", "50% off & more #1")
+  tab.type("I work in", "attic")
+  for step in ["Pin Action solid small", "attic"] { tab.click(step) }
+  link = link_from(tab)
+  for (it, is_another) in [(tab, false), (friend, true)] {
+    it.visit(link)
+    expect it.is_visible(another_catalog) == is_another
+    expect it.value("I work in") == "attic" and not it.is_checked(role(:checkbox, "attic"))
+    expect it.value("Label") == "50% off & more #1" and it.has_text(css(".tray"), "1 of 4 pinned")
+  }
+}

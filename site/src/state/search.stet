@@ -25,16 +25,20 @@ pub fn toggle(family: Family) {
 
 pub fn search_every_family() { @turned_off.clear() }
 
-// A family that leaves the catalog is on again if it comes back.
-pub fn forget_lost_families() { @turned_off = Set.of(@left_out.map(family => family.name)) }
+// A family that leaves the catalog is on again if it comes back, and is no longer hers.
+pub fn forget_lost_families() {
+  @turned_off = Set.of(@left_out.map(family => family.name))
+  if not @families.any(family => family.name == @home) { @home = none }
+}
 
 pub fn set_home(name: Text?) { @home = name }
 
 pub fn set_weighting(next: Weighting) { @weighting = next }
 
 // The names come from a link, so any that's unknown or missing is as it was at first.
-pub fn restore(left_out_names: [Text], weighting_name: Str) {
+pub fn restore(left_out_names: [Text], home_name: Text?, weighting_name: Str) {
   @turned_off = Set.of(left_out_names)
+  @home = home_name
   forget_lost_families()
   @weighting = Weighting.from_name(weighting_name) else first_weighting
 }

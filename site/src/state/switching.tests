@@ -1,4 +1,4 @@
-import test_tabs { BrowserTab, css, open_tab, role }
+import test_tabs { BrowserTab, css, open_tab, role, wait }
 import ../rules/examples { harbor }
 import ../views/steps { edit_catalog, use_catalog }
 
@@ -49,4 +49,51 @@ test "a pin keeps its choices when the options change places" {
   tab.click("Pin Go on off")
   use_catalog(tab, "family Kit\ncomponent Go\n{left}{top}style top=on left=off height:40")
   expect pinned(tab) == ["Go off on"]
+}
+
+const shop_and_admin = """
+  family Shop
+  component Buy
+    uses 50
+  family Admin
+  component Save extends Buy
+    uses 1
+  """
+
+fn choice_and_cards(tab: BrowserTab) -> List<Text> {
+  [".home option:checked", ".result h3", ".result .uses"].flat_map(part => tab.texts(css(part)))
+}
+
+test "the family that she works in stays until the catalog has none of that name" {
+  is_reloaded = each(false, true)
+  tab = open_tab("/")
+  use_catalog(tab, shop_and_admin)
+  expect choice_and_cards(tab) == ["Any family", "Buy", "51 uses"]
+  tab.type("I work in", "Admin")
+  expect choice_and_cards(tab) == ["Admin", "Save", "51 uses"]
+  for (text, family, card) in [
+    ("// A comment.\n{shop_and_admin}", "Admin", "Save"),
+    (shop_and_admin.replace("Admin", "Staff"), "Any family", "Buy"),
+    (shop_and_admin, "Any family", "Buy"),
+  ] {
+    use_catalog(tab, text)
+    if is_reloaded { tab.reload() }
+    expect choice_and_cards(tab) == [family, card, "51 uses"]
+  }
+}
+
+test "her family is followed by its name when another tab moves it, or forgets the catalog" {
+  (tab, other) = (open_tab("/"), open_tab("/"))
+  use_catalog(tab, shop_and_admin)
+  tab.type("I work in", "Admin")
+  use_catalog(
+    other,
+    "family Admin Its own.\ncomponent Save\nfamily New\nfamily Shop\ncomponent Buy\nuses 9",
+  )
+  wait(1s)
+  expect choice_and_cards(tab) == ["Admin", "Save", "9 uses"]
+  expect choice_and_cards(other) == ["Any family", "Buy", "9 uses"]
+  for step in ["Catalog", "Back to the made-up catalog", "Forget mine"] { other.click(step) }
+  wait(1s)
+  expect choice_and_cards(tab)[0] == "Any family"
 }
