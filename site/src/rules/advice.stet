@@ -83,17 +83,27 @@ pub proof fn no_good_button_is_passed_over(
       or (fold.lead().component.family.name == home and other.component.family.name != home)
   }
 
+  // She's never sent to another family for a look that her own supports.
+  claim if other.component.family.name == home
+      and recommended(folds) is some(fold)
+      and appearance.of(fold.lead().look) == appearance.of(other.look) {
+    fold.lead().component.family.name == home
+  }
+
   // The other button's fold has a supported variant, so the recommended one is that or ranks above.
   prove any it in folds { it.variants.has(other) }
   prove folds.first_where(it => it.variants.has(other)) is not none
-  if folds.first_where(it => it.variants.has(other)) is some(others)
+  if folds.first_where(it => it.variants.has(other)) is some(other_fold)
       and recommended(folds) is some(fold) {
-    prove has_supported(others)
-    prove others.difference == points_off(other, sample)
+    prove has_supported(other_fold)
+    prove other_fold.difference == points_off(other, sample)
     prove fold.difference == points_off(fold.lead(), sample)
-    prove fold == others
-      or (fold.appearance != others.appearance and ranking.ranks_as_high(fold, others, weighting))
-    prove if appearance.of(other.look) == appearance.of(sample) { fold == others }
+    prove fold == other_fold
+      or (fold.appearance != other_fold.appearance
+        and ranking.ranks_as_high(fold, other_fold, weighting))
+    prove if appearance.of(other.look) == appearance.of(sample) { fold == other_fold }
+    prove if appearance.of(fold.lead().look) == appearance.of(other.look) { fold == other_fold }
+    prove if other.component.family.name == home { other_fold.lead().component.family.name == home }
     prove if other.look == sample { overrides.needed(other.look, sample).size == 0 }
     prove if other.look == sample
         and (fold.lead().component.family.name != home or other.component.family.name == home) {

@@ -76,12 +76,35 @@ pub fn rank(variants: [Variant], sample: Look, weighting: Weighting, home: Text?
     }
   }
 
-  groups = variants.group_by(variant => appearance.of(variant.look))
-  var folds = groups.map((shared, alike) => fold_of(shared, alike, sample, home))
+  // A tie is settled by the order of the groups, which knows nothing of her family.
+  claim keeps_ties_in(grouped(variants).keys(), result, weighting)
+
+  var folds = grouped(variants).map((shared, alike) => fold_of(shared, alike, sample, home))
+  spec unsorted = folds
+  prove every place, fold in unsorted {
+    place_in(grouped(variants).keys(), fold.appearance) == place
+  }
+
   folds.sort_by(
     fold => (fold.difference != 0, fold.difference - fold.head_start(weighting), -fold.uses)
   )
   folds
+}
+
+pub fn grouped(variants: [Variant]) -> Map<Appearance, List<Variant>> {
+  variants.group_by(variant => appearance.of(variant.look))
+}
+
+pub spec fn place_in(order: [Appearance], shared: Appearance) -> Int { order.find(shared) else -1 }
+
+pub spec fn keeps_ties_in(order: [Appearance], folds: [Fold], weighting: Weighting) -> Bool {
+  every later in 0..folds.size {
+    every earlier in 0..later {
+      if ranks_as_high(folds[later], folds[earlier], weighting) {
+        place_in(order, folds[earlier].appearance) < place_in(order, folds[later].appearance)
+      }
+    }
+  }
 }
 
 // The ranking's rule. After an exact match, each fold's points count less its head start, and a tie
