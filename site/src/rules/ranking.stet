@@ -80,10 +80,13 @@ pub fn rank(variants: [Variant], sample: Look, weighting: Weighting, home: Text?
   claim keeps_ties_in(grouped(variants).keys(), result, weighting)
 
   var folds = grouped(variants).map((shared, alike) => fold_of(shared, alike, sample, home))
-  spec unsorted = folds
-  prove every place, fold in unsorted {
-    place_in(grouped(variants).keys(), fold.appearance) == place
+
+  // The folds start in the groups' order, and have nothing but what the groups had.
+  prove every fold in folds {
+    every variant in fold.variants { variants.has(variant) }
   }
+
+  prove every place, fold in folds { place_in(grouped(variants).keys(), fold.appearance) == place }
 
   folds.sort_by(
     fold => (fold.difference != 0, fold.difference - fold.head_start(weighting), -fold.uses)
@@ -97,6 +100,7 @@ pub fn grouped(variants: [Variant]) -> Map<Appearance, List<Variant>> {
 
 pub spec fn place_in(order: [Appearance], shared: Appearance) -> Int { order.find(shared) else -1 }
 
+// Folds that rank equally come as their appearances do in `order`.
 pub spec fn keeps_ties_in(order: [Appearance], folds: [Fold], weighting: Weighting) -> Bool {
   every later in 0..folds.size {
     every earlier in 0..later {

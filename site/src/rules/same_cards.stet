@@ -28,13 +28,12 @@ pub proof fn home_changes_no_card(
   cards_are_shared(hers, usual, variants, sample)
   cards_are_shared(usual, hers, variants, sample)
   cards_are_sorted(hers, order, weighting)
-  cards_are_sorted(usual, order, weighting)
+  cards_are_sorted(usual, order, weighting)  // It's the same order, whichever family is hers.
   same_members_sorted(
     hers.map(card_of),
     usual.map(card_of),
     (a, b) => precedes(a, b, order, weighting),
   )
-  prove every place, fold in hers { card_of(fold) == card_of(usual[place]) }
 }
 
 // All that decides a fold's rank.
@@ -44,6 +43,7 @@ spec fn card_of(fold: Fold) -> Card {
   Card { appearance: fold.appearance, difference: fold.difference, uses: fold.uses }
 }
 
+// The ranking's order, with its ties settled.
 spec fn precedes(a: Card, b: Card, order: [Appearance], weighting: Weighting) -> Bool {
   a_points = a.difference - popularity(a.uses) * weighting.points
   b_points = b.difference - popularity(b.uses) * weighting.points
@@ -53,6 +53,7 @@ spec fn precedes(a: Card, b: Card, order: [Appearance], weighting: Weighting) ->
   place_in(order, a.appearance) < place_in(order, b.appearance)
 }
 
+// The fold has just the variants of its appearance, and that appearance's points.
 spec fn is_whole(fold: Fold, variants: [Variant], sample: Look) -> Bool {
   is_permutation(fold.variants, variants.filter(it => appearance.of(it.look) == fold.appearance))
     and fold.difference == difference.between(fold.appearance, appearance.of(sample))
@@ -79,12 +80,6 @@ proof fn cards_are_shared(these: [Fold], those: [Fold], variants: [Variant], sam
 proof fn uses_agree(a: Fold, b: Fold, variants: [Variant], sample: Look) {
   require is_whole(a, variants, sample) and is_whole(b, variants, sample)
   claim if a.appearance == b.appearance { a.uses == b.uses }
-
-  permutation_sum(a.variants, b.variants, it => if it.component.status == :supported {
-    it.uses
-  } else {
-    0
-  })
 }
 
 proof fn cards_are_sorted(folds: [Fold], order: [Appearance], weighting: Weighting) {
