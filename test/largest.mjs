@@ -11,7 +11,8 @@ const steps = (property, count, first = 0) =>
 const uses = (at) => `uses 1 height=v${at % 45} tracking=v${at % 11} padding=v${at % 4}\n`;
 const sized = (at) => `style height:${20 + (at % 45)} padding:${Math.floor(at / 45)}\n`;
 
-// `heights` are those of the first result, which has the sample's if the catalog offers it.
+// `heights` are those of the first result, which has the sample's if the catalog offers it. `lead`
+// names that result once the last family is the one that she works in.
 const catalogs = {
   "two components, in every byte that's allowed": {
     text: filled(
@@ -33,14 +34,21 @@ const catalogs = {
     appearances: "1 appearance",
     heights: sampleHeights.map(() => 32),
   },
+  "2,000 lookalikes, each in its own family": {
+    text: times(2000, (at) => `family f${at}\ncomponent c${at}\n`),
+    appearances: "1 appearance",
+    heights: sampleHeights.map(() => 32),
+    lead: "c1999",
+  },
 };
 
-for (const [title, { text, appearances, heights }] of Object.entries(catalogs)) {
+for (const [title, { text, appearances, heights, lead }] of Object.entries(catalogs)) {
   const found = await tour(text);
   console.log(`${title}: ${JSON.stringify(found.took)}`);
   assert.match(found.findings, /2,000 combinations\.$/);
   assert.ok(found.tally.includes(`fold into ${appearances}.`), found.tally);
   assert.deepEqual(found.heights, heights);
+  if (lead) assert.equal(found.lead, lead);
 
   // Other scripts share the machine, so the quickest change is the one that shows the page's time.
   assert.ok(Math.min(...found.took.change) <= 100, `${title} took ${found.took.change} ms`);

@@ -39,8 +39,8 @@ async function takeSteps(text, sampleHeights) {
     (took[step] ??= []).push(Math.round(performance.now() - start));
   }
 
-  function enter(label, value) {
-    const field = document.querySelector(`[aria-label="${label}"]`);
+  const enter = (label, value) => set(document.querySelector(`[aria-label="${label}"]`), value);
+  function set(field, value) {
     field.value = value;
     field.dispatchEvent(new Event("input", { bubbles: true }));
     field.dispatchEvent(new Event("change", { bubbles: true }));
@@ -63,8 +63,11 @@ async function takeSteps(text, sampleHeights) {
     heights.push(parseInt(document.querySelector(".result .specimen").style.height));
   }
 
+  const home = document.querySelector(".home select");
+  await time("family", () => set(home, home.lastElementChild.value));
+  const lead = words(".result h3").trim();
   await time("details", () => document.querySelector(".result h3 button").click());
   await time("origins", () => press("Where its styles come from"));
   const origins = all(".origins .through").length;
-  return { findings, tally: words(".tally"), heights, origins, took };
+  return { findings, tally: words(".tally"), heights, lead, origins, took };
 }
