@@ -139,7 +139,7 @@ for each 100,000 lines.
 |-|-|-|
 | Only combinations that a component permits are offered. | Every `Variant` has one allowed value for each option, and breaks none of its component's bans. The catalog has a variant for every such combination. A child has its parent's bans and its own, and loses no option. | That none is found twice, that options and bans are read as they're written, with each choice at its option's place, and that the page offers nothing but Variants, even from a link. |
 | Applying the listed overrides reproduces the sample exactly. | For any look and any sample, applying them gives the sample in all 19 properties, and each one changes something. | That the CSS written for them does the same in a browser, even beside other buttons' overrides, and that the page lists and draws them. |
-| A retired component never ranks above a supported one with the same appearance. | Two such variants are in the same fold, with the supported one first. A retired one is never recommended. | That the same appearance means the same pixels, and that the cards, the tray and the details keep this order. |
+| A retired component never ranks above a supported one with the same appearance. | Two such variants are in the same fold, with the supported one first, whichever family you work in. A retired one is never recommended. | That the same appearance means the same pixels, and that the cards, the tray and the details keep this order. |
 
 Those hold for any catalog that's accepted. It's also proved that:
 
@@ -157,10 +157,15 @@ Those hold for any catalog that's accepted. It's also proved that:
   of zero. The rest go by their points less their head start, and then by their supported variants'
   uses. So a result only passes a closer one by having more uses, and makes up at most 0, 4 or 16
   points. The order within a fold is the one given below. Looking up a variant's uses is only tested.
+- **The family that you work in** never changes which buttons share a card, or the cards' points,
+  supported uses or order. If it has a supported button that's searched and looks like the recommended
+  one, the recommended one is your family's. That the cards, the tray and the details are given your
+  choice, and that lookalikes which tie in everything keep the catalog's order, are only tested.
 - **The recommendation** is the best-ranked result that has a supported variant, and there is one
   whenever a supported variant is searched. If any of those looks the same as the sample, so does the
-  recommended one, and if any needs no overrides, nor does it. A retired result is pointed out just
-  when one is closer. Which families are searched, and the verdict's words, are only tested.
+  recommended one. If any needs no overrides, nor does it, unless it's in the family that you work in
+  and that one isn't. A retired result is pointed out just when one is closer. Which families are
+  searched, and the verdict's words, are only tested.
 - **Two looks have the same appearance** just when they agree in every property at rest, apart from
   the radii and borders that can't be seen, as described below, and the hue of a transparent color.
 - **Corners** cost points just when both buttons show them and they differ. Unless both show them, a
@@ -187,9 +192,9 @@ difference, links, undo, what outlasts a change of catalog and all that's drawn 
 - **Inheritance.** All 118 variants are compared with looks that were worked out by hand, in
   site/src/catalog/looks.tests, so a change to the catalog has to be made there too. Generated lines
   of components are compared with a model that never merges them. answers.tests, beside it, has digests
-  of all that the made-up catalog answered before it was written as text.
+  of all that the made-up catalog answered before it was written as text, which "Any family" still gives.
 - **Catalogs.** Generated ones are written as text, with their lines shuffled, and what's refused or
-  offered is compared with a model. test/largest.mjs times three of 2,000 combinations in Chromium.
+  offered is compared with a model. test/largest.mjs times four of 2,000 combinations in Chromium.
   slow/extremes.mjs takes 24 of the hardest texts through the page, and has to be run by hand.
 - **The overrides' CSS.** test/overrides.mjs has Chromium apply it to a real button, for every variant
   and seven samples, and compares the pixels and computed styles with the sample's in each state, and
@@ -313,6 +318,8 @@ uploads' FileButton. These parts might have fitted, and were left:
 
 - **code_view's CodeField** edits the catalog, whose mistakes need line numbers. The paste dialog has a
   plain field, since a CodeField keeps Tab until Escape is pressed, and there Escape closes it.
+- **combobox** and **menus' Select** are for options that need a search or markup. "I work in" is a
+  list of plain names, so it's the browser's own select, in Stet's look.
 - **The rest of uploads** queues files for a server, and a catalog is one file that's read at once.
 - **diff_view** compares lines of text, and an override reads better as two values with swatches.
 - **tree_view** would hide rows to open, and a component's ancestry is just one line of names.
