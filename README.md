@@ -137,55 +137,61 @@ for each 100,000 lines.
 
 | Rule | Proved | Only tested |
 |-|-|-|
-| Only combinations that a component permits are offered. | Every `Variant` has one allowed value for each option, and breaks none of its component's bans. The catalog has a variant for every such combination. A child has its parent's bans and its own, and loses no option. | That none is found twice, that options and bans are read as they're written, with each choice at its option's place, and that the page offers nothing but Variants, even from a link. |
-| Applying the listed overrides reproduces the sample exactly. | For any look and any sample, applying them gives the sample in all 19 properties, and each one changes something. | That the CSS written for them does the same in a browser, even beside other buttons' overrides, and that the page lists and draws them. |
-| A retired component never ranks above a supported one with the same appearance. | Two such variants are in the same fold, with the supported one first, whichever family you work in. A retired one is never recommended. | That the same appearance means the same pixels, and that the cards, the tray and the details keep this order. |
+| Only combinations that a component permits are offered. | Every variant has one allowed value for each option, and breaks none of its component's bans. The catalog has a variant for every such combination. A child has its parent's bans and its own, and loses no option. | That none is found twice, and that the page offers nothing else, even from a link. |
+| Applying the listed overrides reproduces the sample exactly. | For any look and any sample, applying them gives the sample in all 19 properties, and each one changes something. | That the CSS written for them does the same in a browser, even beside other buttons' overrides. That's tried on the made-up buttons. It fails to add a focus ring to a component that says `outline: none` (see REVIEWS.md). |
+| A retired component never ranks above a supported one with the same appearance. | The two share a card, with the supported one first, whichever family you work in. A retired one is never recommended. | That the same appearance means the same pixels. |
 
-Those hold for any catalog that's accepted. It's also proved that:
+A variant is a component with all of its options chosen. The proofs hold for any catalog that's
+accepted, and they all share three gaps:
 
-- **A catalog is used whole or not at all.** One that's accepted has exactly the text that was given,
-  of at most 200,000 bytes. It has 1 to 2,000 variants, which are all that its components permit and no
-  other component's. Which texts are accepted, that each line is read as it's written, that no base is
-  among the components, and the mistakes' words are only tested.
-- **No text makes the reader panic,** unless it runs out of memory or stack. Its speed and memory, and
-  that the rest of the page can draw what it accepts, are only tested.
-- **The page only calls for your catalog to be forgotten** after a yes to a question, and only writes
-  to the browser's storage as it uses or forgets one. What it writes and reads back is only tested.
-- **The search** loses no variant, adds none and repeats none. No appearance is listed twice, and
-  every fold has a variant for its card.
-- **The ranking** puts a result with the sample's appearance first, and only that has a difference
-  of zero. The rest go by their points less their head start, and then by their supported variants'
-  uses. So a result only passes a closer one by having more uses, and makes up at most 0, 4 or 16
-  points. The order within a fold is the one given below. Looking up a variant's uses is only tested.
+- **Reading a catalog's text is only tested:** which texts are accepted, that each line is read as it's
+  written, that a component gets the right parent and uses, and that no base is offered.
+- **The page around the rules is only tested:** that it gives them your sample, the families that are
+  on and the one that you work in, and that it shows their answers. So are links, undo, and what
+  outlasts a change of catalog.
+- **They don't rule out a crash,** except in reading a catalog. The page crashes if the made-up catalog
+  has a mistake.
+
+Within those gaps, it's also proved that:
+
+- **An accepted catalog keeps exactly the text that was given,** of at most 200,000 bytes, and has 1 to
+  2,000 variants. That it's used whole or not at all, with no line or component dropped, is only tested.
+- **Reading a catalog never crashes,** whatever its text, unless it runs out of memory or stack. Its
+  speed and memory are only tested.
+- **Your catalog is only forgotten after you say yes to a question,** though "Use it" replaces it
+  without asking. The page only writes to the browser's storage as it uses or forgets a catalog. What it
+  writes and reads back is only tested.
+- **The search** loses no variant, adds none and repeats none. No appearance has two cards, and no card
+  is empty.
+- **The ranking** puts a card that looks the same as the sample first, and only that one has 0 points.
+  The rest go by their points less their head start, and then by their supported variants' uses. So a
+  card only passes a closer one by having more uses, and makes up at most 0, 4 or 16 points. Lookalikes
+  are in the order given under "Within a fold", below. How many points a difference costs is only tested.
 - **The family that you work in** never changes which buttons share a card, or the cards' points,
-  supported uses or order. If it has a supported button that's searched and looks like the recommended
-  one, the recommended one is your family's. That the cards, the tray and the details are given your
-  choice, and that lookalikes which tie in everything keep the catalog's order, are only tested.
-- **The recommendation** is the best-ranked result that has a supported variant, and there is one
-  whenever a supported variant is searched. If any of those looks the same as the sample, so does the
-  recommended one. If any needs no overrides, nor does it, unless it's in the family that you work in
-  and that one isn't. A retired result is pointed out just when one is closer. Which families are
-  searched, and the verdict's words, are only tested.
+  supported uses or order. You're never sent to another family for a look that yours has, if your
+  button is supported and searched. That lookalikes which tie in everything keep the catalog's order is
+  only tested.
+- **The recommendation** is the best-ranked card that has a supported button, and there is one whenever
+  a supported button is searched. If one of those looks the same as the sample, so does the recommended
+  one. If one needs no overrides, you're sent to one that needs none, unless that would take you out of
+  the family that you work in. A retired card is pointed out just when one is closer than the
+  recommended one.
 - **Two looks have the same appearance** just when they agree in every property at rest, apart from
   the radii and borders that can't be seen, as described below, and the hue of a transparent color.
 - **Corners** cost points just when both buttons show them and they differ. Unless both show them, a
   radius never changes the points, and one that can't be seen never splits a card.
 - **Each of a variant's properties** is within its limits, and comes from the last rule that applies
   and sets it, through any shared values, or else is the default. A child's rules come after its
-  parent's, and its shared values win. That a component is given the right parent, the color of a
-  hover shade, the list of rules that lost, and that only broken styles are refused are only tested.
+  parent's, and its shared values win. The color of a hover shade, and the list of rules that lost, are
+  only tested.
 - **Whatever CSS is pasted,** each value that's read from it is within its property's limits. Which
   element and which state a pasted rule is for is only tested, and so is that anything is read at all.
-- **No pasted declaration is lost without a word.** All that was read from it is in the sample, or
-  it's listed. It's listed as left out just when nothing was read from it, and as overruled just when
-  one of its values differs from that property's winner, so never as both. Dividing the text into
-  declarations, which value wins, and that the dialog shows the lists are only tested.
+- **Each declaration that's found in a paste is used or listed.** It's listed as left out just when
+  nothing was read from it, and as overruled just when one of its values lost to a different one, so
+  never as both. Which value wins is only tested, and so is finding the declarations: one that runs into
+  the next rule with no semicolon is lost without a word.
 - **A change or a paste leaves the sample's other properties alone,** apart from the hover fill when
   it sets the fill, and the border's color when it sets its width.
-
-Apart from the reader's, those proofs are about calls that return, so they don't rule out a panic. The
-made-up catalog is read like any other, and the page panics if it has a mistake. The size of each
-difference, links, undo, what outlasts a change of catalog and all that's drawn are only tested.
 
 ### Where the tests take over
 
