@@ -81,3 +81,81 @@ Each of these was seen, and may be as you want it.
 8. **Should `:not(.focus-visible)` count as `:not(:focus-visible)`?** That class is the polyfill's.
    `.btn:focus { outline: 3px solid red } .btn:focus:not(.focus-visible) { outline: none }` gives the
    sample no ring, and lists the real one as overruled.
+
+## 2027-01-09, a second review, at 46e1cfe
+
+**Tried,** on the built page in Chromium, where the review above didn't look:
+
+- Real keys, clicks and the clipboard: odd numbers, colors and labels, undo and redo, "Copy link",
+  "Copy CSS", Download, a file opened over edits, and a canceled file picker.
+- Back after a change of catalog, storage that's full or cleared, and labels that are broken in a link.
+- 100 runs of 20 random changes, each followed by steps through the details. Each time, the verdict,
+  cards, tray and details were the same as in another tab that had just opened the address.
+- 90 lookalikes scrolled on a phone, 301 mistakes, dark and high-contrast modes, 24 more pastes, and a
+  sheet of 2.4 MB, which took 1.5 s. Nothing panicked.
+
+### Bugs, worst first
+
+**1. "Copy link" copies a link that can't be opened.** On a first visit, press "Copy link", and paste it
+anywhere. It's the same after changing the sample.
+
+- **Right:** the whole address, as in the address bar. TICKET.md says that the choice of family "goes
+  with a copied link", and in case 6 that the link opens. README.md says that you can share it.
+- **Seen:** the page says "The link is copied", and the clipboard has `/?look=%232563eb~…&pins=`, with
+  no scheme or host. So whoever gets it can't tell which site it's for, and Chromium, told to go there,
+  refuses it as an invalid URL. The tests pass, since their tabs take a bare path. Copying from the
+  address bar works.
+
+**2. The copied overrides give the wrong ring to a component that keeps the browser's own.** With
+Sign-up, use this catalog, which leaves the ring at its defaults:
+
+    family Shop
+    component Buy
+      style fill:#2563eb ink:#ffffff height:40 padding:20 radius:8 weight:600 hover_fill:shade
+
+Copy Buy's class and CSS onto a real button whose sheet says nothing of focus, and Tab to it.
+
+- **Right:** the sample's ring, which is solid, 2px wide and 2px from the button. SPEC.md says that the
+  overrides reproduce the sample exactly.
+- **Seen:** the verdict is "It matches exactly with 3 overrides". Chromium computes
+  `rgb(37, 99, 235) auto 2px`, and draws the ring 1px from the button, with a white line around it. It's
+  like the first review's bug 1, but this component has a ring, and its `ring_width` is 1.
+
+**3. Ctrl+Z after "Open a file" puts a piece of the old text into the file's.** Save `family Shop`,
+`component Buy` and `style fill:red`, on three lines. In Edit catalog, select the last line and delete
+it. Open a file that has `family Admin`, `component Save` and `style fill:blue`. Click in the text, and
+press Ctrl+Z.
+
+- **Right:** the text from before the file, or else no change.
+- **Seen:** the file's text, with `style fill:red` added at its end. That has no mistake, so it can be
+  used, with Save turned red. The text from before the file doesn't come back.
+
+**4. A dialog that wasn't edited is kept as a draft, and hides a newer catalog.** Open Edit catalog and
+type nothing. Save another catalog in a second tab. In the first, press Escape twice, and then "Edit
+catalog".
+
+- **Right:** the new catalog. README.md says that the dialog has the current one, and keeps only edits.
+- **Seen:** the old catalog, under "This text isn't the one that's being searched." It's minor, but it's
+  one more way into the first review's question 1.
+
+### For the owner to decide
+
+Each of these was seen, and may be as you want it.
+
+1. **Should the tray always have the recommended button?** Make Btn primary md the sample. The verdict
+   is Button primary small rounded, but the three finalists are Btn primary md, sm and lg, all retired.
+2. **Should the page ask before it drops a catalog's edits?** A reload loses them, as README.md says,
+   and so does "Open a file", even if the file is no catalog. Neither asks.
+3. **Should a link's pins wait for its catalog?** Open a link that was made with another catalog, heed
+   the warning, and use that catalog. The pins don't come back, and have gone from the address too, so
+   you need the link again.
+4. **Should the overrides reach a button that's disabled by `aria-disabled`?** A paste counts
+   `[aria-disabled="true"]` as disabled, but the copied CSS says only `:disabled`. Such a button kept its
+   own 30% opacity, where the sample has 50%.
+5. **Should a component with no `hover_fill` keep its fill when hovered?** The default is `transparent`,
+   as README.md says. So with just `style fill:#2563eb ink:#ffffff`, the tray's hovered button is white
+   on white, though a real button with no hover rule stays blue.
+6. **Should the buttons keep their colors in high-contrast mode?** With forced colors, the sample and
+   the finalists lose their fills, and Sign-up's are all bare black labels at rest.
+7. **Should an icon's rule be able to size the sample?** README.md names this gap.
+   `.btn { height: 40px } .btn__icon { height: 20px }` gives a height of 20, and lists 40 as overruled.
