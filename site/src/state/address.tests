@@ -26,6 +26,21 @@ test "a link that's copied straight after a change has that change" {
   expect friend.value("Height") == "52"
 }
 
+test "a copied link is the whole address, and opens by itself in a new browser" {
+  tab = open_tab("/")
+  tab.type("Height", "48")
+  tab.click("Pin Button primary small rounded")
+  tab.type("I work in", "Console")
+  link = link_from(tab)
+  host = link.strip_prefix("http://")?.cut('/').0 else ""
+  expect not host.is_empty() and link == "http://{host}{tab.address()}"
+
+  friend = open_tab(link, browser: "friend")
+  friend.click("Compare states")
+  expect friend.value("Height") == "48" and friend.value("I work in") == "Console"
+  expect friend.texts(css(".tray .variant-name")) == ["Button primary small rounded"]
+}
+
 test "a link can't pin a banned combination, or more than the tray holds" {
   tab = open_tab("/?pins=Button.ghost.small.pill~Btn.default.sm~Btn.default.sm~nonsense")
   tab.click("Compare states")
