@@ -44,17 +44,13 @@ const states = [
 
 // Pins each variant in turn, and gives its drawing in each state, and the CSS that the tray copies.
 async function readTray(titles) {
-  let copied;
-  navigator.clipboard.writeText = async (text) => void (copied = text);
   await press("Compare states");
   const found = [];
   for (const title of titles) {
     await inspect(title);
     await press(`Pin ${title}`);
     await until(() => all(".tray .variant-name").map((it) => it.textContent) + "" === title);
-    copied = undefined;
-    await press(`Copy CSS for ${title}`);
-    const css = await until(() => copied);
+    const css = await copiedBy(`Copy CSS for ${title}`);
     found.push({ title, css, drawings: all(".finalist .specimen").map((it) => it.style.cssText) });
     await press("Unpin all");
   }

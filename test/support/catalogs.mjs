@@ -39,13 +39,6 @@ async function takeSteps(text, sampleHeights) {
     (took[step] ??= []).push(Math.round(performance.now() - start));
   }
 
-  const enter = (label, value) => set(document.querySelector(`[aria-label="${label}"]`), value);
-  function set(field, value) {
-    field.value = value;
-    field.dispatchEvent(new Event("input", { bubbles: true }));
-    field.dispatchEvent(new Event("change", { bubbles: true }));
-  }
-
   const words = (selector) => document.querySelector(selector)?.textContent;
   await press("Catalog");
   await press("Edit catalog");

@@ -53,7 +53,7 @@ export async function withTab(use) {
 async function serve(site) {
   const server = createServer(async (request, response) => {
     const { pathname } = new URL(request.url, "http://127.0.0.1");
-    const file = join(site, pathname === "/" ? "index.html" : pathname);
+    const file = join(site, pathname.endsWith("/") ? "index.html" : pathname);
     const body = await readFile(file).catch(() => null);
     const type = contentTypes[extname(file)] ?? "application/octet-stream";
     response.writeHead(body ? 200 : 404, { "content-type": type }).end(body);
@@ -111,13 +111,20 @@ async function openTab(sendToBrowser, origin) {
   const resize = (width, height, deviceScaleFactor) =>
     send("Emulation.setDeviceMetricsOverride", { width, height, deviceScaleFactor, mobile: false });
 
+  async function open(url) {
+    await resize(1280, 800, 1);
+    const { errorText } = await send("Page.navigate", { url });
+    if (errorText) throw Error(`${url}: ${errorText}`);
+  }
+
   return {
+    origin,
+    open,
     run,
 
     // `look` is as a link has it. The page has taken it in once the label shows.
     async visit(look) {
-      await resize(1280, 800, 1);
-      await send("Page.navigate", { url: `${origin}/?look=${encodeURIComponent(look)}&label=Buy` });
+      await open(`${origin}/?look=${encodeURIComponent(look)}&label=Buy`);
       await run(() => until(() => all(".stage .specimen")[0]?.textContent === "Buy"));
     },
 

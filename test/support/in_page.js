@@ -19,6 +19,23 @@ async function press(label) {
   (await until(() => all("button").find((button) => labelOf(button) === label))).click();
 }
 
+// Presses a button, and gives what it copies.
+async function copiedBy(label) {
+  let copied;
+  navigator.clipboard.writeText = async (text) => void (copied = text);
+  await press(label);
+  return until(() => copied);
+}
+
+function set(field, value) {
+  field.value = value;
+  field.dispatchEvent(new Event("input", { bubbles: true }));
+  field.dispatchEvent(new Event("change", { bubbles: true }));
+}
+
+const fieldCalled = (label) => document.querySelector(`[aria-label="${label}"]`);
+const enter = (label, value) => set(fieldCalled(label), value);
+
 // The title of every variant. It leaves the Catalog tab open.
 async function catalogTitles() {
   await press("Catalog");

@@ -1,4 +1,5 @@
 // Keeps the sample, the search and the pins in the address, for a reload or a shared link.
+import browser
 import router
 import widgets/toasts
 import ../rules/fingerprint
@@ -86,7 +87,9 @@ pub action copy_link() {
   skip if running
 
   update()
-  if await Clipboard.write(Window.address()) {
+
+  // It isn't `location.href`, which falls behind after many quick changes.
+  if await Clipboard.write("{window.origin}{Window.address()}") {
     toasts.show("The link is copied. It has your sample, search and pins.", kind: :success)
   } else {
     toasts.show("This browser wouldn't copy it, but the link is in the address bar.", kind: :error)

@@ -5,6 +5,13 @@ import ../views/steps { answers, use_catalog }
 
 with test_tabs
 
+// A test's tab only opens what follows its site, so test/link.mjs opens a link as it's copied.
+fn link_from(tab: BrowserTab) -> Text {
+  tab.click("Copy link")
+  expect tab.copied() == "https://page.test{tab.address()}"
+  tab.address()
+}
+
 test "a reload keeps the sample and the pins" {
   tab = open_tab("/")
   tab.click("Pin Button primary medium pill")
@@ -21,21 +28,16 @@ test "a reload keeps the sample and the pins" {
 test "a link that's copied straight after a change has that change" {
   tab = open_tab("/")
   tab.type("Height", "52")
-  tab.click("Copy link")
-  friend = open_tab(tab.copied() else panic("nothing was copied"), browser: "friend")
+  friend = open_tab(link_from(tab), browser: "friend")
   expect friend.value("Height") == "52"
 }
 
-test "a copied link is the whole address, and opens by itself in a new browser" {
+test "a copied link is the whole address, with the sample, the family and the pins" {
   tab = open_tab("/")
   tab.type("Height", "48")
   tab.click("Pin Button primary small rounded")
   tab.type("I work in", "Console")
-  link = link_from(tab)
-  host = link.strip_prefix("http://")?.cut('/').0 else ""
-  expect not host.is_empty() and link == "http://{host}{tab.address()}"
-
-  friend = open_tab(link, browser: "friend")
+  friend = open_tab(link_from(tab), browser: "friend")
   friend.click("Compare states")
   expect friend.value("Height") == "48" and friend.value("I work in") == "Console"
   expect friend.texts(css(".tray .variant-name")) == ["Button primary small rounded"]
@@ -74,8 +76,7 @@ test "undoing everything takes the change out of the address too" {
 test "a shared link recommends the same button, though a family was left out" {
   tab = open_tab("/")
   tab.click(role(:checkbox, "Atlas"))
-  tab.click("Copy link")
-  friend = open_tab(tab.copied() else panic("nothing was copied"), browser: "friend")
+  friend = open_tab(link_from(tab), browser: "friend")
   expect friend.texts(css(".advice button")) == ["ToolButton accent solid roomy"]
 }
 
@@ -97,17 +98,11 @@ test "after any of these steps, a reload and a shared link give the same answers
   before = answers(tab)
   tab.reload()
   expect answers(tab) == before
-  tab.click("Copy link")
-  friend = open_tab(tab.copied() else panic("nothing was copied"), browser: "friend")
+  friend = open_tab(link_from(tab), browser: "friend")
   expect answers(friend) == before
 }
 
 const another_catalog = "This link was made with another catalog."
-
-fn link_from(tab: BrowserTab) -> Text {
-  tab.click("Copy link")
-  tab.copied() else panic("nothing was copied")
-}
 
 test "a link that's opened with another catalog restores what it can, and warns" {
   tab = open_tab("/")
