@@ -64,12 +64,8 @@ async function readCode(titles) {
   const wanted = all(".wanted .specimen").map((it) => it.style.cssText);
   await press("Close tray");
   await press("Catalog");
-  const shown = (name) => all(`.inspector pre[aria-label="${name}"]`)[0]?.textContent.trim() ?? "";
   const codes = [];
-  for (const title of titles) {
-    await inspect(title);
-    codes.push({ className: shown("Markup").match(/ class="(.*?)"/)?.[1], css: shown("CSS") });
-  }
+  for (const title of titles) codes.push(await codeOf(title));
   return { wanted, codes };
 }
 

@@ -128,6 +128,12 @@ async function openTab(sendToBrowser, origin) {
       await run(() => until(() => all(".stage .specimen")[0]?.textContent === "Buy"));
     },
 
+    async pressTab() {
+      for (const type of ["rawKeyDown", "keyUp"]) {
+        await send("Input.dispatchKeyEvent", { type, key: "Tab", windowsVirtualKeyCode: 9 });
+      }
+    },
+
     // Holds each selector's matches in its states, as in { button: ["hover"] }. A real pointer or a
     // real focus could only be on one of them at a time.
     async force(statesBySelector) {

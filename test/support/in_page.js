@@ -48,6 +48,13 @@ async function inspect(title) {
   await until(() => document.querySelector(".inspector h2")?.textContent.trim() === title);
 }
 
+// The class and the CSS that a variant's details give to copy.
+async function codeOf(title) {
+  await inspect(title);
+  const shown = (name) => all(`.inspector pre[aria-label="${name}"]`)[0]?.textContent.trim() ?? "";
+  return { className: shown("Markup").match(/ class="(.*?)"/)?.[1], css: shown("CSS") };
+}
+
 // A drawing is the style that the page gives a specimen.
 const drawingAt = (selector) => document.querySelector(selector).style.cssText;
 
