@@ -15,6 +15,29 @@ component Buy
   style fill:#2563eb ink:#ffffff height:40 padding:20 radius:8 weight:600 hover_fill:shade
 `;
 
+// A variant for each mix of the ring's properties that are Sign-up's, or aren't.
+const everyMix = `${shop}
+  option color same other
+  option width same zero wide
+  option offset same other
+  style ring_color:#2563eb ring_width:2 ring_offset:2
+  style color=other ring_color:red
+  style width=zero ring_width:0
+  style width=wide ring_width:5
+  style offset=other ring_offset:4
+`;
+
+const everySheet = [
+  "",
+  "& { all: unset }",
+  "& { outline: 1px dashed }",
+  "&:focus { outline: 0 }",
+  "&:focus-visible { outline: none }",
+  "&:focus-visible { outline-style: none; outline-offset: -3px }",
+  "&:focus-visible { outline: 5px auto -webkit-focus-ring-color }",
+  "&:focus-visible { outline: thick double transparent; outline-offset: 1em }",
+];
+
 async function visit(tab, catalog, ring) {
   await tab.run((text) => localStorage.setItem("catalog", text), catalog);
   await tab.visit(lookWith(ring));
@@ -59,5 +82,18 @@ await withTab(async (tab) => {
     const advice = await tab.run(() => all(".advice")[0].textContent);
     assert.equal(advice, `Use Shop's Buy. It matches exactly with ${count}.`);
     await expectRing(tab, await tab.run(() => codeOf("Buy")), ownSheets, ring);
+  }
+
+  // Each of these rings is one variant's own, and that one gets no CSS.
+  for (const ring of [signUpRing, { color: "rgb(255, 0, 0)", width: 0, offset: 4 }]) {
+    await visit(tab, everyMix, ring);
+    const codes = [];
+    for (const title of await tab.run(() => catalogTitles())) {
+      codes.push(await tab.run((it) => codeOf(it), title));
+    }
+
+    const written = codes.filter((code) => code.css !== "");
+    assert.deepEqual([codes.length, written.length], [12, 11]);
+    for (const code of written) await expectRing(tab, code, everySheet, ring);
   }
 });

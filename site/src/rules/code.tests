@@ -69,6 +69,21 @@ test "two sets of overrides have the same class just when they have the same CSS
   }
 }
 
+// People have copied these into their apps, under classes that are named after them.
+test "the CSS of the made-up buttons' overrides that leave the ring alone is as it always was" {
+  variants = made_up.read().variants
+  samples: List<Look> = Design.all.map(design => design.look()) + variants.map(it => it.look)
+  sheets = samples.flat_map(sample => {
+    variants
+      .map(variant => overrides.needed(variant.look, sample))
+      .filter(needed => needed.all(it => it.property.state != :focused))
+      .map(needed => stylesheet(needed, sample))
+  })
+
+  expect sheets.size == 1890
+  expect codec.hex(sha256.sha256(sheets.join("\n"))[..8]) == "940eb9de6ab1b43d"
+}
+
 test "an option that's called class shares that attribute with the overrides" {
   go = catalog.read(
     "family Kit\ncomponent Go\noption class loud quiet\noption size s m"
