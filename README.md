@@ -29,7 +29,7 @@ families are searched. A retired button of yours still comes after any supported
 
 The Catalog tab lays out every component. The address keeps the sample, the families that are searched,
 the one that you work in, the weight of use and the pins, so you can reload it or share it. It follows
-a change after 300 ms.
+a change after 300 ms. "Copy link" brings it up to date, and copies it whole.
 
 ## Your own catalog
 
@@ -138,7 +138,7 @@ for each 100,000 lines.
 | Rule | Proved | Only tested |
 |-|-|-|
 | Only combinations that a component permits are offered. | Every variant has one allowed value for each option, and breaks none of its component's bans. The catalog has a variant for every such combination. A child has its parent's bans and its own, and loses no option. | That none is found twice, and that the page offers nothing else, even from a link. |
-| Applying the listed overrides reproduces the sample exactly. | For any look and any sample, applying them gives the sample in all 19 properties, and each one changes something. | That the CSS written for them does the same in a browser, even beside other buttons' overrides. That's tried on the made-up buttons. It fails to add a focus ring to a component that says `outline: none` (see REVIEWS.md). |
+| Applying the listed overrides reproduces the sample exactly. | For any look and any sample, applying them gives the sample in all 19 properties, and each one changes something. | That the CSS written for them does the same in a browser, even beside other buttons' overrides. That's tried on the made-up buttons, and the focus ring on other sheets too. |
 | A retired component never ranks above a supported one with the same appearance. | The two share a card, with the supported one first, whichever family you work in. A retired one is never recommended. | That the same appearance means the same pixels. |
 
 A variant is a component with all of its options chosen. The proofs hold for any catalog that's
@@ -207,7 +207,9 @@ Within those gaps, it's also proved that:
   when it's hovered as well as focused or disabled. All of those overrides share one sheet, in both
   orders. The components have no style sheets, so each is given two: a plain one before the
   overrides, and one after them with stronger selectors and `border: none`. Both keep their own hover
-  fill off a disabled button, and neither says `!important`.
+  fill off a disabled button, and neither says `!important`. test/rings.mjs tabs to buttons whose
+  sheets turn the ring off, restyle it or leave the browser's, with every mix of its overrides.
+- **Links.** test/link.mjs copies one under two hosts and three paths, and opens it in a new Chromium.
 - **Pasted lists.** Generated lists of selectors are compared with their members, read one by one.
   Listing a selector's own hovered, focused or disabled form beside it is expected never to change
   what it gives the button at rest.
@@ -244,7 +246,8 @@ Within those gaps, it's also proved that:
   redefines also changes the rules that it inherits.
 - **The overrides' CSS is all `!important`,** so that it beats any of the component's rules that
   aren't. A new fill comes with the hover fill, which it would otherwise hide, and a new border is
-  written whole.
+  written whole. So is the focus ring, if any of its properties is overridden: it's solid, with the
+  sample's color, width and offset, though only those that differ are listed.
 - **Each set of overrides has its own class,** so several can share one app. It's `adjusted-` and the
   first ten hex digits of the SHA-256 of their CSS, with `&` for the class. So the same CSS has the
   same class on any visit, whatever the label or the component. Two different sets share one with a

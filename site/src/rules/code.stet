@@ -66,6 +66,15 @@ fn declaration(property: Property, overrides: [Override], sample: Look) -> Text?
     if property == :border_color { return none }
   }
 
+  // A component's ring may be turned off, or be the browser's own, so it's replaced whole.
+  if property.state == :focused and overrides.any(it => it.property.state == :focused) {
+    return match property {
+      :ring_width => "outline: {value} solid {paint.written(sample.ring_color)}"
+      :ring_color => none
+      else => "{property.css}: {value}"
+    }
+  }
+
   // An important fill would hide the component's hover fill, even one that's already right.
   is_needed = overrides.any(it => {
     it.property == property or (it.property == :fill and property == :hover_fill)

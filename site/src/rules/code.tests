@@ -45,6 +45,21 @@ test "a new border is written whole, and a new fill comes with the hover fill" {
     """
 }
 
+test "a ring is written whole, whichever of its properties differs" {
+  sample = Look { ring_color: paint.white, ring_width: 3, ring_offset: 2 }
+  look = each(
+    Look { ..sample, ring_color: paint.black },
+    Look { ..sample, ring_width: 0 },
+    Look { ..sample, ring_offset: 0 },
+  )
+  expect blocks("&", overrides.needed(look, sample), sample) == """
+    &:focus-visible \{
+      outline: 3px solid #ffffff !important;
+      outline-offset: 2px !important;
+    }
+    """
+}
+
 test "a tag has only the options that are left to choose" {
   chip =
     made_up.read().variants.first_where(it => it.title() == "Chip idle") else panic("it's gone")
