@@ -1,6 +1,6 @@
 import test_tabs { BrowserTab, css, open_tab, role }
 import ../rules/examples { harbor, option_line, plain, two_thousand }
-import ./steps { answers, edit_catalog, paste_over, use_catalog }
+import ./steps { answers, choose_file, edit_catalog, paste_over, use_catalog }
 
 with test_tabs
 
@@ -140,11 +140,6 @@ test "a catalog can be entered without a mouse" {
 
   tab.press("enter")
   expect tab.texts(css(".family h2")) == ["Harbor", "Attic"]
-}
-
-fn choose_file(tab: BrowserTab, bytes: [u8]) {
-  tab.add_file("buttons.txt", "text/plain", bytes)
-  tab.type(css(".catalog-dialog [type=file]"), "buttons.txt")
 }
 
 test "a download has exactly the text, and opening it changes no result until it's used" {

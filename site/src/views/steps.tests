@@ -23,6 +23,11 @@ pub fn paste_over(tab: BrowserTab, text: Str) {
   tab.paste("Catalog text", text)
 }
 
+pub fn choose_file(tab: BrowserTab, bytes: [u8]) {
+  tab.add_file("buttons.txt", "text/plain", bytes)
+  tab.type(css(".catalog-dialog [type=file]"), "buttons.txt")
+}
+
 // It ends on the Matches tab.
 pub fn use_catalog(tab: BrowserTab, text: Str) {
   edit_catalog(tab, text)

@@ -1,0 +1,56 @@
+// The browser's own undo, in the fields whose whole text the page can replace.
+import random
+import test_tabs { BrowserTab, open_tab }
+import ../rules/examples { harbor, plain }
+import ./steps { choose_file, edit_catalog }
+
+with test_tabs
+
+// Each ends with at most one change to the text.
+const edits: List<Text> = [
+  "x", "enter", "ctrl+end backspace", "ctrl+home delete", "ctrl+end shift+home backspace",
+  "ctrl+home shift+down backspace", "ctrl+a backspace",
+]
+
+// Edits, undoes, redoes and replaces the text at random.
+fn expect_whole_texts(tab: BrowserTab, field: Str, edit rng: random.Rng, replace: fn()) {
+  var held = [tab.value(field)].list()
+  for _ in 0..40 {
+    match rng.below(6) {
+      0 => {
+        replace()
+        held.clear()
+      }
+      1 | 2 => for key in edits[rng.below(edits.size)].words() { tab.press_in(field, key) }
+      else => {
+        tab.press_in(field, if rng.below(4) == 0 { "ctrl+shift+z" } else { "ctrl+z" })
+        expect held.has(tab.value(field))
+      }
+    }
+
+    held.push(tab.value(field))
+  }
+
+  for _ in held { tab.press_in(field, "ctrl+z") }
+  expect tab.value(field) == held[0]
+}
+
+test "undo and redo only give texts that the catalog has had since the last file, back to that" {
+  set_time_limit(120s)
+  var rng = random.new(each(1, 2, 3))
+  tab = open_tab("/")
+  edit_catalog(tab)
+  file = each(harbor, plain)
+  expect_whole_texts(tab, "Catalog text", edit rng, () => choose_file(tab, file))
+}
+
+test "undo and redo only give texts that the paste has had since the example, back to that" {
+  set_time_limit(120s)
+  var rng = random.new(each(1, 2, 3))
+  tab = open_tab("/")
+  tab.click("Paste CSS")
+  expect_whole_texts(tab, "CSS", edit rng, () => {
+    for key in ["ctrl+a", "backspace"] { tab.press_in("CSS", key) }
+    tab.click("Try an example")
+  })
+}
