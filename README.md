@@ -121,7 +121,7 @@ catalog" asks first, and then forgets yours.
 - **A catalog that can't be saved** is still searched until the page is reloaded. A saved text that
   has become unusable is kept, and the warning offers to open it. Other tabs follow a change of catalog.
 - **A file is refused,** and leaves the dialog's text alone, if it's too long, isn't UTF-8 or has a
-  zero byte. A byte order mark is dropped.
+  zero byte. A byte order mark is dropped. Ctrl+Z goes back as far as the file's text, and no further.
 - **The dialog keeps its edits** until they're used or canceled, but not across a reload. In the text,
   Tab indents, Escape lets Tab move on, and a second Escape closes the dialog.
 - **A name of over 80 characters is cut short** in cards, lists and mistakes, but never in the code to
@@ -255,7 +255,8 @@ Within those gaps, it's also proved that:
 - **The sample's hover fill follows its fill** until you pick another, and a new border that has no
   color is given a dark one. The label is only for previews.
 - **Undo takes back one entry or press,** or all of a run of drags on one control. The paste dialog
-  keeps its text until that's used or canceled. Neither outlasts a reload.
+  keeps its text until that's used or canceled. Neither outlasts a reload. In that text, Ctrl+Z stops
+  at "Try an example".
 
 ## Pasted CSS
 

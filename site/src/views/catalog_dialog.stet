@@ -22,6 +22,7 @@ fn reading_of(text: Str) -> Reading {
 
 pub view CatalogDialog(first_text: Str) {
   var text = first_text
+  var files_opened = 0
   var follows_escape = false
   var file_trouble: Text? = none
   live reading = reading_of(@text)
@@ -35,6 +36,7 @@ pub view CatalogDialog(first_text: Str) {
       @file_trouble = "{refusal} {catalog.too_long.sentence()}"
     } else if await Files.read_text(file) is some(contents) and not contents.has(0) {
       @text = contents
+      @files_opened += 1
     } else {
       @file_trouble = "{refusal} It couldn't be read as UTF-8 text."
     }
@@ -74,11 +76,13 @@ pub view CatalogDialog(first_text: Str) {
       if @file_trouble is some(trouble) {
         <p class="trouble alert danger" role="alert">{trouble}</p>
       }
+      // Each file gets a new field, or the browser's undo would apply the old text's steps to it.
       <code_view.CodeField
+        key={@files_opened}
         value={edit @text}
         aria-label="Catalog text"
         aria-describedby="catalog-keys"
-        autofocus
+        autofocus={@files_opened == 0}
         on.input={@file_trouble = none}
         on.keydown={
           // The field keeps Tab until Escape is pressed, so it takes a second to close the dialog.

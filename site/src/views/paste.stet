@@ -19,8 +19,15 @@ const example = """
 var css = ""
 
 pub view PasteDialog(on.close) {
+  var examples_tried = 0
   live reading = css_reader.read(@css)
   live look = adjusting.with_settings(sample.look, @reading.settings)
+
+  // It gets a new field, or the browser's undo would apply the old text's steps to it.
+  fn try_example() {
+    @css = example
+    @examples_tried += 1
+  }
 
   fn finish() {
     @css = ""
@@ -37,12 +44,18 @@ pub view PasteDialog(on.close) {
       <h2>"Paste a design's CSS"</h2>
       <p class="muted">
         "The sample keeps whatever the CSS doesn't mention. "
-        <button class="link" disabled={not @css.is_blank()} on.click={@css = example}>
+        <button class="link" disabled={not @css.is_blank()} on.click={try_example()}>
           "Try an example"
         </button>
       </p>
       // A CodeField would keep Tab until Escape is pressed, and Escape closes the dialog.
-      <textarea value={edit @css} aria-label="CSS" spellcheck="false" autofocus></textarea>
+      <textarea
+        key={@examples_tried}
+        value={edit @css}
+        aria-label="CSS"
+        spellcheck="false"
+        autofocus={@examples_tried == 0}
+      ></textarea>
       <div class="artboard"><Specimen look={@look}/></div>
       <Findings reading={@reading}/>
       <footer class="row">
