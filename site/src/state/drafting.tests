@@ -1,6 +1,7 @@
-import test_tabs { BrowserTab, open_tab, wait }
+import test_tabs { BrowserTab, css, open_blank_tab, open_tab, wait }
 import ../catalog/made_up
 import ../views/steps { edit_catalog, use_catalog }
+import ./source
 
 with test_tabs
 
@@ -27,4 +28,26 @@ test "a dialog that wasn't edited doesn't hide another tab's catalog, but edits 
   tab.click("Edit catalog")
   expect tab.value("Catalog text") == if is_edited { "{made_up.read().text}// Mine" } else { other }
   expect tab.is_visible(not_searched) == is_edited
+}
+
+fn with_saved(text: Str) -> BrowserTab {
+  tab = open_blank_tab()
+  tab.store(:local, source.storage_key, text)
+  tab.visit("/")
+  tab
+}
+
+test "Mend it opens the saved text with its own edits, and not those to the made-up catalog" {
+  saved = "family Mine\ncomponent Go\nstyle height:99"
+  tab = with_saved(saved)
+  expect tab.has_text(css(".notice"), "Your saved catalog can't be used")
+  edit_catalog(tab)
+  tab.press("enter")
+  escape_twice(tab)
+  tab.click("Mend it")
+  expect tab.value("Catalog text") == saved
+  append(tab, "\n// Later")
+  escape_twice(tab)
+  tab.click("Mend it")
+  expect tab.value("Catalog text") == "{saved}\n// Later"
 }
