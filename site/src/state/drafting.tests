@@ -1,3 +1,4 @@
+import random
 import test_tabs { BrowserTab, css, open_blank_tab, open_tab, wait }
 import ../catalog/made_up
 import ../views/steps { edit_catalog, use_catalog }
@@ -50,4 +51,54 @@ test "Mend it opens the saved text with its own edits, and not those to the made
   escape_twice(tab)
   tab.click("Mend it")
   expect tab.value("Catalog text") == "{saved}\n// Later"
+}
+
+// What another tab may save. The last two can't be used.
+const saves: List<Text> = [
+  "family A\ncomponent Go",
+  "family B\ncomponent Go",
+  "family C",
+  "family D",
+]
+
+fn is_unusable(saved: Str) -> Bool { not saved.contains("component") }
+
+// The model keeps the comments that she has typed apart from the text that she typed them under.
+test "the dialog only ever opens one whole text, with her own edits to it" {
+  set_time_limit(120s)
+  var rng = random.new(each(1, 2, 3))
+  var saved = saves[rng.below(saves.size)], whole = "", typed = ""
+  tab = with_saved(saved)
+  tab.click("Catalog")
+  for round in 0..12 {
+    if is_unusable(saved) and rng.below(2) == 0 {
+      tab.click("Mend it")
+      if whole != saved { (whole, typed) = (saved, "") }
+    } else {
+      tab.click("Edit catalog")
+      if typed.is_empty() {
+        whole = if is_unusable(saved) { made_up.read().text } else { saved }
+      }
+    }
+
+    expect tab.value("Catalog text") == whole + typed
+    if rng.below(3) == 0 {
+      append(tab, "\n// {round}")
+      typed += "\n// {round}"
+    }
+
+    if rng.below(2) == 0 {
+      saved = saves[rng.below(saves.size)]
+      tab.store(:local, source.storage_key, saved)
+      wait(1s)
+    }
+
+    expect tab.value("Catalog text") == whole + typed
+    if rng.below(5) == 0 {
+      tab.click("Cancel")
+      typed = ""
+    } else {
+      escape_twice(tab)
+    }
+  }
 }
