@@ -119,11 +119,14 @@ catalog" asks first, and then forgets yours.
 - **For links, it's the same catalog** if only its comments or spacing have changed, or the order of
   a component's lines. Options, bans, styles and `about` lines have to keep their own order.
 - **A catalog that can't be saved** is still searched until the page is reloaded. A saved text that
-  has become unusable is kept, and the warning offers to open it. Other tabs follow a change of catalog.
+  has become unusable is kept. Other tabs follow a change of catalog.
+- **"Mend it", in the warning, opens the saved text,** with any edits that you've made to that text.
+  Edits to any other text are dropped.
 - **A file is refused,** and leaves the dialog's text alone, if it's too long, isn't UTF-8 or has a
   zero byte. A byte order mark is dropped. Ctrl+Z goes back as far as the file's text, and no further.
 - **The dialog keeps its edits** until they're used or canceled, but not across a reload. In the text,
-  Tab indents, Escape lets Tab move on, and a second Escape closes the dialog.
+  Tab indents, Escape lets Tab move on, and a second Escape closes the dialog. If you changed nothing,
+  or changed it back, "Edit catalog" opens whichever catalog is current by then.
 - **A name of over 80 characters is cut short** in cards, lists and mistakes, but never in the code to
   copy. The Catalog tab names eight of a component's ancestors, and its details have them all.
 

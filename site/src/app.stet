@@ -60,7 +60,7 @@ view Page() {
       <Tray/>
     </main>
     if inspection.inspected is some(variant) { <Inspector variant={variant}/> }
-    if drafting.opened is some(text) { <CatalogDialog first_text={text}/> }
+    if drafting.opened is some(draft) { <CatalogDialog first_text={draft.text}/> }
     <dialog.ConfirmDialog/>
     <toasts.ToastList/>
     <tooltips.Tooltips/>

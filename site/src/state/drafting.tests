@@ -1,6 +1,7 @@
 import random
 import test_tabs { BrowserTab, css, open_blank_tab, open_tab, wait }
 import ../catalog/made_up
+import ../rules/examples { harbor, plain }
 import ../views/steps { edit_catalog, use_catalog }
 import ./source
 
@@ -29,6 +30,18 @@ test "a dialog that wasn't edited doesn't hide another tab's catalog, but edits 
   tab.click("Edit catalog")
   expect tab.value("Catalog text") == if is_edited { "{made_up.read().text}// Mine" } else { other }
   expect tab.is_visible(not_searched) == is_edited
+}
+
+test "edits that another tab has saved don't hide its next catalog" {
+  (tab, other) = (open_tab("/"), open_tab("/"))
+  edit_catalog(tab, plain)
+  use_catalog(other, plain)
+  wait(1s)
+  escape_twice(tab)
+  use_catalog(other, harbor)
+  wait(1s)
+  tab.click("Edit catalog")
+  expect tab.value("Catalog text") == harbor
 }
 
 fn with_saved(text: Str) -> BrowserTab {

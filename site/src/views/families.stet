@@ -25,7 +25,7 @@ pub view Families() {
     if source.own is not :absent {
       <button class="ghost" on.click={switching.go_back()}>"Back to the made-up catalog"</button>
     }
-    <button on.click={drafting.open(source.current.text)}>"Edit catalog"</button>
+    <button on.click={drafting.open()}>"Edit catalog"</button>
   </div>
   for family in search.families {
     <section class="family">

@@ -7,7 +7,7 @@ pub view Notices() {
     <p class="notice alert warning" role="alert">
       <span>
         "Your saved catalog can't be used, so the made-up one is being searched. "
-        <button class="link" on.click={drafting.open(text)}>"Mend it"</button>
+        <button class="link" on.click={drafting.mend(text)}>"Mend it"</button>
       </span>
     </p>
   }
