@@ -1,4 +1,4 @@
-import ./examples { harbor, option_line, plain, two_thousand }
+import ./examples { harbor, misplaced, option_line, plain, two_thousand }
 import ./paint { hex }
 
 fn mistakes_in(text: Str) -> List<Text> {
@@ -16,6 +16,13 @@ test "a catalog offers the permitted combinations of all but its bases" {
     ("OldAction regular", 900), ("OldAction small", 0),
   ]
   expect catalog.variants[3].look.fill == hex("#15803d")
+}
+
+test "a style that's moved below its family's component colors that one alone" {
+  line = "  style fill:#dc2626"
+  catalog = read("{misplaced.replace("{line}\n", "")}\n{line}")
+  expect catalog.variants.map(it => (it.title(), it.look.fill))
+    == [("Buy", hex("#2563eb")), ("Save", hex("#dc2626"))]
 }
 
 test "each of these changes to Harbor is refused, with its line" {

@@ -24,6 +24,16 @@ pub const harbor = """
 
 pub const plain = "family Plain\ncomponent Bare\n"
 
+// Its fifth line has no component above it in its family.
+pub const misplaced = """
+  family Shop
+  component Buy
+    style fill:#2563eb
+  family Admin
+    style fill:#dc2626
+  component Save
+  """
+
 // A line such as "option size v0 v1 v2".
 pub fn option_line(name: Str, count: Int) -> Text {
   "option {name} {List.filled_by(count, at => "v{at}").join(" ")}\n"

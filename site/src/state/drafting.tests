@@ -1,7 +1,7 @@
 import random
 import test_tabs { BrowserTab, css, open_blank_tab, open_tab, wait }
 import ../catalog/made_up
-import ../rules/examples { harbor, plain }
+import ../rules/examples { harbor, misplaced, plain }
 import ../views/steps { edit_catalog, use_catalog }
 import ./source
 
@@ -52,14 +52,16 @@ fn with_saved(text: Str) -> BrowserTab {
 }
 
 test "Mend it opens the saved text with its own edits, and not those to the made-up catalog" {
-  saved = "family Mine\ncomponent Go\nstyle height:99"
+  (saved, line) = each(("family Mine\ncomponent Go\nstyle height:99", 3), (misplaced, 5))
   tab = with_saved(saved)
   expect tab.has_text(css(".notice"), "Your saved catalog can't be used")
+  expect tab.has_text(css(".tally"), "118 permitted combinations")
   edit_catalog(tab)
   tab.press("enter")
   escape_twice(tab)
   tab.click("Mend it")
   expect tab.value("Catalog text") == saved
+  expect tab.texts(css(".mistakes li")).map(it => Text(it.cut(':').0)) == ["Line {line}"]
   append(tab, "\n// Later")
   escape_twice(tab)
   tab.click("Mend it")

@@ -1,5 +1,5 @@
 import test_tabs { BrowserTab, css, open_tab, role }
-import ../rules/examples { harbor, option_line, plain, two_thousand }
+import ../rules/examples { harbor, misplaced, option_line, plain, two_thousand }
 import ./steps { answers, choose_file, edit_catalog, paste_over, use_catalog }
 
 with test_tabs
@@ -85,6 +85,15 @@ test "a text with a mistake can't be used, and changes nothing" {
   tab.click("Cancel")
   tab.click("Matches")
   expect answers(tab) == before and tab.has_text(css(".tally"), "118 permitted combinations")
+}
+
+test "a line straight under a later family is a mistake" {
+  line = each("style fill:#dc2626", "uses 3", "about Staff only")
+  tab = open_tab("/")
+  edit_catalog(tab, misplaced.replace("style fill:#dc2626", line))
+  expect findings(tab)
+    == ["It has 1 mistake.", "Line 5: “{line.cut(' ').0}” has no component above it."]
+  expect tab.is_disabled("Use it")
 }
 
 test "a bare component has one combination, which needs ten overrides" {
