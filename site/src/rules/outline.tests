@@ -41,3 +41,24 @@ test "a line that has no place, or can't be read, is a mistake" {
         + "shared, style or uses.",
     ]
 }
+
+// A line of no kind is one that can't be read.
+fn lines_of(kinds: [Kind?], prefix: Str) -> Text {
+  var text = ""
+  for at, kind in kinds { text.add("{kind?.name else "stray"} {prefix}{at}\n") }
+  text
+}
+
+test "a family's lines leave what's above it alone, and have the mistakes of a first family's" (
+  above: List<Kind?>,
+  below: List<Kind?>,
+) {
+  (start, section) = (lines_of(above, "a"), "family Later\n{lines_of(below, "b")}")
+  var apart = List<Mistake>(), together = List<Mistake>()
+  earlier = of(start, edit apart).blocks
+  later = of("\n".repeat(above.size) + section, edit apart).blocks
+  blocks = of(start + section, edit together).blocks
+  expect blocks[..earlier.size] == earlier
+  expect blocks[earlier.size..].map(it => it.lines) == later.map(it => it.lines)
+  expect together == apart
+}
