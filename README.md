@@ -47,8 +47,8 @@ whole or not at all.
     uses COUNT OPTION=VALUE…
 
 - Indentation, blank lines and lines that start with `//` don't matter. A component belongs to the
-  family above it, and the other lines to the component above them, in any order, except that later
-  styles win.
+  family above it, and the other lines to the component above them in that family, in any order,
+  except that later styles win.
 - Names and option values are ASCII letters, digits, `-` and `_`. Case matters.
 - A setting is a color, a whole number or a keyword, `$NAME` for a shared value, or `shade` for the
   usual hover shade of the fill. Any color but the fill can be `shade`.
@@ -82,6 +82,7 @@ whole or not at all.
 **Mistakes** come with their line and the word at fault:
 
 - A line that can't be read, or an unknown parent or property.
+- An `about`, `option`, `ban`, `shared`, `style` or `uses` line before its family's first component.
 - An option or value that the line's component doesn't have.
 - A repeated family or component. Within a component, a repeated option, value of an option, shared
   name or combination's uses.

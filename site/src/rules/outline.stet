@@ -26,6 +26,9 @@ pub data Outline { families: List<Family>, blocks: List<Block> }
 pub fn of(text: Str, edit mistakes: List<Mistake>) -> Outline {
   var families = Map<Text, Family>(), latest: Family? = none, blocks = List<Block>()
 
+  // A family's line ends the last block, and nothing more can be added to it.
+  var is_block_open = false
+
   // A text field takes a lone CR for a line's end, so the lines are numbered as they are there.
   for at, written in text.replace("\r\n", "\n").replace("\r", "\n").lines() {
     (first, rest) = first_word(unicode.trim(written))
@@ -34,21 +37,25 @@ pub fn of(text: Str, edit mistakes: List<Mistake>) -> Outline {
       kinds = listed(Kind.all.map(it => Text(it.name)), "or")
       problem = "can't be read. A line starts with {kinds}."
       mistakes.push(Mistake { line: at + 1, word: first, problem })
-      if edit blocks.last() is some(block) { block.is_partial = true }
+      if is_block_open and edit blocks.last() is some(block) { block.is_partial = true }
       continue
     }
 
     line = Line { number: at + 1, kind, rest, words: rest.words().list().map(word => Text(word)) }
     match kind {
-      :family => latest = add_family(line, edit families, edit mistakes)
+      :family => {
+        latest = add_family(line, edit families, edit mistakes)
+        is_block_open = false
+      }
       :component => {
         if latest is none {
           mistakes.push(line.mistake(first, "has no family above it."))
         }
 
         blocks.push(Block { family: latest else Family { name: "" }, heading: line })
+        is_block_open = true
       }
-      else => if edit blocks.last() is some(block) {
+      else => if is_block_open and edit blocks.last() is some(block) {
         block.lines.push(line)
       } else {
         mistakes.push(line.mistake(first, "has no component above it."))

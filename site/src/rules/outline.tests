@@ -14,9 +14,9 @@ test "indentation, blank lines and comments don't matter, however lines end" {
   expect sketch(lines.join(ending)) == ["A/B 6:about"]
 }
 
-test "a component belongs to the family above it, and a line to the component above it" {
+test "a component belongs to the family above it, and a line to that family's latest component" {
   expect sketch("family A\ncomponent X\nuses 1\nfamily B\nabout X\ncomponent Y\nstyle ink:red")
-    == ["A/X 3:uses 5:about", "B/Y 7:style"]
+    == ["A/X 3:uses", "B/Y 7:style", "Line 5: “about” has no component above it."]
 }
 
 test "a family keeps its description as it was written, and its name's case" {

@@ -29,7 +29,7 @@ pub view Reference() {
         <pre>{Kind.all.map(kind => kind.form).join("\n")}</pre>
         <p>
           "A component belongs to the family above it, and the other lines to the component above "
-          "them. Later styles win. A line that starts with // is a comment."
+          "them in that family. Later styles win. A line that starts with // is a comment."
         </p>
         <p>
           "A setting is a color, a whole number, a keyword, $NAME for a shared value, or shade for "
