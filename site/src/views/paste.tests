@@ -144,6 +144,18 @@ test "the overruled line has each loser once, as written and in order, or else i
   expect tab.texts(css(".paste .warning")) == lines
 }
 
+test "a // comment is skipped, and costs no rule or declaration" {
+  tab = pasting("""
+    // Primary button
+    .btn \{ height: 44px; // it's red
+      background: red; mask: url(https://a.example/b.svg); color: black }
+    .btn svg \{ height: 20px }
+    """)
+  expect tab.texts(css(".settings li")) == ["Fill #ff0000", "Text color #000000", "Height 44px"]
+  expect tab.texts(css(".paste .warning"))
+    == ["Left out: mask: url(https://a.example/b.svg); height: 20px"]
+}
+
 test "pasted CSS can be used without a mouse" {
   tab = pasting("height: 44px")
   tab.press("tab")
