@@ -269,6 +269,9 @@ sample can't take are listed as left out. As in a browser, one that runs into th
 semicolon is taken for part of that rule's selector. A list of fonts is known by its first, if that
 has the word "mono", "sans" or "serif" in its name, and otherwise by its first generic family.
 
+**Comments** are skipped. Outside quotes, round brackets and `/* */`, so is a `//` that starts a line
+or follows a space or a tab, with the rest of its line.
+
 **Which value wins.** Each property has its last `!important` value, or else its last value.
 Specificity is ignored, since CSS can't say which classes the button has, so `body { background: #eee }`
 after `.btn` turns the sample gray. A declaration is listed as overruled if any value that was read

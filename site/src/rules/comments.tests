@@ -42,6 +42,14 @@ table Ending | text: Str {
   cr         | "\r"
 }
 
+test stripped {
+  "a /* open // b"      => "a "
+  "a /* b */// c"       => "a // c"
+  "a /* b */ // c\nd"   => "a  \nd"
+  "[a= //b]\nc"         => "[a= \nc"
+  "'open // a\n// b\nc" => "'open // a\n\nc"
+}
+
 data Comment { place: Place, lead: Lead, remark: Remark, ending: Ending }
 type Place = Int where 0 <= it <= 9
 

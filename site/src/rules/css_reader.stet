@@ -1,5 +1,6 @@
 // Reads the properties that the page knows from CSS, such as a design tool copies.
 import html/css_syntax
+import ./comments
 import ./css_selector { Selector }
 import ./css_values
 import ./property { Property, State, Value }
@@ -27,7 +28,7 @@ pub fn read(css: Str) -> Reading {
   claim every setting in result.settings { setting.property.accepts(setting.value) }
   claim are_in_order(result.settings)
 
-  sheet = parse(css_syntax.strip_comments(css))
+  sheet = parse(comments.stripped(css))
   settle(sheet.declarations.map(declaration => entry_of(declaration, sheet.fewest_elements)))
 }
 
