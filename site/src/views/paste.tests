@@ -138,6 +138,21 @@ test "the overruled line has each loser once, as written and in order, or else i
       ["Overruled: HEIGHT:44PX; color: Red !important"],
     ),
     ("height: 32px; height: 2rem", ["Height 32px"], []),
+    (
+      "border: 2px solid red; border-style: none",
+      ["Border width 0px", "Border color #ff0000"],
+      ["Overruled: border: 2px solid red"],
+    ),
+    (
+      "border-style: none; border: 2px solid red",
+      ["Border width 2px", "Border color #ff0000"],
+      ["Overruled: border-style: none"],
+    ),
+    (
+      `.btn:focus { outline: 2px solid red; outline-style: none }`,
+      ["Ring color #ff0000", "Ring width 0px"],
+      ["Overruled: outline: 2px solid red"],
+    ),
   )
   tab = pasting(pasted)
   expect tab.texts(css(".settings li")) == settings
