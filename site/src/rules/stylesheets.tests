@@ -254,6 +254,35 @@ test "each declaration is read, or else is listed as left out or as overruled" (
   expect reading.overruled == losers.map(it => it.text())
 }
 
+type Edge = border | outline
+type LineStyle = solid | hidden | dotted | dashed | double | auto | initial
+
+// A rule, which turns its edge off if it has no width.
+data EdgeRule { edge: Edge, width: Width?, state: Suffix, priority: Priority }
+
+fn edges_read(rules: [EdgeRule], off: Str) -> Reading {
+  blocks = rules.map(it => {
+    value = it.width.map(width => ": {width}px solid red") else off
+    ".btn{it.state.css} \{ {it.edge.name}{value}{it.priority.css} }"
+  })
+
+  css_reader.read(blocks.join("\n"))
+}
+
+test "a style of none is read as its shorthand is, and any other is left out" (
+  rules: List<EdgeRule>,
+  other: LineStyle,
+) {
+  (short, long) = (edges_read(rules, ": NONE"), edges_read(rules, "-style: NONE"))
+  expect long.settings == short.settings
+  expect long.skipped.map(it => it.replace("-style", "")) == short.skipped
+  expect long.overruled.map(it => it.replace("-style", "")) == short.overruled
+
+  styled = edges_read(rules, "-style: {other.name}")
+  expect styled.settings == edges_read(rules.filter(it => it.width is not none), "").settings
+  expect styled.skipped.count(it => it.contains("-style")) == rules.count(it => it.width is none)
+}
+
 // `typeface` is what the name itself says, if anything.
 table Font | css: Str             | typeface: Str? {
   inter    | "Inter"              | none
