@@ -268,6 +268,8 @@ Values are rounded to whole units, and padding above and below is ignored. Decla
 sample can't take are listed as left out. As in a browser, one that runs into the next rule with no
 semicolon is taken for part of that rule's selector. A list of fonts is known by its first, if that
 has the word "mono", "sans" or "serif" in its name, and otherwise by its first generic family.
+`border-style: none` is read as `border: none` is, as a width of 0, and so is `outline-style: none` for
+the ring. Other styles are left out.
 
 **Comments** are skipped. Outside quotes, round brackets and `/* */`, so is a `//` that starts a line
 or follows a space or a tab, with the rest of its line.

@@ -202,6 +202,8 @@ fn longhands(name: Str, written: Str) -> List<(Text, Text)>? {
   match name {
     "background" => [("background-color", written)]
     "padding" => [("padding-inline", try side_padding(written))]
+    "border-style" if written == "none" => [("border-width", "0")]
+    "outline-style" if written == "none" => [("outline-width", "0")]
     "border" | "outline" => {
       if written is "none" | "0" { return [("{name}-width", "0")] }
       (width, some(color)) = written.cut_text(" solid ") else return none
