@@ -192,8 +192,8 @@ Within those gaps, it's also proved that:
   element and which state a pasted rule is for is only tested, and so is that anything is read at all.
 - **Each declaration that's found in a paste is used or listed.** It's listed as left out just when
   nothing was read from it, and as overruled just when one of its values lost to a different one, so
-  never as both. Which value wins is only tested, and so is finding the declarations: one that runs into
-  the next rule with no semicolon is lost without a word.
+  never as both. Which value wins is only tested, and so are skipping comments and finding the
+  declarations: one that runs into the next rule with no semicolon is lost without a word.
 - **A change or a paste leaves the sample's other properties alone,** apart from the hover fill when
   it sets the fill, and the border's color when it sets its width.
 
@@ -214,6 +214,9 @@ Within those gaps, it's also proved that:
   fill off a disabled button, and neither says `!important`. test/rings.mjs tabs to buttons whose
   sheets turn the ring off, restyle it or leave the browser's, with every mix of its overrides.
 - **Links.** test/link.mjs copies one under two hosts and three paths, and opens it in a new Chromium.
+- **The catalog dialog.** Generated runs of edits, files and undos, and of leaving it while other tabs
+  save, are expected to give one whole text with just your edits.
+- **Pasted comments.** Generated pastes are expected to read as they do without their `//` comments.
 - **Pasted lists.** Generated lists of selectors are compared with their members, read one by one.
   Listing a selector's own hovered, focused or disabled form beside it is expected never to change
   what it gives the button at rest.
@@ -319,6 +322,15 @@ which are other classes, and `.btn.active` doesn't count beside `.btn:hover`. A 
 such a list can still give that member a state, as `&:focus` does.
 
 A list inside `:is(…)` or `:where(…)` has just one state, the first of the three above that it names.
+
+## Limits
+
+- **The copied CSS doesn't reach `aria-disabled`.** It says only `:disabled`, though a paste counts both.
+- **It leaves the browser's own ring if no ring property is overridden,** or whatever other ring the
+  button has.
+- **High-contrast mode hides the fills** of the sample and the buttons that it's compared with.
+- **Only the pinned buttons' uses order the pins,** so their order can differ from their cards'.
+- **The details don't name a shared value that comes to `shade`.** They say only "a shade of the fill".
 
 ## The code
 

@@ -1,5 +1,9 @@
 # Reviews
 
+These say what was seen at the time. The first review's bugs 1 and 2 and questions 4 and 7, and all four
+of the second's bugs, have since been mended. The owner has left the rest as it is, and README.md has
+those that are limits.
+
 ## 2027-01-09, at 7e6d4ed
 
 **Tried,** on the built page in Chromium:
