@@ -1,7 +1,7 @@
 import test_tabs { BrowserTab, css, open_tab, role, wait }
 import ../catalog/made_up
 import ../rules/examples { harbor }
-import ../views/steps { answers, use_catalog }
+import ../views/steps { answers, finalists, use_catalog }
 
 with test_tabs
 
@@ -21,8 +21,7 @@ test "a reload keeps the sample and the pins" {
   tab.reload()
   expect tab.value("Label") == "50% off & more #1" and tab.value("Fill") == "#e11d74"
   expect tab.is_disabled("Undo")
-  tab.click("Compare states")
-  expect tab.texts(css(".tray .variant-name")) == ["Button primary medium pill"]
+  expect finalists(tab) == ["Button primary medium pill"]
 }
 
 test "a link that's copied straight after a change has that change" {
@@ -38,15 +37,13 @@ test "a copied link is the whole address, with the sample, the family and the pi
   tab.click("Pin Button primary small rounded")
   tab.type("I work in", "Console")
   friend = open_tab(link_from(tab), browser: "friend")
-  friend.click("Compare states")
   expect friend.value("Height") == "48" and friend.value("I work in") == "Console"
-  expect friend.texts(css(".tray .variant-name")) == ["Button primary small rounded"]
+  expect finalists(friend) == ["Button primary small rounded"]
 }
 
 test "a link can't pin a banned combination, or more than the tray holds" {
   tab = open_tab("/?pins=Button.ghost.small.pill~Btn.default.sm~Btn.default.sm~nonsense")
-  tab.click("Compare states")
-  expect tab.texts(css(".tray .variant-name")) == ["Btn default sm"]
+  expect finalists(tab) == ["Btn default sm"]
   tab.visit("/?pins=Btn.default.sm~Btn.default.md~Btn.default.lg~Btn.primary.sm~Btn.primary.md")
   expect tab.has_text(css(".tray"), "4 of 4 pinned")
 }
@@ -117,8 +114,7 @@ test "a link that's opened with another catalog restores what it can, and warns"
 
   use_catalog(tab, harbor)
   tab.visit(link)
-  tab.click("Compare states")
-  expect tab.texts(css(".tray .variant-name")) == ["Action solid small"]
+  expect finalists(tab) == ["Action solid small"]
   expect not tab.is_visible(another_catalog)
 }
 

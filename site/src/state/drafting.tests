@@ -1,8 +1,8 @@
 import random
-import test_tabs { BrowserTab, css, open_blank_tab, open_tab, wait }
+import test_tabs { BrowserTab, css, open_tab, wait }
 import ../catalog/made_up
 import ../rules/examples { harbor, misplaced, plain }
-import ../views/steps { edit_catalog, use_catalog }
+import ../views/steps { edit_catalog, escape_twice, use_catalog, with_saved }
 import ./source
 
 with test_tabs
@@ -12,11 +12,6 @@ const not_searched = "This text isn't the one that's being searched."
 fn append(tab: BrowserTab, text: Str) {
   tab.press_in("Catalog text", "ctrl+end")
   tab.paste("Catalog text", text)
-}
-
-fn escape_twice(tab: BrowserTab) {
-  tab.press_in("Catalog text", "escape")
-  tab.press("escape")
 }
 
 test "a dialog that wasn't edited doesn't hide another tab's catalog, but edits are kept" {
@@ -42,13 +37,6 @@ test "edits that another tab has saved don't hide its next catalog" {
   wait(1s)
   tab.click("Edit catalog")
   expect tab.value("Catalog text") == harbor
-}
-
-fn with_saved(text: Str) -> BrowserTab {
-  tab = open_blank_tab()
-  tab.store(:local, source.storage_key, text)
-  tab.visit("/")
-  tab
 }
 
 test "Mend it opens the saved text with its own edits, and not those to the made-up catalog" {

@@ -1,6 +1,6 @@
-import test_tabs { BrowserTab, css, open_blank_tab, open_tab, wait }
+import test_tabs { BrowserTab, css, open_tab, wait }
 import ../rules/examples { harbor, plain }
-import ../views/steps { edit_catalog, paste_over, use_catalog }
+import ../views/steps { edit_catalog, escape_twice, paste_over, use_catalog, with_saved }
 
 with test_tabs
 
@@ -57,15 +57,13 @@ test "a catalog that can't be saved is searched, and the page says so until one 
 
 test "a saved text that has become unusable is warned of, and can be mended" {
   broken = each(harbor.replace("height:32", "height:70"), "")
-  tab = open_blank_tab()
-  tab.store(:local, storage_key, broken)
-  tab.visit("/")
+  tab = with_saved(broken)
   expect families(tab) == made_up_families and tab.stored(:local, storage_key) == broken
   expect tab.has_text(css(".notice"), "Your saved catalog can't be used")
   tab.click("Mend it")
   expect tab.value("Catalog text") == broken and tab.is_disabled("Use it")
   paste_over(tab, harbor)
-  tab.press_in("Cancel", "escape")
+  escape_twice(tab)
   tab.click("Mend it")
   tab.click("Use it")
   expect families(tab) == "Harbor Attic" and tab.count(css(".notice")) == 0

@@ -1,16 +1,8 @@
 import test_tabs { BrowserTab, css, open_tab, role, wait }
 import ../rules/examples { harbor }
-import ../views/steps { edit_catalog, use_catalog }
+import ../views/steps { edit_catalog, finalists, use_catalog }
 
 with test_tabs
-
-fn pinned(tab: BrowserTab) -> List<Text> {
-  if not tab.has_text(css(".tray"), "pinned") { return [] }
-  tab.click("Compare states")
-  names = tab.texts(css(".tray .variant-name"))
-  tab.click("Close tray")
-  names
-}
 
 const without_buy = harbor.replace("component Buy extends Action\n  shared brand:#15803d\n", "")
 
@@ -22,7 +14,7 @@ test "the pins that are still offered stay, and so does a family that's off, eve
   use_catalog(tab, edited)
   if each(false, true) { tab.reload() }
   expect tab.count(css(".toast, .notice")) == 0
-  expect pinned(tab) == ["Action solid small"] and tab.has_text(css(".tray"), "1 of 4 pinned")
+  expect finalists(tab) == ["Action solid small"] and tab.has_text(css(".tray"), "1 of 4 pinned")
   expect tab.is_checked(role(:checkbox, "Harbor")) and not tab.is_checked(role(:checkbox, "Attic"))
   expect tab.texts(css(".result .difference strong"))[0] == "3 points off"
   expect tab.texts(css(".advice"))
@@ -39,7 +31,7 @@ test "the sample and the weight of use stay, and a pin or a family that has gone
   expect tab.value("Label") == "Export" and tab.is_checked(role(:checkbox, "attic"))
   expect tab.texts(css(".filters [aria-pressed=true]")) == ["A lot"]
   use_catalog(tab, harbor)
-  expect pinned(tab).is_empty() and tab.is_checked(role(:checkbox, "Attic"))
+  expect not tab.has_text(css(".tray"), "pinned") and tab.is_checked(role(:checkbox, "Attic"))
 }
 
 test "a pin keeps its choices when the options change places" {
@@ -48,7 +40,7 @@ test "a pin keeps its choices when the options change places" {
   use_catalog(tab, "family Kit\ncomponent Go\n{top}{left}style top=on left=off height:40")
   tab.click("Pin Go on off")
   use_catalog(tab, "family Kit\ncomponent Go\n{left}{top}style top=on left=off height:40")
-  expect pinned(tab) == ["Go off on"]
+  expect finalists(tab) == ["Go off on"] and tab.has_text(css(".tray"), "1 of 4 pinned")
 }
 
 const shop_and_admin = """

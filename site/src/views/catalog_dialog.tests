@@ -1,6 +1,8 @@
 import test_tabs { BrowserTab, css, open_tab, role }
 import ../rules/examples { harbor, misplaced, option_line, plain, two_thousand }
-import ./steps { answers, choose_file, edit_catalog, paste_over, use_catalog }
+import ./steps {
+  answers, choose_file, edit_catalog, escape_twice, lookalikes, paste_over, use_catalog,
+}
 
 with test_tabs
 
@@ -49,8 +51,7 @@ test "Harbor is counted, and then searched in place of the made-up catalog" {
   expect tab.texts(css(".result .twins"))[0] == "+1 lookalike"
   expect not tab.has_text(css(".results"), "Core")
   tab.click("Details of Action solid regular")
-  expect tab.texts(css(".lookalikes .variant-name"))
-    == ["Action solid regular", "OldAction regular"]
+  expect lookalikes(tab) == ["Action solid regular", "OldAction regular"]
   tab.click("Close")
   tab.click(role(:checkbox, "Harbor"))
   expect tab.is_visible("No supported button is being searched.")
@@ -123,12 +124,21 @@ test "2,000 combinations can be used, but not more, or none" {
   expect tab.texts(css(".result .twins")) == ["+1,999 lookalikes"]
 }
 
-test "edits outlast Escape, but not Cancel" {
+test "one Escape closes the dialog and keeps its edits, unless it's pressed in the text" {
   tab = open_tab("/")
   edit_catalog(tab, harbor)
   tab.press("escape")
   expect tab.count(css(".catalog-dialog")) == 1
-  tab.press("escape")
+  tab.press_in("Cancel", "escape")
+  expect tab.count(css(".catalog-dialog")) == 0
+  tab.click("Edit catalog")
+  expect tab.value("Catalog text") == harbor
+}
+
+test "edits outlast Escape, but not Cancel" {
+  tab = open_tab("/")
+  edit_catalog(tab, harbor)
+  escape_twice(tab)
   expect tab.count(css(".catalog-dialog")) == 0 and tab.count(css(".family")) == 5
   tab.click("Edit catalog")
   notice = "This text isn't the one that's being searched."

@@ -1,5 +1,5 @@
-import test_tabs { BrowserTab, css, open_tab, role }
-import ./steps { answers }
+import test_tabs { css, open_tab, role }
+import ./steps { answers, finalists, lookalikes, with_sample }
 
 with test_tabs
 
@@ -8,19 +8,6 @@ const roomy = "ToolButton accent solid roomy"
 const secondary = "Button secondary medium rounded"
 const use_small = "Use Atlas's {small} just as it is. It matches in every state."
 const use_roomy = "Use Console's {roomy}. It matches exactly with 2 overrides."
-
-fn with_sample(title: Str) -> BrowserTab {
-  tab = open_tab("/")
-  for step in ["Catalog", "Details of {title}", "Make this the sample", "Matches"] {
-    tab.click(step)
-  }
-
-  tab
-}
-
-fn finalists(tab: BrowserTab) -> List<Text> { tab.texts(css(".tray .variant-name")) }
-
-fn lookalikes(tab: BrowserTab) -> List<Text> { tab.texts(css(".lookalikes .variant-name")) }
 
 test "her family names a card that it shares, and the other cards are as they were" {
   tab = open_tab("/")

@@ -1,6 +1,6 @@
 import test_tabs { BrowserTab, css, open_tab }
 import ../rules/examples { option_line, plain }
-import ./steps { use_catalog }
+import ./steps { finalists, lookalikes, use_catalog }
 
 with test_tabs
 
@@ -12,7 +12,7 @@ fn inspecting(title: Str) -> BrowserTab {
 
 test "a retired lookalike comes last, though it's the most used" {
   tab = inspecting("Button primary medium rounded")
-  expect tab.texts(css(".lookalikes .variant-name"))
+  expect lookalikes(tab)
     == ["Button primary medium rounded", "DialogAction primary normal", "BtnCompat primary md"]
   expect tab.texts(css(".lookalikes .counts"))
     == ["214 uses · 2 overrides", "48 uses · 4 overrides", "340 uses · 7 overrides"]
@@ -59,9 +59,7 @@ test "a retired finalist follows its supported lookalike, whichever was pinned f
   }
 
   tab.press("escape")
-  tab.click("Compare states")
-  expect tab.texts(css(".tray .variant-name"))
-    == ["DialogAction primary normal", "BtnCompat primary md"]
+  expect finalists(tab) == ["DialogAction primary normal", "BtnCompat primary md"]
 }
 
 test "the origins show the rule that won, those that it beat, and the shared values" {
@@ -82,5 +80,5 @@ test "the last of many lookalikes can be scrolled to" {
   use_catalog(tab, "{plain}{option_line("a", 20)}{option_line("b", 10)}component Old retired")
   tab.click("Details of Bare v0 v0")
   tab.scroll_by(css(".lookalikes"), 0.0, 20_000.0)
-  expect tab.texts(css(".lookalikes .variant-name")).last() == "Old"
+  expect lookalikes(tab).last() == "Old"
 }

@@ -1,4 +1,5 @@
 import test_tabs { BrowserTab, css, open_tab }
+import ./steps { pasting }
 
 with test_tabs
 
@@ -38,13 +39,6 @@ test "undo adds nothing that was deleted to the example" {
 
 const base = `.btn { background: #2563eb; color: white; height: 40px; padding: 0 16px; `
   + `border-radius: 6px }`
-
-fn pasting(text: Str) -> BrowserTab {
-  tab = open_tab("/")
-  tab.click("Paste CSS")
-  tab.type("CSS", text)
-  tab
-}
 
 test "an icon's rule is left out, whether it comes after the button's or before" {
   icon = `.btn svg { height: 20px; color: #93c5fd }`

@@ -2,7 +2,7 @@ import test_tabs { css, open_tab, role, wait }
 import ../catalog/made_up
 import ../rules/appearance
 import ../rules/link
-import ./steps { enter }
+import ./steps { enter, finalists, lookalikes }
 
 with test_tabs
 
@@ -67,10 +67,9 @@ test "no retired button leads its supported lookalike, even when the sample is t
     expect twins.any(it => it.title() == lead)
     expect tab.texts(css(".result .difference"))[0] == "Looks the same"
     expect tab.texts(css(".advice button")) == [lead]
-    tab.click("Compare states")
-    expect tab.texts(css(".tray .variant-name")) == [twin.title(), retired.title()]
+    expect finalists(tab) == [twin.title(), retired.title()]
     tab.click("Details of {lead}")
-    expect tab.texts(css(".lookalikes .variant-name")).last() == retired.title()
+    expect lookalikes(tab).last() == retired.title()
   }
 
   // That's each BtnCompat but the small green one.

@@ -1,9 +1,7 @@
 import test_tabs { BrowserTab, css, open_tab }
-import ./steps { use_catalog }
+import ./steps { finalists, use_catalog }
 
 with test_tabs
-
-fn finalists(tab: BrowserTab) -> List<Text> { tab.texts(css(".tray .variant-name")) }
 
 // The styles that a cell's button is drawn with, sorted since the browser's order varies. The
 // table's second column is the sample, and the finalists follow.
