@@ -114,6 +114,16 @@ test "a mistake in a shared value hides none about options, and the other way ro
   ).size == 2
 }
 
+test "a stray word excuses its own component's missing names, and not the next one's" {
+  uses_names = "style size=s ink:red\nstyle fill:$gone\n"
+  expect mistakes_in("family Shop\ncomponent Buy old\n{uses_names}component Pay\n{uses_names}") == [
+    "Line 2: “old” can't be read here. "
+      + "The line should be: component NAME [extends PARENT] [retired | base]",
+    "Line 6: “size=s” names an option that Pay doesn't have.",
+    "Line 7: “fill:$gone” names a shared value that's missing in Pay.",
+  ]
+}
+
 test "a setting that breaks many components names the first few" {
   children = List.filled_by(7, at => "component C{at} extends Bare\n").join("")
   expect mistakes_in("{plain}style shadow:serif\n{children}") == [

@@ -196,3 +196,30 @@ test "a link keeps the rest of the search beside her family, in any catalog that
     expect it.value("Label") == "50% off & more #1" and it.has_text(css(".tray"), "1 of 4 pinned")
   }
 }
+
+test "a link to her own catalog names it, and keeps its families' case" {
+  tab = open_tab("/")
+  use_catalog(tab, """
+    family Shop
+    component Buy
+    style fill:#2563eb ink:#ffffff
+    option size s m
+    family Admin
+    component Save
+    """)
+  expect tab.texts(css(".advice")) == ["Use Shop's Buy s. It matches exactly with 8 overrides."]
+  expect tab.texts(css(".result .difference strong")) == ["24 points off", "133 points off"]
+  tab.click("Pin Save")
+  tab.click(role(:checkbox, "Shop"))
+  tab.type("I work in", "Admin")
+  expect link_from(tab).ends_with(
+    "&label=Create%20account&without=Shop&use=a_little&pins=Save&catalog=67734ddad2b9&family=Admin"
+  )
+}
+
+test "a link to the made-up catalog has the families that are off in its order, in lower case" {
+  tab = open_tab("/")
+  for family in ["Bedrock", "Till"] { tab.click(role(:checkbox, family)) }
+  tab.type("I work in", "Till")
+  expect link_from(tab).ends_with("&without=till~bedrock&use=a_little&pins=&family=Till")
+}

@@ -2,7 +2,7 @@ import random
 import test_tabs { BrowserTab, css, open_tab, wait }
 import ../catalog/made_up
 import ../rules/examples { harbor, misplaced, plain }
-import ../views/steps { edit_catalog, escape_twice, use_catalog, with_saved }
+import ../views/steps { edit_catalog, escape_twice, paste_over, use_catalog, with_saved }
 import ./source
 
 with test_tabs
@@ -54,6 +54,25 @@ test "Mend it opens the saved text with its own edits, and not those to the made
   escape_twice(tab)
   tab.click("Mend it")
   expect tab.value("Catalog text") == "{saved}\n// Later"
+}
+
+test "edits that mend a saved text into the made-up catalog's are kept, since they aren't saved" {
+  tab = with_saved("family Mine")
+  tab.click("Mend it")
+  paste_over(tab, made_up.read().text)
+  escape_twice(tab)
+  tab.click("Mend it")
+  expect tab.value("Catalog text") == made_up.read().text
+  expect tab.stored(:local, source.storage_key) == "family Mine"
+}
+
+test "the note that a text isn't being searched is about the text that the dialog opened with" {
+  tab = open_tab("/")
+  edit_catalog(tab, plain)
+  expect not tab.is_visible(not_searched)
+  escape_twice(tab)
+  edit_catalog(tab, made_up.read().text)
+  expect tab.is_visible(not_searched)
 }
 
 // What another tab may save. The last two can't be used.

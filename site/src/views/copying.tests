@@ -1,6 +1,6 @@
 // The code that the details and the tray give to copy.
 import test_tabs { BrowserTab, css, open_tab, wait }
-import ./steps { enter }
+import ./steps { enter, pasting }
 
 with test_tabs
 
@@ -14,6 +14,50 @@ fn class_of(tab: BrowserTab, title: Str) -> Text? {
   class = pieces[0].cut_text(` class="`).1.map(rest => Text(rest.cut('"').0))
   expect pieces.get(1).map(sheet => Text(sheet.cut(' ').0)) == class.map(name => ".{name}")
   class
+}
+
+// How many overrides a variant's details list, and the CSS that they copy.
+fn overrides_of(tab: BrowserTab, title: Str) -> (Int, Text) {
+  tab.click("Details of {title}")
+  tab.click(css(".topic :has(pre[aria-label=CSS]):not(:has(pre[aria-label=Markup])) button"))
+  (tab.count(css(".inspector .overrides li")), tab.copied() else panic("nothing was copied"))
+}
+
+test "a new fill, a new border and a ring's offset each bring what they need" {
+  tab = pasting(
+    `background: #0f766e; border-style: solid; border-width: 1px; &:focus { outline-offset: 0 }`
+  )
+  expect tab.texts(css(".paste .warning")) == ["Left out: border-style: solid"]
+  for step in ["Use it", "Catalog"] { tab.click(step) }
+  (count, sheet) = overrides_of(tab, sign_up_button)
+  expect count == 7
+  expect sheet == """
+    .adjusted-42ff5bcaad \{
+      background-color: #0f766e !important;
+      padding-inline: 20px !important;
+      border-radius: 8px !important;
+      border: 1px solid #111827 !important;
+    }
+
+    .adjusted-42ff5bcaad:hover:not(:disabled) \{
+      background-color: #0d655e !important;
+    }
+
+    .adjusted-42ff5bcaad:focus-visible \{
+      outline: 2px solid #2563eb !important;
+      outline-offset: 0px !important;
+    }
+    """
+}
+
+test "a button that has a border is given just the new width" {
+  tab = open_tab("/")
+  tab.click("Toolbar")
+  tab.type("Border width", "2")
+  (count, sheet) = overrides_of(tab, "ToolButton neutral outline cozy")
+  expect count == 6 and sheet.starts_with(".adjusted-f225c45687 ")
+  expect sheet.contains("border-width: 2px !important")
+  expect not sheet.contains("border:") and not sheet.contains("border-color")
 }
 
 test "two designs' overrides have different classes" {

@@ -1,5 +1,5 @@
 import test_tabs { BrowserTab, css, open_tab }
-import ./steps { finalists, use_catalog }
+import ./steps { finalists, use_catalog, with_sample }
 
 with test_tabs
 
@@ -26,6 +26,28 @@ test "the tray starts with the top three, and lists what each would need" {
   tab.click("Copy CSS for Button primary medium rounded")
   expect tab.copied()
     == ".adjusted-c75b0052d8 \{\n  padding-inline: 20px !important;\n  border-radius: 8px !important;\n}"
+}
+
+test "the top three can all be retired, though the verdict is a supported button" {
+  tab = with_sample("Btn primary md")
+  expect tab.texts(css(".advice"))
+    == ["Use Atlas's Button primary small rounded. It matches exactly with 13 overrides."]
+  expect tab.is_visible("Btn primary md looks closer, but it's retired.")
+  expect finalists(tab) == ["Btn primary md", "Btn primary sm", "Btn primary lg"]
+}
+
+test "only the pinned buttons' own uses order the pins" {
+  (button, tool, action) = (
+    "Button primary medium rounded",
+    "ToolButton accent solid roomy",
+    "DialogAction primary strong",
+  )
+  tab = open_tab("/")
+  tab.click("A lot")
+  tab.type("I work in", "Console")
+  expect finalists(tab) == [button, tool, action]
+  for title in [button, tool, action] { tab.click("Pin {title}") }
+  expect finalists(tab) == [button, action, tool]
 }
 
 test "each row draws its own state" {
