@@ -1,7 +1,6 @@
-// All that the made-up catalog answers, as it did before it was written as text. looks.tests has
-// the looks by hand, and this also holds the order, the uses, the words and each value's origin.
-import codec
-import sha256
+// Digests of all that the made-up catalog answers, which catch a change that nobody meant. If you
+// did mean it, copy in the new digest that the test prints. looks.tests has the looks by hand, and
+// this also holds the order, the uses, the words and each value's origin.
 import ../rules/link
 import ../rules/options { Choice }
 import ../rules/overrides
@@ -10,8 +9,7 @@ import ../rules/ranking { Weighting }
 import ../rules/variant { Variant }
 import ./designs { Design }
 import ./made_up
-
-fn digest(lines: [Text]) -> Text { codec.hex(sha256.sha256(lines.join("\n"))[..8]) }
+import ./samples { digest }
 
 fn spelled(choices: [Choice]) -> Text { choices.map(it => "{it.option}={it.value}").join(" ") }
 
@@ -23,7 +21,7 @@ fn origins(variant: Variant) -> List<Text> {
   })
 }
 
-test "the made-up components are described as they were" {
+test "the made-up components have their recorded descriptions, ancestors, options and bans" {
   lines = made_up.read().components.flat_map(it => {
     heading: List<Text> = [
       it.name,
@@ -41,7 +39,7 @@ test "the made-up components are described as they were" {
   expect digest(lines) == "b7ac250f5b82d472"
 }
 
-test "the made-up variants have the looks, uses and origins that they had" {
+test "the made-up variants have their recorded looks, uses and origins" {
   lines = made_up.read().variants.flat_map(it => {
     origins(it) + ["{it.id} {it.title()} {it.uses} {link.write(it.look)}"]
   })
@@ -49,7 +47,7 @@ test "the made-up variants have the looks, uses and origins that they had" {
   expect digest(lines) == "2b8a4bbedca358c4"
 }
 
-test "each design has the cards and overrides that it had" {
+test "each design has its recorded cards and overrides, however much use counts" {
   variants = made_up.read().variants
   var lines = List<Text>()
   for design in Design.all {

@@ -1,5 +1,5 @@
 import ../catalog/made_up
-import ../catalog/designs { Design }
+import ../catalog/samples { digest, every_sample }
 import ./catalog
 import ./look { Look }
 import ./paint
@@ -70,9 +70,8 @@ test "a tag has only the options that are left to choose" {
 
 test "two sets of overrides have the same class just when they have the same CSS" {
   variants = made_up.read().variants
-  samples: List<Look> = Design.all.map(design => design.look()) + variants.map(it => it.look)
   var rules_by_class = Map<Text, Text>(), class_by_rules = Map<Text, Text>()
-  for sample in samples {
+  for sample in every_sample() {
     for variant in variants {
       if variant.look == sample { continue }
       sheet = stylesheet(overrides.needed(variant.look, sample), sample)
@@ -84,19 +83,22 @@ test "two sets of overrides have the same class just when they have the same CSS
   }
 }
 
-// People have copied these into their apps, under classes that are named after them.
-test "the CSS of the made-up buttons' overrides that leave the ring alone is as it always was" {
+// The CSS for each made-up button and each sample, among the sets that touch the ring or the rest.
+fn sheets(touches_ring: Bool) -> List<Text> {
   variants = made_up.read().variants
-  samples: List<Look> = Design.all.map(design => design.look()) + variants.map(it => it.look)
-  sheets = samples.flat_map(sample => {
+  every_sample().flat_map(sample => {
     variants
       .map(variant => overrides.needed(variant.look, sample))
-      .filter(needed => needed.all(it => it.property.state != :focused))
+      .filter(needed => needed.any(it => it.property.state == :focused) == touches_ring)
       .map(needed => stylesheet(needed, sample))
   })
+}
 
-  expect sheets.size == 1890
-  expect codec.hex(sha256.sha256(sheets.join("\n"))[..8]) == "940eb9de6ab1b43d"
+// People have copied these into their apps, under classes that are named after them.
+test "the made-up buttons' overrides have their recorded CSS and classes" {
+  (without_ring, with_ring) = (sheets(false), sheets(true))
+  expect (without_ring.size, digest(without_ring)) == (1890, "940eb9de6ab1b43d")
+  expect (with_ring.size, digest(with_ring)) == (12_506, "fa339637ef838e8f")
 }
 
 test "an option that's called class shares that attribute with the overrides" {

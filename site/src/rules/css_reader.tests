@@ -1,12 +1,8 @@
 import ../catalog/made_up
-import ../catalog/designs { Design }
+import ../catalog/samples { every_sample }
 import ./code
-import ./look { Look }
 import ./overrides
-
-fn spelled(css: Str) -> Text {
-  read(css).settings.map(it => "{it.property.name}:{it.value.short()}").join(" ")
-}
+import ./readings { spelled }
 
 test "a design tool's CSS is read, and the rest is listed" {
   css = """
@@ -145,8 +141,7 @@ test "no text makes the reader panic" (text: Text) { _ = read(text) }
 
 test "the CSS that's written for any variant, read back and applied, gives the sample" {
   variants = made_up.read().variants
-  samples: List<Look> = Design.all.map(design => design.look()) + variants.map(it => it.look)
-  for at, sample in samples {
+  for at, sample in every_sample() {
     // Each sample is tried against a different eighth of the catalog, to keep this quick.
     for index in at % 8..variants.size by 8 {
       var look = copy variants[index].look

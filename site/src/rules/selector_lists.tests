@@ -1,10 +1,10 @@
 // Lists of selectors that are built from parts, each compared with its members read by themselves.
 import ./css_reader { Setting }
+import ./readings { three_declarations }
 
-// Each state takes just one of these.
-const block = `{ background: red; outline: none; opacity: .9 }`
-
-fn settings(selector: Str) -> List<Setting> { css_reader.read("{selector} {block}").settings }
+fn settings(selector: Str) -> List<Setting> {
+  css_reader.read("{selector} {three_declarations}").settings
+}
 
 fn at_rest(found: [Setting]) -> List<Setting> { found.filter(it => it.property.state == :rest) }
 
@@ -48,7 +48,7 @@ fn expect_read_by_members(members: [Member]) {
 
   expected = counted.flat_map(member => settings(member.css()))
   list = members.map(member => member.css()).join(", ")
-  reading = css_reader.read("{list} {block}")
+  reading = css_reader.read("{list} {three_declarations}")
   expect (list, reading.settings.filter(it => not expected.has(it))) == (list, [])
   expect (list, expected.filter(it => not reading.settings.has(it))) == (list, [])
 

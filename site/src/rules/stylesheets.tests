@@ -1,10 +1,7 @@
 // Pastes that are built from parts, so that the right reading is known without parsing them.
 import ./css_reader { Reading }
 import ./property { State }
-
-fn spelled(reading: Reading) -> Text {
-  reading.settings.map(it => "{it.property.name}:{it.value.short()}").join(" ")
-}
+import ./readings { spelled, three_declarations }
 
 // Each of these names one element, whatever is in its brackets.
 table Element | css: Str {
@@ -67,9 +64,9 @@ test "the button's rules are read, and all that's inside it is listed" (
   after = inner_rules.filter(rule => not rule.is_first)
   blocks = before.map(it => it.css(button.css())) + [own] + after.map(it => it.css(button.css()))
 
-  reading = css_reader.read(blocks.join("\n"))
-  expect spelled(reading) == "height:44 hover_fill:#ff0000"
-  expect reading.skipped == (before + after).map(rule => Text(rule.state.declaration))
+  css = blocks.join("\n")
+  expect spelled(css) == "height:44 hover_fill:#ff0000"
+  expect css_reader.read(css).skipped == (before + after).map(rule => Text(rule.state.declaration))
 }
 
 // `state` is the one that a button has to be in, which is :rest for a part that names no state.
@@ -123,12 +120,13 @@ test "a rule sets the properties of its own state, and no others" (
   }
 
   (first, second) = if is_negation_first { (unwanted, wanted) } else { (wanted, unwanted) }
-  block = `{ background: red; outline: none; opacity: .9 }`
-  reading = css_reader.read(
-    if is_nested { ".btn{first} \{ &{second} {block} }" } else { ".btn{first}{second} {block}" }
-  )
+  rule = if is_nested {
+    ".btn{first} \{ &{second} {three_declarations} }"
+  } else {
+    ".btn{first}{second} {three_declarations}"
+  }
 
-  expect spelled(reading) == match expected_state(required, negated) {
+  expect spelled(rule) == match expected_state(required, negated) {
     some(:rest) => "fill:#ff0000"
     some(:hovered) => "hover_fill:#ff0000"
     some(:focused) => "ring_width:0"
@@ -136,6 +134,7 @@ test "a rule sets the properties of its own state, and no others" (
     none => ""
   }
 
+  reading = css_reader.read(rule)
   expect reading.settings.size + reading.skipped.size == 3
 }
 
@@ -160,19 +159,18 @@ test "a rule that asks for something that the page doesn't show sets nothing, in
   listed_with: Part?,
 ) {
   (first, second) = (before.map(part => part.css).join(""), after.map(part => part.css).join(""))
-  block = `{ background: red; outline: none; opacity: .9 }`
   rule = if is_nested {
-    ".btn{first} \{ &{unshown.css}{second} {block} }"
+    ".btn{first} \{ &{unshown.css}{second} {three_declarations} }"
   } else {
-    ".btn{first}{unshown.css}{second} {block}"
+    ".btn{first}{unshown.css}{second} {three_declarations}"
   }
 
   expect css_reader.read(rule).settings.is_empty() and css_reader.read(rule).skipped.size == 3
 
   // In a list, it doesn't hide or change the state that another member names.
   if listed_with is some(part) and part.state != :rest {
-    expect css_reader.read(".btn{first}{unshown.css}{second}, .btn{part.css} {block}")
-      == css_reader.read(".btn{part.css} {block}")
+    expect css_reader.read(".btn{first}{unshown.css}{second}, .btn{part.css} {three_declarations}")
+      == css_reader.read(".btn{part.css} {three_declarations}")
   }
 }
 
@@ -204,8 +202,8 @@ test "each property has its last important value, or else its last" (contenders:
   width = winner(contenders).map(it => "border_width:{it.width}") else ""
   shorthands = contenders.filter(it => it.is_shorthand)
   color = winner(shorthands).map(it => " border_color:#00000{it.width}") else ""
-  reading = css_reader.read(rules.join("\n"))
-  expect spelled(reading) == width + color and reading.skipped.is_empty()
+  css = rules.join("\n")
+  expect spelled(css) == width + color and css_reader.read(css).skipped.is_empty()
 }
 
 // What each gives the button at rest and hovered. Some give the same value in other words.
@@ -247,8 +245,9 @@ test "each declaration is read, or else is listed as left out or as overruled" (
   }
 
   rules = all.map(it => "{it.place.css} \{ {it.text()} }")
-  reading = css_reader.read(".btn \{} {rules.join("\n")}")
-  expect spelled(reading).words().list().map(it => Text(it)).sorted() == winners.values().sorted()
+  css = ".btn \{} {rules.join("\n")}"
+  reading = css_reader.read(css)
+  expect spelled(css).words().list().map(it => Text(it)).sorted() == winners.values().sorted()
   expect reading.skipped == all.filter(it => it.values().is_empty()).map(it => it.text())
   losers = all.filter(it => it.values().any(value => winners.get(value.cut(':').0) != value))
   expect reading.overruled == losers.map(it => it.text())
@@ -311,6 +310,5 @@ test "a list of fonts is known by its first, or else by its first generic family
 ) {
   list = (fonts.map(it => Text(it.css)) + generics.map(it => Text(it.css))).join(", ")
   expected = fonts.first()?.typeface else generics.first()?.typeface
-  expect spelled(css_reader.read("font-family: {list}"))
-    == (expected.map(it => "typeface:{it}") else "")
+  expect spelled("font-family: {list}") == (expected.map(it => "typeface:{it}") else "")
 }

@@ -128,8 +128,8 @@ test "a link keeps the pins and families that two catalogs share" {
   expect friend.texts(css(".filters label:has(:checked)")) == ["Harbor", "attic"]
 }
 
-test "an old link counts as the made-up catalog's" {
-  old_link = "/?without=bedrock&pins=Chip.secondary.small.pill.idle"
+test "a link that names no catalog counts as the made-up catalog's" {
+  link = "/?without=bedrock&pins=Chip.secondary.small.pill.idle"
   tab = open_tab("/")
   tab.click("Bedrock")
   expect link_from(tab).ends_with("&without=bedrock&use=a_little&pins=")
@@ -139,7 +139,7 @@ test "an old link counts as the made-up catalog's" {
     (text.replace("uses 9 ", "uses 8 "), true),
   ] {
     use_catalog(tab, mine)
-    tab.visit(old_link)
+    tab.visit(link)
     expect tab.is_visible(another_catalog) == is_another
     expect tab.has_text(css(".tally"), "96 permitted") and tab.has_text(css(".tray"), "1 of 4")
   }
@@ -172,11 +172,11 @@ test "the family that she works in outlasts a reload, and goes with a link" {
 test "a link with no choice of family, or one that the catalog lacks, opens with any family" {
   look = "%232563eb~%23ffffff~40~20~8~0~transparent~flat~sans~14~600~0~as_written"
     + "~%232055ca~%232563eb~2~2~50~0"
-  old_link = "/?look={look}&label=Create%20account&without=&use=a_little&pins="
+  link = "/?look={look}&label=Create%20account&without=&use=a_little&pins="
   tab = open_tab("/")
-  expect link_from(tab).ends_with(old_link)
+  expect link_from(tab).ends_with(link)
   tab.type("I work in", "Console")
-  tab.visit(old_link + each("", "&family=", "&family=Harbor", "&family=console"))
+  tab.visit(link + each("", "&family=", "&family=Harbor", "&family=console"))
   expect tab.texts(css(".home option:checked")) == ["Any family"] and tab.count(css(".toast")) == 0
   expect tab.texts(css(".result h3"))[3] == "Button primary small rounded"
 }

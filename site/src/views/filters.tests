@@ -9,7 +9,7 @@ const secondary = "Button secondary medium rounded"
 const use_small = "Use Atlas's {small} just as it is. It matches in every state."
 const use_roomy = "Use Console's {roomy}. It matches exactly with 2 overrides."
 
-test "her family names a card that it shares, and the other cards are as they were" {
+test "her family names a card that it shares, and doesn't change the other cards" {
   tab = open_tab("/")
   expect tab.texts(css(".home option"))
     == ["Any family", "Atlas", "Till", "Billboard", "Console", "Bedrock"]
