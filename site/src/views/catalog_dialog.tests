@@ -206,30 +206,6 @@ test "a file that isn't UTF-8 text, or is too long, is refused and leaves the te
   expect tab.value("Catalog text") == plain and tab.count(css(".trouble")) == 0
 }
 
-const shop = "family Shop\ncomponent Buy\nstyle fill:red"
-const admin = "family Admin\ncomponent Save\nstyle fill:blue"
-
-fn delete_last_line(tab: BrowserTab) {
-  for key in ["ctrl+end", "shift+home", "backspace"] { tab.press_in("Catalog text", key) }
-}
-
-test "undo adds nothing of the old text to a file's, and still takes back later typing" {
-  tab = open_tab("/")
-  use_catalog(tab, shop)
-  edit_catalog(tab)
-  delete_last_line(tab)
-  expect tab.value("Catalog text") == "family Shop\ncomponent Buy\n"
-  choose_file(tab, admin)
-  tab.click("Catalog text")
-  tab.press("ctrl+z")
-  expect tab.value("Catalog text") == admin
-
-  for key in ["ctrl+end", "x"] { tab.press(key) }
-  expect tab.value("Catalog text") == "{admin}x"
-  tab.press("ctrl+z")
-  expect tab.value("Catalog text") == admin and not tab.is_disabled("Use it")
-}
-
 test "the dialog lists each property's name, limits and default" {
   tab = open_tab("/")
   edit_catalog(tab)

@@ -6,7 +6,7 @@ import ../state/sample { Sample }
 import ./specimen { Specimen }
 import ./values { ValueText }
 
-const example = """
+pub const example = """
   background: #0f766e;
   color: white;
   height: 36px;

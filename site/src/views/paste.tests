@@ -29,14 +29,6 @@ test "canceling leaves the sample alone, and forgets the text" {
   expect tab.value("CSS") == ""
 }
 
-test "undo adds nothing that was deleted to the example" {
-  tab = pasting("color: red")
-  for key in ["ctrl+a", "backspace"] { tab.press(key) }
-  tab.click("Try an example")
-  tab.press_in("CSS", "ctrl+z")
-  expect tab.value("CSS") == example
-}
-
 const base = `.btn { background: #2563eb; color: white; height: 40px; padding: 0 16px; `
   + `border-radius: 6px }`
 

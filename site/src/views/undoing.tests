@@ -2,9 +2,42 @@
 import random
 import test_tabs { BrowserTab, open_tab }
 import ../rules/examples { harbor, plain }
-import ./steps { choose_file, edit_catalog }
+import ./paste { example }
+import ./steps { choose_file, edit_catalog, pasting, use_catalog }
 
 with test_tabs
+
+const shop = "family Shop\ncomponent Buy\nstyle fill:red"
+const admin = "family Admin\ncomponent Save\nstyle fill:blue"
+
+fn delete_last_line(tab: BrowserTab) {
+  for key in ["ctrl+end", "shift+home", "backspace"] { tab.press_in("Catalog text", key) }
+}
+
+test "undo adds nothing of the old text to a file's, and still takes back later typing" {
+  tab = open_tab("/")
+  use_catalog(tab, shop)
+  edit_catalog(tab)
+  delete_last_line(tab)
+  expect tab.value("Catalog text") == "family Shop\ncomponent Buy\n"
+  choose_file(tab, admin)
+  tab.click("Catalog text")
+  tab.press("ctrl+z")
+  expect tab.value("Catalog text") == admin
+
+  for key in ["ctrl+end", "x"] { tab.press(key) }
+  expect tab.value("Catalog text") == "{admin}x"
+  tab.press("ctrl+z")
+  expect tab.value("Catalog text") == admin and not tab.is_disabled("Use it")
+}
+
+test "undo adds nothing that was deleted to the example" {
+  tab = pasting("color: red")
+  for key in ["ctrl+a", "backspace"] { tab.press(key) }
+  tab.click("Try an example")
+  tab.press_in("CSS", "ctrl+z")
+  expect tab.value("CSS") == example
+}
 
 // Each ends with at most one change to the text.
 const edits: List<Text> = [
