@@ -16,7 +16,7 @@ async function readBack() {
   return {
     height: fieldCalled("Height as a number").value,
     family: document.querySelector(".home select").value,
-    pins: all(".tray .variant-name").map((it) => it.textContent),
+    pins: finalists(),
   };
 }
 

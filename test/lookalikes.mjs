@@ -3,6 +3,7 @@
 // for every pair in the catalog, and for samples that are a small change from one of its buttons.
 import assert from "node:assert/strict";
 import { withTab } from "./support/chromium.mjs";
+import { written } from "./support/looks.mjs";
 
 // The properties are in a link's order.
 const primary = {
@@ -108,8 +109,8 @@ async function findDrawnAlike(png, count) {
     const scaled = (length) => Math.round(length) * devicePixelRatio;
     const [left, right] = [box.left, box.right].map((x) => scaled(x - cell.x));
     const [top, bottom] = [box.top, box.bottom].map((y) => scaled(y - cell.y));
-    const written = scaled(parseFloat(element.style.borderRadius));
-    const radius = Math.min(written, (right - left) / 2, (bottom - top) / 2);
+    const asked = scaled(parseFloat(element.style.borderRadius));
+    const radius = Math.min(asked, (right - left) / 2, (bottom - top) / 2);
     return (at) => {
       const [x, y] = [(at % cells[0].width) + 0.5, Math.floor(at / cells[0].width) + 0.5];
       const across = Math.max(left + radius - x, x - (right - radius));
@@ -142,15 +143,14 @@ async function findDrawnAlike(png, count) {
 }
 
 await withTab(async (tab) => {
-  const link = (look) => Object.values(look).join("~");
-  await tab.visit(link(primary));
+  await tab.visit(written(primary));
   const variants = await tab.run(readCatalog);
   assert.equal(variants.length, 118);
 
   const samples = [];
   for (const [name, original] of Object.entries(originals)) {
     for (const change of changesTo(original)) {
-      await tab.visit(link({ ...original, ...change }));
+      await tab.visit(written({ ...original, ...change }));
       const { drawing, lead } = await tab.run(readSample);
       const alike = variants.find((it) => it.title === lead)?.alike ?? [];
       samples.push({ title: `${name} with ${JSON.stringify(change)}`, drawing, alike });

@@ -7,10 +7,10 @@
 // tray does, with a rule for each state that has just what changes there.
 import assert from "node:assert/strict";
 import { withTab } from "./support/chromium.mjs";
+import { signUp, written } from "./support/looks.mjs";
 
 const samples = {
-  "the first design":
-    "#2563eb~white~40~20~8~0~transparent~flat~sans~14~600~0~as_written~#2055ca~#2563eb~2~2~50~0",
+  "the first design": written(signUp),
   "the toolbar's design":
     "white~#111827~30~12~4~1~#d1d5db~flat~sans~13~500~0~as_written~#f0f0f0~#2563eb~2~2~50~0",
   // Each of the next two is DialogAction danger normal, or nearly. The second's hover fill needs no
@@ -49,7 +49,7 @@ async function readTray(titles) {
   for (const title of titles) {
     await inspect(title);
     await press(`Pin ${title}`);
-    await until(() => all(".tray .variant-name").map((it) => it.textContent) + "" === title);
+    await until(() => finalists().join() === title);
     const css = await copiedBy(`Copy CSS for ${title}`);
     found.push({ title, css, drawings: all(".finalist .specimen").map((it) => it.style.cssText) });
     await press("Unpin all");

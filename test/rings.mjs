@@ -3,11 +3,10 @@
 // The buttons here have none of the page's styles, and get the focus from a real Tab.
 import assert from "node:assert/strict";
 import { withTab } from "./support/chromium.mjs";
+import { signUp, written } from "./support/looks.mjs";
 
-// It's Sign-up, with this ring.
 const lookWith = ({ color, width, offset }) =>
-  "#2563eb~white~40~20~8~0~transparent~flat~sans~14~600~0~as_written~#2055ca" +
-  `~${color}~${width}~${offset}~50~0`;
+  written({ ...signUp, ringColor: color, ringWidth: width, ringOffset: offset });
 
 const signUpRing = { color: "rgb(37, 99, 235)", width: 2, offset: 2 };
 const shop = `family Shop
@@ -92,8 +91,8 @@ await withTab(async (tab) => {
       codes.push(await tab.run((it) => codeOf(it), title));
     }
 
-    const written = codes.filter((code) => code.css !== "");
-    assert.deepEqual([codes.length, written.length], [12, 11]);
-    for (const code of written) await expectRing(tab, code, everySheet, ring);
+    const withCss = codes.filter((code) => code.css !== "");
+    assert.deepEqual([codes.length, withCss.length], [12, 11]);
+    for (const code of withCss) await expectRing(tab, code, everySheet, ring);
   }
 });

@@ -36,6 +36,9 @@ function set(field, value) {
 const fieldCalled = (label) => document.querySelector(`[aria-label="${label}"]`);
 const enter = (label, value) => set(fieldCalled(label), value);
 
+// The tray has to be open.
+const finalists = () => all(".tray .variant-name").map((it) => it.textContent);
+
 // The title of every variant. It leaves the Catalog tab open.
 async function catalogTitles() {
   await press("Catalog");
