@@ -336,7 +336,13 @@ A list inside `:is(…)` or `:where(…)` has just one state, the first of the t
 
 | In site/src | Has |
 |-|-|
-| rules/ | Plain functions and their claims. Start with variant.stet, overrides.stet and ranking.stet. A catalog's text goes through outline.stet, definition.stet and catalog.stet. |
+| rules/looks/ | A button's 19 properties, and how a change to one of the sample's moves others. |
+| rules/components/ | Options, bans and inherited styles, and the variants that they come to. |
+| rules/catalog_text/ | Reading a catalog, and finding its mistakes. |
+| rules/pasted_css/ | Reading a design's CSS. |
+| rules/matching/ | What looks the same, the points, the ranking and the verdict. |
+| rules/overriding/ | The overrides, and the markup and CSS to copy. |
+| rules/links/ | What a link holds, and how it's written. |
 | catalog/ | The made-up catalog's text, and the four designs. |
 | state/ | The catalog in use, the sample, the search, the tray and the address. |
 | views/ | What's drawn, with the styles and page tests for each part. |

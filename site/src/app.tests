@@ -1,5 +1,5 @@
 import test_tabs { css, open_tab }
-import ./rules/examples { option_line }
+import ./rules/catalog_text/examples { option_line }
 import ./views/steps { use_catalog }
 
 with test_tabs

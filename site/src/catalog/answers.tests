@@ -1,12 +1,12 @@
 // Digests of all that the made-up catalog answers, which catch a change that nobody meant. If you
 // did mean it, copy in the new digest that the test prints. looks.tests has the looks by hand, and
 // this also holds the order, the uses, the words and each value's origin.
-import ../rules/link
-import ../rules/options { Choice }
-import ../rules/overrides
-import ../rules/property { Property }
-import ../rules/ranking { Weighting }
-import ../rules/variant { Variant }
+import ../rules/components/options { Choice }
+import ../rules/components/variant { Variant }
+import ../rules/links/link
+import ../rules/looks/property { Property }
+import ../rules/matching/ranking { Weighting }
+import ../rules/overriding/overrides
 import ./designs { Design }
 import ./made_up
 import ./samples { digest }

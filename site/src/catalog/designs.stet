@@ -1,6 +1,6 @@
 // Made-up designs that have just come in, for the sample to start from.
-import ../rules/look { Look }
-import ../rules/paint { hex, white }
+import ../rules/looks/look { Look }
+import ../rules/looks/paint { hex, white }
 
 pub table Design | title: Str | label: Str {
   sign_up        | "Sign-up"  | "Create account"

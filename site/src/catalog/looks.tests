@@ -2,9 +2,9 @@
 // uses none of the catalog's rules, shared values or inheritance. So a change to a parent or to a
 // shared value fails here for each variant that it reaches, until this says that it was meant.
 import colors { Color }
-import ../rules/look { Look }
-import ../rules/overrides
-import ../rules/paint { hex, transparent, white }
+import ../rules/looks/look { Look }
+import ../rules/looks/paint { hex, transparent, white }
+import ../rules/overriding/overrides
 import ./made_up
 
 const blue = hex("#2563eb")

@@ -1,5 +1,5 @@
 // The catalog that the page searches until it's given another.
-import ../rules/catalog { Catalog }
+import ../rules/catalog_text/catalog { Catalog }
 
 const text: Str = embed "made_up.txt"
 

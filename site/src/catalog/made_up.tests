@@ -1,6 +1,6 @@
-import ../rules/options { Choice }
-import ../rules/paint { hex }
-import ../rules/variant { Variant }
+import ../rules/components/options { Choice }
+import ../rules/components/variant { Variant }
+import ../rules/looks/paint { hex }
 
 fn variants() -> List<Variant> { read().variants }
 

@@ -1,7 +1,7 @@
 // Helpers for the tests that try every made-up button against every sample.
 import codec
 import sha256
-import ../rules/look { Look }
+import ../rules/looks/look { Look }
 import ./designs { Design }
 import ./made_up
 

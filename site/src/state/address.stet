@@ -2,8 +2,8 @@
 import browser
 import router
 import widgets/toasts
-import ../rules/fingerprint
-import ../rules/link
+import ../rules/links/fingerprint
+import ../rules/links/link
 import ./sample { Sample }
 import ./search
 import ./source

@@ -1,6 +1,6 @@
 import test_tabs { BrowserTab, css, open_tab, role, wait }
 import ../catalog/made_up
-import ../rules/examples { harbor }
+import ../rules/catalog_text/examples { harbor }
 import ../views/steps { answers, finalists, use_catalog }
 
 with test_tabs

@@ -1,7 +1,7 @@
 import random
 import test_tabs { BrowserTab, css, open_tab, wait }
 import ../catalog/made_up
-import ../rules/examples { harbor, misplaced, plain }
+import ../rules/catalog_text/examples { harbor, misplaced, plain }
 import ../views/steps { edit_catalog, escape_twice, paste_over, use_catalog, with_saved }
 import ./source
 

@@ -1,8 +1,8 @@
 // The variant whose details are open.
-import ../rules/appearance
-import ../rules/options
-import ../rules/ranking
-import ../rules/variant { Variant }
+import ../rules/components/options
+import ../rules/components/variant { Variant }
+import ../rules/matching/appearance
+import ../rules/matching/ranking
 import ./sample
 import ./search
 

@@ -1,9 +1,9 @@
 // The sample that's being matched, and its history.
 import extra/undo
 import ../catalog/designs { Design }
-import ../rules/adjusting
-import ../rules/look { Look }
-import ../rules/property { Property, Value }
+import ../rules/looks/adjusting
+import ../rules/looks/look { Look }
+import ../rules/looks/property { Property, Value }
 
 pub const max_label_length = 24
 const max_label_bytes = 4 * max_label_length

@@ -1,6 +1,6 @@
 // What's being searched, and the results for the sample.
-import ../rules/family { Family }
-import ../rules/ranking { Weighting }
+import ../rules/components/family { Family }
+import ../rules/matching/ranking { Weighting }
 import ./sample
 import ./source
 

@@ -1,6 +1,6 @@
 // The catalog that's being searched, and the text that the browser keeps of it.
 import ../catalog/made_up
-import ../rules/catalog { Catalog }
+import ../rules/catalog_text/catalog { Catalog }
 
 pub const storage_key = "catalog"
 

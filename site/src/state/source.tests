@@ -1,5 +1,5 @@
 import test_tabs { BrowserTab, css, open_tab, wait }
-import ../rules/examples { harbor, plain }
+import ../rules/catalog_text/examples { harbor, plain }
 import ../views/steps { edit_catalog, escape_twice, paste_over, use_catalog, with_saved }
 
 with test_tabs

@@ -1,7 +1,7 @@
 // Changes the catalog, and carries over what the next one still has.
 import storage
 import widgets/dialog
-import ../rules/catalog { Catalog }
+import ../rules/catalog_text/catalog { Catalog }
 import ./address
 import ./drafting
 import ./inspection

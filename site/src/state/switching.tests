@@ -1,5 +1,5 @@
 import test_tabs { BrowserTab, css, open_tab, role, wait }
-import ../rules/examples { harbor }
+import ../rules/catalog_text/examples { harbor }
 import ../views/steps { edit_catalog, finalists, use_catalog }
 
 with test_tabs

@@ -1,6 +1,6 @@
 // The finalists: the variants that have been pinned, or else the top results.
-import ../rules/ranking
-import ../rules/variant { Variant }
+import ../rules/components/variant { Variant }
+import ../rules/matching/ranking
 import ./sample
 import ./search
 

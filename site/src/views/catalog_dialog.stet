@@ -3,8 +3,8 @@ import icons { Icon }
 import uploads
 import extra/code_view
 import widgets/dialog
-import ../rules/catalog { Catalog }
-import ../rules/mistake { Mistake }
+import ../rules/catalog_text/catalog { Catalog }
+import ../rules/catalog_text/mistake { Mistake }
 import ../rules/words { shortened }
 import ../state/drafting
 import ../state/source

@@ -1,5 +1,5 @@
 import test_tabs { BrowserTab, css, open_tab, role }
-import ../rules/examples { harbor, misplaced, option_line, plain, two_thousand }
+import ../rules/catalog_text/examples { harbor, misplaced, option_line, plain, two_thousand }
 import ./steps {
   answers, choose_file, edit_catalog, escape_twice, lookalikes, paste_over, use_catalog,
 }

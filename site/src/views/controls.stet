@@ -1,8 +1,8 @@
 // The control for each of the sample's properties.
 import colors { Color }
 import widgets/toasts
-import ../rules/paint
-import ../rules/property { Amount, Keyword, Property, Unit, Value }
+import ../rules/looks/paint
+import ../rules/looks/property { Amount, Keyword, Property, Unit, Value }
 import ../state/sample
 
 // This radius makes a pill of any button, so the slider needn't go further.

@@ -2,9 +2,9 @@
 import icons { Icon }
 import widgets/tabs
 import ../catalog/designs { Design }
-import ../rules/adjusting
-import ../rules/paint
-import ../rules/property { Property, State }
+import ../rules/looks/adjusting
+import ../rules/looks/paint
+import ../rules/looks/property { Property, State }
 import ../state/sample
 import ./controls { Control }
 import ./paste { PasteDialog }

@@ -1,5 +1,5 @@
 // The whole catalog, a family at a time, with every variant of each component.
-import ../rules/component { Component }
+import ../rules/components/component { Component }
 import ../rules/words { first_few, shortened }
 import ../state/drafting
 import ../state/inspection

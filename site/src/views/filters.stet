@@ -1,5 +1,5 @@
 // Which families are searched, which one she works in, and how the results are ranked.
-import ../rules/ranking { Weighting }
+import ../rules/matching/ranking { Weighting }
 import ../rules/words { shortened }
 import ../state/search
 

@@ -3,9 +3,9 @@ import icons { Icon }
 import extra/code_view
 import widgets/dialog
 import widgets/tabs
-import ../rules/code
-import ../rules/overrides
-import ../rules/variant { Variant }
+import ../rules/components/variant { Variant }
+import ../rules/overriding/code
+import ../rules/overriding/overrides
 import ../state/inspection
 import ../state/sample { Sample }
 import ./names { Badges, VariantName }

@@ -1,5 +1,5 @@
 import test_tabs { BrowserTab, css, open_tab }
-import ../rules/examples { option_line, plain }
+import ../rules/catalog_text/examples { option_line, plain }
 import ./steps { finalists, lookalikes, use_catalog }
 
 with test_tabs

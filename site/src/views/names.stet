@@ -1,7 +1,7 @@
 // How a variant is named, wherever it's shown.
-import ../rules/component { Component }
-import ../rules/family { Family }
-import ../rules/variant { Variant }
+import ../rules/components/component { Component }
+import ../rules/components/family { Family }
+import ../rules/components/variant { Variant }
 import ../rules/words { shortened }
 
 pub view VariantName(variant: Variant) {

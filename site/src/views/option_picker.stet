@@ -1,6 +1,6 @@
 // A component's options. A value that would make a banned combination can't be chosen.
-import ../rules/options { Choice }
-import ../rules/variant { Variant }
+import ../rules/components/options { Choice }
+import ../rules/components/variant { Variant }
 import ../state/inspection
 
 pub view OptionPicker(variant: Variant) {

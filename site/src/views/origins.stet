@@ -1,9 +1,9 @@
 // Where each of a variant's properties comes from.
 import fields
 import extra/data_table
-import ../rules/cascade { Source, Trace }
-import ../rules/property { Property }
-import ../rules/variant { Variant }
+import ../rules/components/cascade { Source, Trace }
+import ../rules/components/variant { Variant }
+import ../rules/looks/property { Property }
 import ../rules/words { shortened }
 import ./values { ValueText }
 

@@ -1,7 +1,7 @@
 // A dialog that sets the sample from a design's CSS.
 import widgets/dialog
-import ../rules/adjusting
-import ../rules/css_reader { Reading }
+import ../rules/looks/adjusting
+import ../rules/pasted_css/css_reader { Reading }
 import ../state/sample { Sample }
 import ./specimen { Specimen }
 import ./values { ValueText }

@@ -1,6 +1,6 @@
 import icons { Icon }
 import widgets/toasts
-import ../rules/variant { Variant }
+import ../rules/components/variant { Variant }
 import ../state/tray
 
 // Puts a variant in the tray, or takes it out.

@@ -1,9 +1,9 @@
 // How a catalog is written, for the dialog that edits it.
 import fields
 import extra/data_table
-import ../rules/look { Look }
-import ../rules/outline { Kind }
-import ../rules/property { Property }
+import ../rules/catalog_text/outline { Kind }
+import ../rules/looks/look { Look }
+import ../rules/looks/property { Property }
 
 data Row { name: Text, takes: Text, default: Text }
 Row is fields.Fields

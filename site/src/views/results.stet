@@ -1,7 +1,7 @@
 // The ranked results, with a card for each appearance.
-import ../rules/appearance
-import ../rules/difference
-import ../rules/ranking { Fold }
+import ../rules/matching/appearance
+import ../rules/matching/difference
+import ../rules/matching/ranking { Fold }
 import ../state/inspection
 import ../state/sample
 import ../state/search

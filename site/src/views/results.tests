@@ -1,7 +1,7 @@
 import test_tabs { css, open_tab, role, wait }
 import ../catalog/made_up
-import ../rules/appearance
-import ../rules/link
+import ../rules/links/link
+import ../rules/matching/appearance
 import ./steps { enter, finalists, lookalikes }
 
 with test_tabs

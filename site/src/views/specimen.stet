@@ -1,6 +1,6 @@
 // Draws a look. Every button that the page shows as an example is drawn here.
-import ../rules/look { Look }
-import ../rules/property { State }
+import ../rules/looks/look { Look }
+import ../rules/looks/property { State }
 import ../state/sample
 
 pub view Specimen(look: Look, state: State = :rest, label: Str? = none) {

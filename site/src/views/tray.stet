@@ -3,10 +3,10 @@ import fields
 import icons { Icon }
 import extra/data_table
 import widgets/toasts
-import ../rules/code
-import ../rules/overrides
-import ../rules/property { State }
-import ../rules/variant { Variant }
+import ../rules/components/variant { Variant }
+import ../rules/looks/property { State }
+import ../rules/overriding/code
+import ../rules/overriding/overrides
 import ../state/sample
 import ../state/tray
 import ./names { Badges, VariantName }

@@ -1,7 +1,7 @@
 // The browser's own undo, in the fields whose whole text the page can replace.
 import random
 import test_tabs { BrowserTab, open_tab }
-import ../rules/examples { harbor, plain }
+import ../rules/catalog_text/examples { harbor, plain }
 import ./paste { example }
 import ./steps { choose_file, edit_catalog, pasting, use_catalog }
 

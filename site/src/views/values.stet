@@ -1,7 +1,7 @@
 // Property values, and the overrides that change them.
-import ../rules/code
-import ../rules/overrides { Override }
-import ../rules/property { Property, Value }
+import ../rules/looks/property { Property, Value }
+import ../rules/overriding/code
+import ../rules/overriding/overrides { Override }
 
 pub view ValueText(property: Property, value: Value) {
   <span class="value">

@@ -1,7 +1,7 @@
 // The answer in a sentence, with the sample beside the button to use.
-import ../rules/advice
-import ../rules/overrides
-import ../rules/ranking { Fold }
+import ../rules/matching/advice
+import ../rules/matching/ranking { Fold }
+import ../rules/overriding/overrides
 import ../state/inspection
 import ../state/sample
 import ../state/search

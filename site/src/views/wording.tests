@@ -1,5 +1,5 @@
 import test_tabs { css, open_tab, role }
-import ../rules/examples { harbor, plain }
+import ../rules/catalog_text/examples { harbor, plain }
 import ./steps { use_catalog }
 
 with test_tabs

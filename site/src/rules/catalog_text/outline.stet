@@ -1,0 +1,119 @@
+// Divides a catalog's text into its families, and a block of lines for each component.
+import unicode
+import ../components/family { Family }
+import ../words { listed }
+import ./mistake { Mistake }
+
+pub table Kind | form: Str {
+  family       | "family NAME [DESCRIPTION]"
+  component    | "component NAME [extends PARENT] [retired | base]"
+  about        | "about TEXT"
+  option       | "option NAME VALUE…"
+  ban          | "ban OPTION=VALUE… because REASON"
+  shared       | "shared NAME:SETTING…"
+  style        | "style [OPTION=VALUE…] PROPERTY:SETTING…"
+  uses         | "uses COUNT OPTION=VALUE…"
+}
+
+// `rest` is all that follows the line's first word, and `words` divides that up.
+pub data Line { number: Int, kind: Kind, rest: Text, words: List<Text> }
+
+// `is_partial` says that a line of no known kind was left out.
+pub data Block { family: Family, heading: Line, lines: List<Line> = [], is_partial: Bool = false }
+
+pub data Outline { families: List<Family>, blocks: List<Block> }
+
+pub fn of(text: Str, edit mistakes: List<Mistake>) -> Outline {
+  var families = Map<Text, Family>(), latest: Family? = none, blocks = List<Block>()
+
+  // A family's line ends the last block, and nothing more can be added to it.
+  var is_block_open = false
+
+  // A text field takes a lone CR for a line's end, so the lines are numbered as they are there.
+  for at, written in text.replace("\r\n", "\n").replace("\r", "\n").lines() {
+    (first, rest) = first_word(unicode.trim(written))
+    if first.is_empty() or first.starts_with("//") { continue }
+    kind = Kind.from_name(first) else {
+      kinds = listed(Kind.all.map(it => Text(it.name)), "or")
+      problem = "can't be read. A line starts with {kinds}."
+      mistakes.push(Mistake { line: at + 1, word: first, problem })
+      if is_block_open and edit blocks.last() is some(block) { block.is_partial = true }
+      continue
+    }
+
+    line = Line { number: at + 1, kind, rest, words: rest.words().list().map(word => Text(word)) }
+    match kind {
+      :family => {
+        latest = add_family(line, edit families, edit mistakes)
+        is_block_open = false
+      }
+      :component => {
+        if latest is none {
+          mistakes.push(line.mistake(first, "has no family above it."))
+        }
+
+        blocks.push(Block { family: latest else Family { name: "" }, heading: line })
+        is_block_open = true
+      }
+      else => if is_block_open and edit blocks.last() is some(block) {
+        block.lines.push(line)
+      } else {
+        mistakes.push(line.mistake(first, "has no component above it."))
+      }
+    }
+  }
+
+  Outline { families: families.values(), blocks }
+}
+
+fn add_family(
+  line: Line,
+  edit families: Map<Text, Family>,
+  edit mistakes: List<Mistake>,
+) -> Family {
+  (name, purpose) = first_word(line.rest)
+  if name.is_empty() {
+    mistakes.push(line.unfinished())
+  } else if not is_name(name) {
+    mistakes.push(line.misnamed(name))
+  } else if families.has(name) {
+    mistakes.push(line.mistake(name, "is already a family."))
+  }
+
+  family = Family { place: families.size, name, purpose }
+  families.get_or_insert(name, family)
+}
+
+const spaces = ascii_set(" \t\u{c}")
+
+fn first_word(text: Str) -> (Str, Str) {
+  (word, rest) = text.cut_in(spaces)
+  (word, (rest else "").trim_start())
+}
+
+// What follows some of the line's words, with its spaces as they were written.
+pub fn Line.after(self, word_count: Int) -> Str {
+  var rest = @rest[..]
+  for _ in 0..word_count { rest = first_word(rest).1 }
+  rest
+}
+
+pub fn is_name(word: Str) -> Bool {
+  not word.is_empty() and word.bytes.all(it => it is 'a'..='z' | 'A'..='Z' | '0'..='9' | '-' | '_')
+}
+
+pub fn Line.mistake(self, word: Str, problem: Str) -> Mistake {
+  Mistake { line: @number, word, problem }
+}
+
+pub fn Line.unreadable(self, word: Str) -> Mistake {
+  @mistake(word, "can't be read here. The line should be: {@kind.form}")
+}
+
+pub fn Line.unfinished(self) -> Mistake {
+  @mistake(@kind.name, "is unfinished. The line should be: {@kind.form}")
+}
+
+pub fn Line.misnamed(self, word: Str) -> Mistake {
+  @mistake(word, "can't be read. Names and values have only ASCII letters, digits, - and _.")
+}
