@@ -1,6 +1,6 @@
 // A dialog that sets the sample from a design's CSS.
 import widgets/dialog
-import ../rules/looks/adjusting
+import ../rules/pasted_css/applying
 import ../rules/pasted_css/css_reader { Reading }
 import ../state/sample { Sample }
 import ./specimen { Specimen }
@@ -21,7 +21,7 @@ var css = ""
 pub view PasteDialog(on.close) {
   var examples_tried = 0
   live reading = css_reader.read(@css)
-  live look = adjusting.with_settings(sample.look, @reading.settings)
+  live look = applying.with_pasted(sample.look, @reading.values)
 
   // It gets a new field, or the browser's undo would apply the old text's steps to it.
   fn try_example() {
@@ -60,7 +60,7 @@ pub view PasteDialog(on.close) {
       <Findings reading={@reading}/>
       <footer class="row">
         <button class="end" on.click={finish()}>"Cancel"</button>
-        <button class="primary" disabled={@reading.settings.is_empty()} on.click={accept()}>
+        <button class="primary" disabled={@reading.values.is_empty()} on.click={accept()}>
           "Use it"
         </button>
       </footer>
@@ -69,11 +69,11 @@ pub view PasteDialog(on.close) {
 }
 
 view Findings(reading: Reading) {
-  if not reading.settings.is_empty() {
+  if not reading.values.is_empty() {
     <ul class="settings" aria-label="Read from the CSS">
-      for setting in reading.settings key setting.property {
+      for pasted in reading.values key pasted.property {
         <li>
-          "{setting.property.label} " <ValueText property={setting.property} value={setting.value}/>
+          "{pasted.property.label} " <ValueText property={pasted.property} value={pasted.value}/>
         </li>
       }
     </ul>

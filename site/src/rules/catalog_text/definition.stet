@@ -1,5 +1,5 @@
 // Reads one component from its block of lines, and joins it to its parent.
-import ../components/cascade { Declaration, Name, Rule, Setting, Term }
+import ../components/cascade { Assignment, Name, Rule, Setting, Term }
 import ../components/component { Component }
 import ../components/options { Ban, Choice, Options }
 import ../looks/property { Property, Value }
@@ -222,18 +222,18 @@ fn Reader.read_style(edit self, line: Line, edit names: Set<Text>) {
   count = line.words.find_where(word => not word.has('=')) else line.words.size
   if count == line.words.size { @mistakes.push(line.unfinished()) }
   when = @read_choices(line, line.words[..count])
-  var declarations = List<Declaration>()
+  var assignments = List<Assignment>()
   for word in line.words[count..] {
     (name, setting) = @read_setting(line, word, edit names) else continue
     if Property.from_name(name) is some(property) {
-      declarations.push(Declaration { property, setting })
+      assignments.push(Assignment { property, setting })
     } else {
       @mistakes.push(line.mistake(name, "isn't a property."))
     }
   }
 
   if when is some(choices) {
-    @own.styles.rules.push(Frozen.of(Rule { owner: @own.name, when: choices, declarations }))
+    @own.styles.rules.push(Frozen.of(Rule { owner: @own.name, when: choices, assignments }))
   }
 }
 

@@ -15,10 +15,10 @@ pub type Term = exactly(Value) | shared(Name) | hover_shade | out_of_range
 // A term, and where it was written. `word` is all of one such as "fill:$action".
 pub data Setting { term: Term, line: Int = 0, word: Text = "" }
 
-pub data Declaration { property: Property, setting: Setting }
+pub data Assignment { property: Property, setting: Setting }
 
 // A rule applies to the combinations that include all of `when`. `owner` names its component.
-pub data Rule { owner: Text = "", when: List<Choice>, declarations: List<Declaration> }
+pub data Rule { owner: Text = "", when: List<Choice>, assignments: List<Assignment> }
 
 // `shared` has each name's setting at its place. A later rule beats an earlier one. The rules are
 // frozen so that a child shares those that it inherits.
@@ -101,7 +101,7 @@ pub fn Styles.trace(self, combination: [Choice], property: Property) -> Trace {
   proved require is_in_place(combination)
   claim if succeeds { property.accepts(result.value) }
 
-  // The value is at the end of the shared values that the winning declaration leads through.
+  // The value is at the end of the shared values that the winning assignment leads through.
   spec start = winning_term(@rules, combination, property)
   claim if succeeds {
     every at, name in result.through {
@@ -117,7 +117,7 @@ pub fn Styles.trace(self, combination: [Choice], property: Property) -> Trace {
   Resolution { value, through, is_shade } = @resolve(@winners(combination), property)
   sources = @rules
     .filter(rule => includes(combination, rule.when))
-    .filter(rule => rule.declarations.any(it => it.property == property))
+    .filter(rule => rule.assignments.any(it => it.property == property))
     .map(rule => Source { owner: rule.owner, when: rule.when })
   Trace { property, value, sources, through, is_shade }
 }
@@ -134,9 +134,7 @@ fn Styles.winners(self, combination: [Choice]) -> List<Setting> {
   var winners = Property.all.map(property => Setting { term: :exactly(Look {}.get(property)) })
   for rule in @rules {
     if not includes(combination, rule.when) { continue }
-    for declaration in rule.declarations {
-      winners[Int(declaration.property)] = declaration.setting
-    }
+    for assignment in rule.assignments { winners[Int(assignment.property)] = assignment.setting }
   }
 
   winners
@@ -200,13 +198,13 @@ fn shade_of(fill: Value) -> Value? {
   if fill is :color(color) { :color(paint.hover_shade(color)) } else { none }
 }
 
-// The last declaration of the property among the rules whose choices were all made, or else the
+// The last assignment of the property among the rules whose choices were all made, or else the
 // default.
 spec fn winning_term(rules: [Frozen<Rule>], combination: [Choice], property: Property) -> Term {
   rule = rules.last() else return :exactly(Look {}.get(property))
   if (every choice in rule.when { combination.has(choice) })
-      and rule.declarations.last_where(it => it.property == property) is some(declaration) {
-    declaration.setting.term
+      and rule.assignments.last_where(it => it.property == property) is some(assignment) {
+    assignment.setting.term
   } else {
     winning_term(rules[..rules.size - 1], combination, property)
   }

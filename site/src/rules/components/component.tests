@@ -2,7 +2,7 @@
 // them. It asks the child, then the parent, and so on, and stops at the first answer.
 import ../looks/paint { hex }
 import ../looks/property { Property, Value }
-import ./cascade { Declaration, Rule, Setting, Term }
+import ./cascade { Assignment, Rule, Setting, Term }
 
 // There are few of each, so that rules and names often collide.
 type Size = small | large
@@ -51,8 +51,8 @@ fn built(line: [Generation]) -> Component {
     rules = generation.rules.map(rule => Frozen.of(Rule {
       owner: "{place}",
       when: choices_of(rule.size, rule.tone),
-      declarations: rule.sets.map(((part, written)) => {
-        Declaration { property: part.property, setting: Setting { term: term_of(written) } }
+      assignments: rule.sets.map(((part, written)) => {
+        Assignment { property: part.property, setting: Setting { term: term_of(written) } }
       }),
     }))
 

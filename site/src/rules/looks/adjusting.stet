@@ -1,5 +1,4 @@
 // How the sample responds when someone changes one of its properties.
-import ../pasted_css/css_reader { Setting }
 import ./look { Look }
 import ./paint
 import ./property { Property, Value }
@@ -29,35 +28,8 @@ pub fn adjusted(look: Look, property: Property, value: Value) -> Look {
   next
 }
 
-spec fn may_follow(follower: Property, changed: Property) -> Bool {
+pub spec fn may_follow(follower: Property, changed: Property) -> Bool {
   (follower, changed) is (:hover_fill, :fill) | (:border_color, :border_width)
-}
-
-pub fn with_settings(look: Look, settings: [Setting]) -> Look {
-  // The sample keeps whatever the CSS doesn't mention.
-  claim every other: Property {
-    result.get(other) == look.get(other)
-      or any it in settings { other == it.property or may_follow(other, it.property) }
-  }
-
-  // Every value that was read ends up in the sample, even one that would follow another.
-  claim if css_reader.are_in_order(settings) {
-    every it in settings {
-      if it.property.accepts(it.value) { result.get(it.property) == it.value }
-    }
-  }
-
-  var next = look
-  for setting in settings { next = adjusted(next, setting.property, setting.value) }
-  next
-}
-
-test "CSS's own hover fill and border color beat the ones that would follow" {
-  following = Look { fill: paint.white, hover_fill: paint.hover_shade(paint.white) }
-  css =
-    `:hover { background: #f0f0f0 } background: red; border-color: transparent; border-width: 1px`
-  look = with_settings(following, css_reader.read(css).settings)
-  expect look.hover_fill == following.hover_fill and look.border_color == paint.transparent
 }
 
 test "the hover fill follows the fill until it's given a color of its own" {

@@ -72,7 +72,7 @@ test "comments change nothing wherever they are, and nothing else is taken for o
   }
 
   reading = css_reader.read(css + (last.map(it => " //{it.text}") else ""))
-  expect reading.settings == css_reader.read("height: 44px; background: red").settings
+  expect reading.values == css_reader.read("height: 44px; background: red").values
   expect reading.skipped
     == decoys.filter_map(it => it.listed.map(text => Text(text))) + ["height: 20px"]
   expect reading.overruled.is_empty()

@@ -7,15 +7,15 @@ import ./css_values
 
 const punctuation = ascii_set(`{};`)
 
-pub data Setting { property: Property, value: Value }
+pub data PastedValue { property: Property, value: Value }
 
 // `skipped` has the declarations that couldn't be used, and `overruled` those with a value that
 // lost to another. Both are as they were written, and in the order pasted.
-pub data Reading { settings: List<Setting>, skipped: List<Text>, overruled: List<Text> }
+pub data Reading { values: List<PastedValue>, skipped: List<Text>, overruled: List<Text> }
 
 // A declaration and what was read from it, which is nothing if it couldn't be used.
-type Entry { text: Text, settings: List<Setting>, is_important: Bool }
-  claim every setting in @settings { setting.property.accepts(setting.value) }
+type Entry { text: Text, values: List<PastedValue>, is_important: Bool }
+  claim every pasted in @values { pasted.property.accepts(pasted.value) }
 
 data Declaration { selector: Selector, text: Text }
 data Block { selector: Selector, is_animation: Bool = false }
@@ -25,31 +25,29 @@ data Sheet { declarations: List<Declaration> = [], fewest_elements: Int = Int.ma
 
 pub fn read(css: Str) -> Reading {
   // Whatever is pasted, the sample only gets values that its controls could have given it.
-  claim every setting in result.settings { setting.property.accepts(setting.value) }
-  claim are_in_order(result.settings)
+  claim every pasted in result.values { pasted.property.accepts(pasted.value) }
+  claim are_in_order(result.values)
 
   sheet = parse(comments.stripped(css))
   settle(sheet.declarations.map(declaration => entry_of(declaration, sheet.fewest_elements)))
 }
 
 // They're in the order of the properties, with at most one for each.
-pub spec fn are_in_order(settings: [Setting]) -> Bool {
-  every later in 0..settings.size {
-    every earlier in 0..later {
-      Int(settings[earlier].property) < Int(settings[later].property)
-    }
+pub spec fn are_in_order(values: [PastedValue]) -> Bool {
+  every later in 0..values.size {
+    every earlier in 0..later { Int(values[earlier].property) < Int(values[later].property) }
   }
 }
 
 fn entry_of(declaration: Declaration, fewest_elements: Int) -> Entry {
   (text, is_important) = split_importance(declaration.text.lower_ascii())
   if declaration.selector.elements == fewest_elements
-      and settings_of(declaration.selector, text) is some(settings)
-      and settings.all(it => it.property.accepts(it.value)) {
-    return Entry { text: declaration.text, settings, is_important }
+      and values_of(declaration.selector, text) is some(values)
+      and values.all(it => it.property.accepts(it.value)) {
+    return Entry { text: declaration.text, values, is_important }
   }
 
-  Entry { text: declaration.text, settings: [], is_important }
+  Entry { text: declaration.text, values: [], is_important }
 }
 
 fn settle(entries: [Entry]) -> Reading {
@@ -57,84 +55,82 @@ fn settle(entries: [Entry]) -> Reading {
   claim every entry in entries {
     result.skipped.has(entry.text)
       or result.overruled.has(entry.text)
-      or (not entry.settings.is_empty() and entry.settings.all(it => result.settings.has(it)))
+      or (not entry.values.is_empty() and entry.values.all(it => result.values.has(it)))
   }
 
   // Nothing else is listed, and no declaration is in both lists.
-  claim result.skipped == entries.filter(it => it.settings.is_empty()).map(it => it.text)
-  claim result.overruled == entries.filter(it => has_lost(it, result.settings)).map(it => it.text)
+  claim result.skipped == entries.filter(it => it.values.is_empty()).map(it => it.text)
+  claim result.overruled == entries.filter(it => has_lost(it, result.values)).map(it => it.text)
 
-  claim every setting in result.settings {
-    any it in entries { it.settings.has(setting) }
+  claim every pasted in result.values {
+    any it in entries { it.values.has(pasted) }
   }
 
-  claim are_in_order(result.settings)
+  claim are_in_order(result.values)
 
-  settings = winners(entries)
+  values = winners(entries)
 
   // Each property that was read has one winner, so a value that isn't a winner has lost to one.
   prove every entry in entries {
-    has_lost(entry, settings) == entry.settings.any(setting => not settings.has(setting))
+    has_lost(entry, values) == entry.values.any(pasted => not values.has(pasted))
   }
 
-  losers = entries.filter(entry => entry.settings.any(setting => not settings.has(setting)))
+  losers = entries.filter(entry => entry.values.any(pasted => not values.has(pasted)))
   Reading {
-    settings,
-    skipped: entries.filter(entry => entry.settings.is_empty()).map(entry => entry.text),
+    values,
+    skipped: entries.filter(entry => entry.values.is_empty()).map(entry => entry.text),
     overruled: losers.map(entry => entry.text),
   }
 }
 
-spec fn has_lost(entry: Entry, settled: [Setting]) -> Bool {
-  entry.settings.any(
-    own => settled.any(it => it.property == own.property and it.value != own.value)
-  )
+spec fn has_lost(entry: Entry, settled: [PastedValue]) -> Bool {
+  entry.values.any(own => settled.any(it => it.property == own.property and it.value != own.value))
 }
 
-fn winners(entries: [Entry]) -> List<Setting> {
+fn winners(entries: [Entry]) -> List<PastedValue> {
   claim are_in_order(result)
-  claim every setting in result {
-    any it in entries { it.settings.has(setting) }
+  claim every pasted in result {
+    any it in entries { it.values.has(pasted) }
   }
 
   claim every entry in entries {
-    every own in entry.settings {
+    every own in entry.values {
       any it in result { it.property == own.property }
     }
   }
 
-  var found = List<Setting>()
+  var found = List<PastedValue>()
   for at, property in Property.all {
     invariant every it in found { Int(it.property) < at }
     invariant every entry in entries {
-      every own in entry.settings {
+      every own in entry.values {
         Int(own.property) >= at or any it in found { it.property == own.property }
       }
     }
 
-    if winner(entries, property) is some(setting) { found.push(setting) }
+    if winner(entries, property) is some(pasted) { found.push(pasted) }
   }
 
   found
 }
 
 // It's the last important value, or else the last.
-fn winner(entries: [Entry], property: Property) -> Setting? {
-  claim if result is some(setting) {
-    setting.property == property and any it in entries { it.settings.has(setting) }
+fn winner(entries: [Entry], property: Property) -> PastedValue? {
+  claim if result is some(pasted) {
+    pasted.property == property and any it in entries { it.values.has(pasted) }
   } else {
     every entry in entries {
-      every own in entry.settings { own.property != property }
+      every own in entry.values { own.property != property }
     }
   }
 
-  entry = entries.last_where(it => it.is_important and it.setting_for(property) is not none)
-    else try entries.last_where(it => it.setting_for(property) is not none)
-  entry.setting_for(property)
+  entry = entries.last_where(it => it.is_important and it.value_for(property) is not none)
+    else try entries.last_where(it => it.value_for(property) is not none)
+  entry.value_for(property)
 }
 
-fn Entry.setting_for(self, property: Property) -> Setting? {
-  @settings.first_where(setting => setting.property == property)
+fn Entry.value_for(self, property: Property) -> PastedValue? {
+  @values.first_where(pasted => pasted.property == property)
 }
 
 fn parse(css: Str) -> Sheet {
@@ -182,20 +178,20 @@ fn split_importance(text: Str) -> (Text, Bool) {
 }
 
 // It's none if none of the selector's states can take the declaration.
-fn settings_of(selector: Selector, text: Str) -> List<Setting>? {
-  taken = selector.states().filter_map(state => settings_in(state, text))
+fn values_of(selector: Selector, text: Str) -> List<PastedValue>? {
+  taken = selector.states().filter_map(state => values_in(state, text))
   if taken.is_empty() { none } else { taken.flat_map(it => it) }
 }
 
-fn settings_in(state: State, text: Str) -> List<Setting>? {
+fn values_in(state: State, text: Str) -> List<PastedValue>? {
   (name, some(written)) = text.cut(':') else return none
-  var settings = List<Setting>()
+  var values = List<PastedValue>()
   for (longhand, part) in try longhands(name.trim(), written.trim()) {
     property = try Property.all.first_where(it => it.state == state and it.css == longhand)
-    settings.push(Setting { property, value: try css_values.read(property, part) })
+    values.push(PastedValue { property, value: try css_values.read(property, part) })
   }
 
-  settings
+  values
 }
 
 fn longhands(name: Str, written: Str) -> List<(Text, Text)>? {

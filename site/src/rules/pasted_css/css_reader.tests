@@ -87,7 +87,7 @@ test "at-rules and an animation's steps aren't selectors" {
     `@keyframes fade { from { color: red } }`,
   )
   reading = read("{other} .hero .cta \{ height: 48px }")
-  expect reading.settings == read("height: 48px").settings and reading.skipped.size == 1
+  expect reading.values == read("height: 48px").values and reading.skipped.size == 1
 }
 
 test "the count can't tell the button from an icon's own class, a wrapper or a shorter name" {
@@ -146,7 +146,7 @@ test "the CSS that's written for any variant, read back and applied, gives the s
     for index in at % 8..variants.size by 8 {
       var look = copy variants[index].look
       reading = read(code.stylesheet(overrides.needed(look, sample), sample))
-      for setting in reading.settings { look.set(setting.property, setting.value) }
+      for pasted in reading.values { look.set(pasted.property, pasted.value) }
       expect look == sample and reading.skipped.is_empty()
     }
   }

@@ -6,5 +6,5 @@ pub const three_declarations = `{ background: red; outline: none; opacity: .9 }`
 
 // What's read from some CSS, such as "fill:#ff0000 height:44".
 pub fn spelled(css: Str) -> Text {
-  css_reader.read(css).settings.map(it => "{it.property.name}:{it.value.short()}").join(" ")
+  css_reader.read(css).values.map(it => "{it.property.name}:{it.value.short()}").join(" ")
 }

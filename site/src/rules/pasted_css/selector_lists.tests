@@ -1,12 +1,14 @@
 // Lists of selectors that are built from parts, each compared with its members read by themselves.
-import ./css_reader { Setting }
+import ./css_reader { PastedValue }
 import ./readings { three_declarations }
 
-fn settings(selector: Str) -> List<Setting> {
-  css_reader.read("{selector} {three_declarations}").settings
+fn values_for(selector: Str) -> List<PastedValue> {
+  css_reader.read("{selector} {three_declarations}").values
 }
 
-fn at_rest(found: [Setting]) -> List<Setting> { found.filter(it => it.property.state == :rest) }
+fn at_rest(found: [PastedValue]) -> List<PastedValue> {
+  found.filter(it => it.property.state == :rest)
+}
 
 // Several of these begin alike, though they're different elements.
 table Name | css: Str {
@@ -34,7 +36,7 @@ data Member { name: Name, parts: List<Part> } where parts.size <= 3
 
 fn Member.css(self) -> Text { @name.css + @parts.map(part => part.css).join("") }
 
-fn Member.is_at_rest(self) -> Bool { not at_rest(settings(@css())).is_empty() }
+fn Member.is_at_rest(self) -> Bool { not at_rest(values_for(@css())).is_empty() }
 
 fn Member.adds_to(self, other: Member) -> Bool {
   @name == other.name and other.parts.all(part => @parts.has(part))
@@ -46,11 +48,11 @@ fn expect_read_by_members(members: [Member]) {
     not member.is_at_rest() or others.is_empty() or others.any(it => it.adds_to(member))
   })
 
-  expected = counted.flat_map(member => settings(member.css()))
+  expected = counted.flat_map(member => values_for(member.css()))
   list = members.map(member => member.css()).join(", ")
   reading = css_reader.read("{list} {three_declarations}")
-  expect (list, reading.settings.filter(it => not expected.has(it))) == (list, [])
-  expect (list, expected.filter(it => not reading.settings.has(it))) == (list, [])
+  expect (list, reading.values.filter(it => not expected.has(it))) == (list, [])
+  expect (list, expected.filter(it => not reading.values.has(it))) == (list, [])
 
   expect reading.skipped.size == 3 - Set.of(expected.map(it => Text(it.property.css))).size
 }
@@ -111,6 +113,6 @@ test "listing a selector's own state beside it never changes what it gives at re
       :with_a_nested_rule => ("{plain} \{ &", "{plain}, {stated} \{ &")
     }
 
-    expect (listed, at_rest(settings(listed))) == (listed, at_rest(settings(alone)))
+    expect (listed, at_rest(values_for(listed))) == (listed, at_rest(values_for(alone)))
   }
 }

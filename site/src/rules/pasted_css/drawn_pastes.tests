@@ -135,7 +135,7 @@ test "a rule sets the properties of its own state, and no others" (
   }
 
   reading = css_reader.read(rule)
-  expect reading.settings.size + reading.skipped.size == 3
+  expect reading.values.size + reading.skipped.size == 3
 }
 
 // Each of these is false of the buttons that the page draws, or is about some other box.
@@ -165,7 +165,7 @@ test "a rule that asks for something that the page doesn't show sets nothing, in
     ".btn{first}{unshown.css}{second} {three_declarations}"
   }
 
-  expect css_reader.read(rule).settings.is_empty() and css_reader.read(rule).skipped.size == 3
+  expect css_reader.read(rule).values.is_empty() and css_reader.read(rule).skipped.size == 3
 
   // In a list, it doesn't hide or change the state that another member names.
   if listed_with is some(part) and part.state != :rest {
@@ -273,12 +273,12 @@ test "a style of none is read as its shorthand is, and any other is left out" (
   other: LineStyle,
 ) {
   (short, long) = (edges_read(rules, ": NONE"), edges_read(rules, "-style: NONE"))
-  expect long.settings == short.settings
+  expect long.values == short.values
   expect long.skipped.map(it => it.replace("-style", "")) == short.skipped
   expect long.overruled.map(it => it.replace("-style", "")) == short.overruled
 
   styled = edges_read(rules, "-style: {other.name}")
-  expect styled.settings == edges_read(rules.filter(it => it.width is not none), "").settings
+  expect styled.values == edges_read(rules.filter(it => it.width is not none), "").values
   expect styled.skipped.count(it => it.contains("-style")) == rules.count(it => it.width is none)
 }
 
