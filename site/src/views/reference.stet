@@ -1,7 +1,7 @@
 // How a catalog is written, for the dialog that edits it.
 import fields
 import extra/data_table
-import ../rules/catalog_text/outline { Kind }
+import ../rules/catalog_text/catalog_lines { LineKind }
 import ../rules/looks/look { Look }
 import ../rules/looks/property { Property }
 
@@ -26,7 +26,7 @@ pub view Reference() {
     <summary>"How to write it, and the {rows.size} properties"</summary>
     <div class="columns">
       <div class="stack">
-        <pre>{Kind.all.map(kind => kind.form).join("\n")}</pre>
+        <pre>{LineKind.all.map(kind => kind.form).join("\n")}</pre>
         <p>
           "A component belongs to the family above it, and the other lines to the component above "
           "them in that family. Later styles win. A line that starts with // is a comment."

@@ -5,9 +5,9 @@ import ../components/family { Family }
 import ../components/options { Choice }
 import ../components/variant { Variant }
 import ../words { first_few, listed, shortened }
+import ./catalog_lines
 import ./definition { Definition, Scope }
 import ./mistake { Mistake }
-import ./outline
 
 pub const max_bytes = 200_000
 const max_combinations = 2000
@@ -62,9 +62,9 @@ pub fn read(text: Str) -> Catalog {
 
   if text.size > max_bytes { fail Refusal { mistakes: [too_long] } }
   var mistakes = List<Mistake>(), scope = Scope {}, offered = List<Definition>()
-  whole = outline.of(text, edit mistakes)
-  for block in whole.blocks {
-    defined = definition.read(block, edit scope, edit mistakes)
+  contents = catalog_lines.divide(text, edit mistakes)
+  for lines in contents.components {
+    defined = definition.read(lines, edit scope, edit mistakes)
     if not defined.is_base { offered.push(defined) }
   }
 
@@ -73,7 +73,7 @@ pub fn read(text: Str) -> Catalog {
   } else if variants_of(offered, edit mistakes) is some(variants) and mistakes.is_empty() {
     if variants.is_empty() { fail Refusal { mistakes: [offers_nothing] } }
     components = offered.map(it => it.component)
-    return Catalog { text, families: whole.families, components, variants }
+    return Catalog { text, families: contents.families, components, variants }
   }
 
   fail Refusal { mistakes: mistakes.sorted_by(it => it.line else 0) }

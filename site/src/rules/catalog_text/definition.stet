@@ -1,11 +1,11 @@
-// Reads one component from its block of lines, and joins it to its parent.
+// Reads one component from its lines, and joins it to its parent.
 import ../components/cascade { Assignment, Name, Rule, Setting, Term }
 import ../components/component { Component }
 import ../components/options { Ban, Choice, Options }
 import ../looks/property { Property, Value }
 import ../words { shortened }
+import ./catalog_lines { ComponentLines, Line, is_name }
 import ./mistake { Mistake }
-import ./outline { Block, Line, is_name }
 
 const max_uses: u16 = 50_000
 
@@ -29,19 +29,23 @@ type Reader {
 // The components that have been read so far, and the names of the shared values that they mention.
 pub data Scope { earlier: Map<Text, Definition> = Map(), names: Set<Text> = Set() }
 
-pub fn read(block: Block, edit scope: Scope, edit mistakes: List<Mistake>) -> Definition {
-  own = Component { name: block.heading.words.first() else "", family: block.family, about: "" }
+pub fn read(
+  written: ComponentLines,
+  edit scope: Scope,
+  edit mistakes: List<Mistake>,
+) -> Definition {
+  own = Component { name: written.heading.words.first() else "", family: written.family, about: "" }
   var reader = Reader { own }
-  (parent, is_base) = reader.read_heading(block.heading, scope.earlier)
-  if block.is_partial { reader.gaps = unknown_gaps }
+  (parent, is_base) = reader.read_heading(written.heading, scope.earlier)
+  if written.is_partial { reader.gaps = unknown_gaps }
   inherited = parent?.options else Options {}
 
   // The lines can be in any order, but the options are needed first, and the bans before the uses.
-  for line in block.lines.filter(it => it.kind == :option) { reader.read_option(line, inherited) }
+  for line in written.lines.filter(it => it.kind == :option) { reader.read_option(line, inherited) }
   reader.options = inherited.extended(reader.own.options)
-  for line in block.lines.filter(it => it.kind == :ban) { reader.read_ban(line) }
+  for line in written.lines.filter(it => it.kind == :ban) { reader.read_ban(line) }
   reader.options.bans += reader.own.options.bans
-  for line in block.lines {
+  for line in written.lines {
     match line.kind {
       :about => reader.read_about(line)
       :shared => reader.read_shared(line, edit scope.names)
@@ -55,7 +59,7 @@ pub fn read(block: Block, edit scope: Scope, edit mistakes: List<Mistake>) -> De
   whole = if parent is some(it) { component.extend(it.value, reader.own) } else { reader.own }
   defined = Definition {
     component: Frozen.of(whole),
-    line: block.heading.number,
+    line: written.heading.number,
     is_base,
     gaps: reader.gaps,
   }

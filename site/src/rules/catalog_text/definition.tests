@@ -1,10 +1,10 @@
-import ./outline
+import ./catalog_lines
 
 // The last component, and every mistake. Line 1 is the first of `lines`.
 fn defined(lines: [Str]) -> (Definition, List<Text>) {
   var mistakes = List<Mistake>(), scope = Scope {}
-  for block in outline.of("family Kit\n{lines.join("\n")}", edit mistakes).blocks {
-    _ = read(block, edit scope, edit mistakes)
+  for it in catalog_lines.divide("family Kit\n{lines.join("\n")}", edit mistakes).components {
+    _ = read(it, edit scope, edit mistakes)
   }
 
   sentences = mistakes.map(it => Mistake { ..it, line: it.line.map(line => line - 1) }.sentence())

@@ -1,6 +1,6 @@
+import ../catalog_text/catalog_lines
 import ../catalog_text/definition { Scope }
 import ../catalog_text/mistake { Mistake }
-import ../catalog_text/outline
 import ./component
 
 const parent = """
@@ -17,9 +17,10 @@ const parent = """
 // The styles of a child that has these lines, which may be broken, and one of its combinations.
 fn child(lines: Str = "", values: Str = "large loud") -> (Styles, List<Choice>) {
   var mistakes = List<Mistake>(), scope = Scope {}
-  blocks = outline.of("{parent}\ncomponent Child extends Parent\n{lines}", edit mistakes).blocks
-  _ = definition.read(blocks[0], edit scope, edit mistakes)
-  whole = definition.read(blocks[1], edit scope, edit mistakes).component
+  text = "{parent}\ncomponent Child extends Parent\n{lines}"
+  components = catalog_lines.divide(text, edit mistakes).components
+  _ = definition.read(components[0], edit scope, edit mistakes)
+  whole = definition.read(components[1], edit scope, edit mistakes).component
   combination = whole.options.permitted().first_where(it => component.values_of(it) == values)
   (whole.styles, combination else panic("it isn't permitted"))
 }

@@ -2,12 +2,12 @@
 import ../looks/adjusting { adjusted, may_follow }
 import ../looks/look { Look }
 import ../looks/paint
+import ../looks/property { Property }
 import ./css_reader { PastedValue }
-import ../looks/property
 
 pub fn with_pasted(look: Look, values: [PastedValue]) -> Look {
   // The sample keeps whatever the CSS doesn't mention.
-  claim every other: property.Property {
+  claim every other: Property {
     result.get(other) == look.get(other)
       or any it in values { other == it.property or may_follow(other, it.property) }
   }

@@ -1,69 +1,77 @@
-// Divides a catalog's text into its families, and a block of lines for each component.
+// Divides a catalog's text into its families, and the lines of each component.
 import unicode
 import ../components/family { Family }
 import ../words { listed }
 import ./mistake { Mistake }
 
-pub table Kind | form: Str {
-  family       | "family NAME [DESCRIPTION]"
-  component    | "component NAME [extends PARENT] [retired | base]"
-  about        | "about TEXT"
-  option       | "option NAME VALUE…"
-  ban          | "ban OPTION=VALUE… because REASON"
-  shared       | "shared NAME:SETTING…"
-  style        | "style [OPTION=VALUE…] PROPERTY:SETTING…"
-  uses         | "uses COUNT OPTION=VALUE…"
+pub table LineKind | form: Str {
+  family           | "family NAME [DESCRIPTION]"
+  component        | "component NAME [extends PARENT] [retired | base]"
+  about            | "about TEXT"
+  option           | "option NAME VALUE…"
+  ban              | "ban OPTION=VALUE… because REASON"
+  shared           | "shared NAME:SETTING…"
+  style            | "style [OPTION=VALUE…] PROPERTY:SETTING…"
+  uses             | "uses COUNT OPTION=VALUE…"
 }
 
 // `rest` is all that follows the line's first word, and `words` divides that up.
-pub data Line { number: Int, kind: Kind, rest: Text, words: List<Text> }
+pub data Line { number: Int, kind: LineKind, rest: Text, words: List<Text> }
 
 // `is_partial` says that a line of no known kind was left out.
-pub data Block { family: Family, heading: Line, lines: List<Line> = [], is_partial: Bool = false }
+pub data ComponentLines {
+  family: Family,
+  heading: Line,
+  lines: List<Line> = [],
+  is_partial: Bool = false,
+}
 
-pub data Outline { families: List<Family>, blocks: List<Block> }
+pub data Contents { families: List<Family>, components: List<ComponentLines> }
 
-pub fn of(text: Str, edit mistakes: List<Mistake>) -> Outline {
-  var families = Map<Text, Family>(), latest: Family? = none, blocks = List<Block>()
+// `family` is none above the first family's line.
+data FamilyLines { family: Family?, components: List<ComponentLines> = [] }
 
-  // A family's line ends the last block, and nothing more can be added to it.
-  var is_block_open = false
+pub fn divide(text: Str, edit mistakes: List<Mistake>) -> Contents {
+  var families = Map<Text, Family>()
+
+  // A line can only join a component of the latest family, so the earlier families' are kept apart.
+  var earlier = List<ComponentLines>(), latest = FamilyLines { family: none }
 
   // A text field takes a lone CR for a line's end, so the lines are numbered as they are there.
   for at, written in text.replace("\r\n", "\n").replace("\r", "\n").lines() {
     (first, rest) = first_word(unicode.trim(written))
     if first.is_empty() or first.starts_with("//") { continue }
-    kind = Kind.from_name(first) else {
-      kinds = listed(Kind.all.map(it => Text(it.name)), "or")
+    kind = LineKind.from_name(first) else {
+      kinds = listed(LineKind.all.map(it => Text(it.name)), "or")
       problem = "can't be read. A line starts with {kinds}."
       mistakes.push(Mistake { line: at + 1, word: first, problem })
-      if is_block_open and edit blocks.last() is some(block) { block.is_partial = true }
+      if edit latest.components.last() is some(component) { component.is_partial = true }
       continue
     }
 
     line = Line { number: at + 1, kind, rest, words: rest.words().list().map(word => Text(word)) }
     match kind {
       :family => {
-        latest = add_family(line, edit families, edit mistakes)
-        is_block_open = false
+        earlier.append(latest.components)
+        latest = FamilyLines { family: add_family(line, edit families, edit mistakes) }
       }
       :component => {
-        if latest is none {
+        if latest.family is none {
           mistakes.push(line.mistake(first, "has no family above it."))
         }
 
-        blocks.push(Block { family: latest else Family { name: "" }, heading: line })
-        is_block_open = true
+        family = latest.family else Family { name: "" }
+        latest.components.push(ComponentLines { family, heading: line })
       }
-      else => if is_block_open and edit blocks.last() is some(block) {
-        block.lines.push(line)
+      else => if edit latest.components.last() is some(component) {
+        component.lines.push(line)
       } else {
         mistakes.push(line.mistake(first, "has no component above it."))
       }
     }
   }
 
-  Outline { families: families.values(), blocks }
+  Contents { families: families.values(), components: earlier + latest.components }
 }
 
 fn add_family(

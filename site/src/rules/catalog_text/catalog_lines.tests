@@ -1,11 +1,11 @@
 fn sketch(text: Str) -> List<Text> {
   var mistakes = List<Mistake>()
-  blocks = of(text, edit mistakes).blocks.map(block => {
-    lines = block.lines.map(line => " {line.number}:{line.kind.name}").join("")
-    "{block.family.name}/{block.heading.rest}{lines}"
+  components = divide(text, edit mistakes).components.map(component => {
+    lines = component.lines.map(line => " {line.number}:{line.kind.name}").join("")
+    "{component.family.name}/{component.heading.rest}{lines}"
   })
 
-  blocks + mistakes.map(it => it.sentence())
+  components + mistakes.map(it => it.sentence())
 }
 
 test "indentation, blank lines and comments don't matter, however lines end" {
@@ -21,7 +21,7 @@ test "a component belongs to the family above it, and a line to that family's la
 
 test "a family keeps its description as it was written, and its name's case" {
   var mistakes = List<Mistake>()
-  expect of("family kit  Old,  and // worn. \nfamily Kit", edit mistakes).families == [
+  expect divide("family kit  Old,  and // worn. \nfamily Kit", edit mistakes).families == [
     Family { place: 0, name: "kit", purpose: "Old,  and // worn." },
     Family { place: 1, name: "Kit" },
   ]
@@ -43,22 +43,22 @@ test "a line that has no place, or can't be read, is a mistake" {
 }
 
 // A line of no kind is one that can't be read.
-fn lines_of(kinds: [Kind?], prefix: Str) -> Text {
+fn lines_of(kinds: [LineKind?], prefix: Str) -> Text {
   var text = ""
   for at, kind in kinds { text.add("{kind?.name else "stray"} {prefix}{at}\n") }
   text
 }
 
 test "a family's lines leave what's above it alone, and have the mistakes of a first family's" (
-  above: List<Kind?>,
-  below: List<Kind?>,
+  above: List<LineKind?>,
+  below: List<LineKind?>,
 ) {
   (start, section) = (lines_of(above, "a"), "family Later\n{lines_of(below, "b")}")
   var apart = List<Mistake>(), together = List<Mistake>()
-  earlier = of(start, edit apart).blocks
-  later = of("\n".repeat(above.size) + section, edit apart).blocks
-  blocks = of(start + section, edit together).blocks
-  expect blocks[..earlier.size] == earlier
-  expect blocks[earlier.size..].map(it => it.lines) == later.map(it => it.lines)
+  earlier = divide(start, edit apart).components
+  later = divide("\n".repeat(above.size) + section, edit apart).components
+  components = divide(start + section, edit together).components
+  expect components[..earlier.size] == earlier
+  expect components[earlier.size..].map(it => it.lines) == later.map(it => it.lines)
   expect together == apart
 }
