@@ -118,7 +118,7 @@ fn variants_of(offered: [Definition], edit mistakes: List<Mistake>) -> List<Vari
       continue
     }
 
-    if found.is_empty() and not defined.gaps.in_options {
+    if found.is_empty() and not defined.excuses.cover(:nothing_permitted) {
       problem = "permits nothing, since every combination of its options is banned."
       mistakes.push(Mistake { line: defined.line, word: component.name, problem })
     }
@@ -150,7 +150,7 @@ fn complaints(defined: Definition) -> List<Complaint> {
   component = defined.component
   component.options.permitted()
     .flat_map(combination => component.styles.faults(combination))
-    .filter(fault => not (defined.gaps.in_shared and fault is :unknown(_)))
+    .filter(fault => not (fault is :unknown(_) and defined.excuses.cover(:missing_shared_value)))
     .map(complaint_of)
 }
 

@@ -2,6 +2,7 @@
 import unicode
 import ../components/family { Family }
 import ../words { listed }
+import ./excuses { Excuses }
 import ./mistake { Mistake }
 
 pub table LineKind | form: Str {
@@ -18,12 +19,12 @@ pub table LineKind | form: Str {
 // `rest` is all that follows the line's first word, and `words` divides that up.
 pub data Line { number: Int, kind: LineKind, rest: Text, words: List<Text> }
 
-// `is_partial` says that a line of no known kind was left out.
+// `heading` is the `component` line itself.
 pub data ComponentLines {
   family: Family,
   heading: Line,
   lines: List<Line> = [],
-  is_partial: Bool = false,
+  excuses: Excuses = Excuses(),
 }
 
 pub data Contents { families: List<Family>, components: List<ComponentLines> }
@@ -45,7 +46,7 @@ pub fn divide(text: Str, edit mistakes: List<Mistake>) -> Contents {
       kinds = listed(LineKind.all.map(it => Text(it.name)), "or")
       problem = "can't be read. A line starts with {kinds}."
       mistakes.push(Mistake { line: at + 1, word: first, problem })
-      if edit latest.components.last() is some(component) { component.is_partial = true }
+      if edit latest.components.last() is some(last) { last.excuses.add(:line_of_no_kind) }
       continue
     }
 
@@ -63,8 +64,8 @@ pub fn divide(text: Str, edit mistakes: List<Mistake>) -> Contents {
         family = latest.family else Family { name: "" }
         latest.components.push(ComponentLines { family, heading: line })
       }
-      else => if edit latest.components.last() is some(component) {
-        component.lines.push(line)
+      else => if edit latest.components.last() is some(last) {
+        last.lines.push(line)
       } else {
         mistakes.push(line.mistake(first, "has no component above it."))
       }

@@ -5,24 +5,19 @@ import ../components/options { Ban, Choice, Options }
 import ../looks/property { Property, Value }
 import ../words { shortened }
 import ./catalog_lines { ComponentLines, Line, is_name }
+import ./excuses { Cause, Excuses }
 import ./mistake { Mistake }
 
 const max_uses: u16 = 50_000
 
-// Whether the component or an ancestor has a mistake where it may have declared an option, or a
-// shared value. If so, one that it seems to lack isn't held against it as well.
-pub data Gaps { in_options: Bool = false, in_shared: Bool = false }
-
-const unknown_gaps = Gaps { in_options: true, in_shared: true }
-
-pub data Definition { component: Frozen<Component>, line: Int, is_base: Bool, gaps: Gaps }
+pub data Definition { component: Frozen<Component>, line: Int, is_base: Bool, excuses: Excuses }
 
 // `own` is what the component says for itself, and `options` includes what it inherits.
 type Reader {
   own: Component,
+  excuses: Excuses,
   options: Options = Options {},
   added_options: Int = 0,
-  gaps: Gaps = Gaps {},
   mistakes: List<Mistake> = [],
 }
 
@@ -35,9 +30,8 @@ pub fn read(
   edit mistakes: List<Mistake>,
 ) -> Definition {
   own = Component { name: written.heading.words.first() else "", family: written.family, about: "" }
-  var reader = Reader { own }
+  var reader = Reader { own, excuses: written.excuses }
   (parent, is_base) = reader.read_heading(written.heading, scope.earlier)
-  if written.is_partial { reader.gaps = unknown_gaps }
   inherited = parent?.options else Options {}
 
   // The lines can be in any order, but the options are needed first, and the bans before the uses.
@@ -61,7 +55,7 @@ pub fn read(
     component: Frozen.of(whole),
     line: written.heading.number,
     is_base,
-    gaps: reader.gaps,
+    excuses: reader.excuses,
   }
 
   if not scope.earlier.has(defined.component.name) {
@@ -92,11 +86,10 @@ fn Reader.read_heading(
   if rest is ["extends", parent_name, ..] {
     if earlier.get(parent_name) is some(found) {
       parent = found.component
-      @gaps = found.gaps
+      @excuses.inherit(found.excuses)
     } else {
-      @lose_parent(
-        line.mistake(parent_name, "can't be the parent, since no such component is above.")
-      )
+      problem = "can't be the parent, since no such component is above."
+      @list_cause(:unknown_parent, line.mistake(parent_name, problem))
     }
 
     rest = rest[2..]
@@ -105,26 +98,17 @@ fn Reader.read_heading(
   match rest {
     [] | ["base"] => {}
     ["retired"] => @own.status = :retired
-    ["retired" | "base", extra, ..] => @lose_parent(line.unreadable(extra))
-    else => @lose_parent(line.unreadable(rest[0]))
+    ["retired" | "base", extra, ..] => @list_cause(:stray_word_in_heading, line.unreadable(extra))
+    else => @list_cause(:stray_word_in_heading, line.unreadable(rest[0]))
   }
 
   (parent, rest.has("base"))
 }
 
-fn Reader.lose_parent(edit self, mistake: Mistake) {
+// Lists a mistake that will excuse others.
+fn Reader.list_cause(edit self, cause: Cause, mistake: Mistake) {
   @mistakes.push(mistake)
-  @gaps = unknown_gaps
-}
-
-fn Reader.lose_option(edit self, mistake: Mistake) {
-  @mistakes.push(mistake)
-  @gaps.in_options = true
-}
-
-fn Reader.lacks(edit self, line: Line, word: Str, what: Str) {
-  if @gaps.in_options { return }
-  @mistakes.push(line.mistake(word, "names {what} that {shortened(@own.name)} doesn't have."))
+  @excuses.add(cause)
 }
 
 fn Reader.read_about(edit self, line: Line) {
@@ -133,14 +117,15 @@ fn Reader.read_about(edit self, line: Line) {
 }
 
 fn Reader.read_option(edit self, line: Line, inherited: Options) {
-  if line.words.size < 2 { return @lose_option(line.unfinished()) }
+  if line.words.size < 2 { return @list_cause(:unread_option, line.unfinished()) }
   if line.words.first_where(word => not is_name(word)) is some(word) {
-    return @lose_option(line.misnamed(word))
+    return @list_cause(:unread_option, line.misnamed(word))
   }
 
   name = line.words[0]
   if @own.options.offered.any(option => option.name == name) {
-    return @lose_option(line.mistake(name, "is already an option of {shortened(@own.name)}."))
+    problem = "is already an option of {shortened(@own.name)}."
+    return @list_cause(:unread_option, line.mistake(name, problem))
   }
 
   var values = Set<Text>()
@@ -167,14 +152,14 @@ fn Reader.read_choices(edit self, line: Line, words: [Text]) -> List<Choice>? {
       @mistakes.push(line.misnamed(word))
     } else if not named.add(name) {
       @mistakes.push(line.mistake(word, "names an option that this line has named already."))
-    } else if @options.offered.first_where(it => it.name == name) is some(option) {
-      if option.choices.first_where(it => it.value == value) is some(choice) {
-        choices.push(choice)
-      } else {
-        @lacks(line, word, "a value")
-      }
     } else {
-      @lacks(line, word, "an option")
+      option = @options.offered.first_where(it => it.name == name)
+      if option?.choices.first_where(it => it.value == value) is some(choice) {
+        choices.push(choice)
+      } else if not @excuses.cover(:unknown_choice) {
+        what = if option is none { "an option" } else { "a value" }
+        @mistakes.push(line.mistake(word, "names {what} that {shortened(@own.name)} doesn't have."))
+      }
     }
   }
 
@@ -209,7 +194,7 @@ fn Reader.read_shared(edit self, line: Line, edit names: Set<Text>) {
   if line.words.is_empty() { @mistakes.push(line.unfinished()) }
   for word in line.words {
     (name, setting) = @read_setting(line, word, edit names) else {
-      @gaps.in_shared = true
+      @excuses.add(:unread_shared_value)
       continue
     }
 
@@ -281,7 +266,7 @@ fn Reader.read_uses(edit self, line: Line) {
     else return @mistakes.push(line.mistake(written, "isn't a count from 0 to 50,000."))
 
   choices = @read_choices(line, line.words[1..]) else return
-  if @gaps.in_options { return }
+  if @excuses.cover(:unfitting_uses) { return }
   combination = choices.sorted_by(choice => choice.place)
   for place, option in @options.offered {
     if combination.get(place)?.place != place {
