@@ -1,6 +1,6 @@
 // Property values, and the overrides that change them.
 import ../rules/looks/property { Property, Value }
-import ../rules/overriding/code
+import ../rules/overriding/declarations
 import ../rules/overriding/overrides { Override }
 
 pub view ValueText(property: Property, value: Value) {
@@ -12,7 +12,7 @@ pub view ValueText(property: Property, value: Value) {
         {value.short()}
       }
       :number(amount) if property == :grayscale => "{amount}%"
-      :number(_) => "{code.css_value(property, value)}"
+      :number(_) => "{declarations.css_value(property, value)}"
     }
   </span>
 }
