@@ -30,7 +30,7 @@ task restore {
     toasts.show("This link was made with another catalog.", kind: :warning)
   }
 
-  search.restore(left_out_names(), router.query("family"), router.query("use") else "")
+  search.restore(turned_off_names(), router.query("family"), router.query("use") else "")
   tray.restore(listed("pins"))
   @is_restored = true
 }
@@ -43,7 +43,7 @@ fn is_link() -> Bool {
 
 // The made-up catalog's links are as they always were. They don't name their catalog, and have its
 // families in lower case.
-fn left_out_names() -> List<Text> {
+fn turned_off_names() -> List<Text> {
   names = listed("without")
   if router.query("catalog") is not none { return names }
   source.built_in.families.map(family => family.name).filter(name => names.has(name.lower_ascii()))
@@ -55,7 +55,11 @@ fn listed(name: Str) -> List<Text> {
 
 task follow {
   run while @is_restored
-  restart on sample.current, search.left_out, search.home, search.weighting, tray.pinned_ids
+  restart on sample.current,
+    search.turned_off_in_order,
+    search.home,
+    search.weighting,
+    tray.pinned_ids
 
   await sleep(delay)
   catch_up()
@@ -63,7 +67,7 @@ task follow {
 
 pub fn catch_up() {
   is_untouched = sample.current == sample.first
-    and search.left_out.is_empty()
+    and search.turned_off_in_order.is_empty()
     and search.home is none
     and search.weighting == search.first_weighting
     and tray.pinned_ids.is_empty()
@@ -72,7 +76,7 @@ pub fn catch_up() {
 
 fn update() {
   (look, label) = (link.write(sample.look), sample.current.label)
-  (without, use) = (search.left_out.map(family => family.name).join("~"), search.weighting.name)
+  (without, use) = (search.turned_off_in_order.join("~"), search.weighting.name)
   pins = tray.pinned_ids.join("~")
   query: Href = if @catalog_code == @made_up_code {
     "?look={look}&label={label}&without={without.lower_ascii()}&use={use}&pins={pins}"

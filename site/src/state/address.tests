@@ -70,7 +70,7 @@ test "undoing everything takes the change out of the address too" {
   expect tab.value("Height") == "40"
 }
 
-test "a shared link recommends the same button, though a family was left out" {
+test "a shared link recommends the same button, though a family was turned off" {
   tab = open_tab("/")
   tab.click(role(:checkbox, "Atlas"))
   friend = open_tab(link_from(tab), browser: "friend")
@@ -222,4 +222,29 @@ test "a link to the made-up catalog has the families that are off in its order, 
   for family in ["Bedrock", "Till"] { tab.click(role(:checkbox, family)) }
   tab.type("I work in", "Till")
   expect link_from(tab).ends_with("&without=till~bedrock&use=a_little&pins=&family=Till")
+}
+
+test "any one part is enough to make a link, even if it's empty" {
+  tab = open_tab("/")
+  use_catalog(tab, harbor)
+  for name in ["look", "label", "without", "use", "pins", "catalog", "family"] {
+    tab.visit("/?{name}=")
+    expect (name, tab.is_visible(another_catalog)) == (name, true)
+  }
+}
+
+test "a link's label only counts beside a look that can be read" {
+  tab = open_tab(each("/?label=Go", "/?look=red&label=Go"))
+  expect tab.value("Label") == "Create account"
+}
+
+test "the address stays bare until something differs from a first visit" {
+  tab = open_tab("/")
+  for step in ["A lot", "A little"] { tab.click(step) }
+  wait(1s)
+  expect tab.address() == "/"
+  tab.type("Label", "é ~&=+/?#%")
+  wait(1s)
+  expect tab.address()
+    .ends_with("&label=%C3%A9%20~%26%3D%2B%2F%3F%23%25&without=&use=a_little&pins=")
 }

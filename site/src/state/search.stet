@@ -14,7 +14,7 @@ pub var weighting = first_weighting
 pub var home: Text? = none
 
 pub live families = source.current.families
-pub live left_out = @families.filter(family => @turned_off.has(family.name))
+pub live turned_off_in_order = @families.map(it => it.name).filter(name => @turned_off.has(name))
 pub live variants = source.current.variants
 pub live searched = @variants.filter(variant => not @turned_off.has(variant.component.family.name))
 pub live folds = ranking.rank(@searched, sample.look, @weighting, @home)
@@ -27,7 +27,7 @@ pub fn search_every_family() { @turned_off.clear() }
 
 // A family that leaves the catalog is on again if it comes back, and is no longer hers.
 pub fn forget_lost_families() {
-  @turned_off = Set.of(@left_out.map(family => family.name))
+  @turned_off = Set.of(@turned_off_in_order)
   if not @families.any(family => family.name == @home) { @home = none }
 }
 
@@ -36,8 +36,8 @@ pub fn set_home(name: Text?) { @home = name }
 pub fn set_weighting(next: Weighting) { @weighting = next }
 
 // The names come from a link, so any that's unknown or missing is as it was at first.
-pub fn restore(left_out_names: [Text], home_name: Text?, weighting_name: Str) {
-  @turned_off = Set.of(left_out_names)
+pub fn restore(turned_off_names: [Text], home_name: Text?, weighting_name: Str) {
+  @turned_off = Set.of(turned_off_names)
   @home = home_name
   forget_lost_families()
   @weighting = Weighting.from_name(weighting_name) else first_weighting

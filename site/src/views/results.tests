@@ -86,7 +86,7 @@ test "use lifts a result over a slightly closer one, unless it only counts in ti
   expect tab.texts(css(".result h3"))[3..5] == [large, small]
 }
 
-test "families can be left out, even all of them" {
+test "families can be turned off, even all of them" {
   tab = open_tab("/")
   expect tab.has_text(css(".tally"), "118 permitted combinations fold into")
   for family in ["Atlas", "Till", "Billboard", "Console"] { tab.click(role(:checkbox, family)) }
