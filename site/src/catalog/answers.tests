@@ -41,7 +41,7 @@ test "the made-up components have their recorded descriptions, ancestors, option
 
 test "the made-up variants have their recorded looks, uses and origins" {
   lines = made_up.read().variants.flat_map(it => {
-    origins(it) + ["{it.id} {it.title()} {it.uses} {link.write(it.look)}"]
+    origins(it) + ["{it.id} {it.title()} {it.uses} {link.write_look(it.look)}"]
   })
 
   expect digest(lines) == "2b8a4bbedca358c4"

@@ -3,7 +3,7 @@ import browser
 import router
 import widgets/toasts
 import ../rules/links/fingerprint
-import ../rules/links/link
+import ../rules/links/link { Link, Parameter, Query }
 import ./sample { Sample }
 import ./search
 import ./source
@@ -12,80 +12,73 @@ import ./tray
 // Browsers limit how often the address may change, so it waits for a slider to rest.
 const delay = 300ms
 
+const first_visit = Link {
+  look: sample.first.look,
+  label: sample.first.label,
+  turned_off: [],
+  weighting: search.first_weighting,
+  pinned_ids: [],
+  home: none,
+}
+
 var is_restored = false
 
+live current = Link {
+  look: sample.look,
+  label: sample.current.label,
+  turned_off: search.turned_off_in_order,
+  weighting: search.weighting,
+  pinned_ids: tray.pinned_ids,
+  home: search.home,
+}
+
+// It's slow for a long catalog, so it's kept out of `current`, and only worked out for a link.
 live catalog_code = fingerprint.of(source.current)
-live made_up_code = fingerprint.of(source.built_in)
 
 task restore {
-  if router.query("look") is some(written) {
-    if link.read(written) is some(look) {
-      sample.restore(Sample { look, label: router.query("label") else "" })
-    } else {
-      toasts.show("That link is damaged, so this is the first sample.", kind: :warning)
-    }
-  }
-
-  if is_link() and (router.query("catalog") else @made_up_code) != @catalog_code {
-    toasts.show("This link was made with another catalog.", kind: :warning)
-  }
-
-  search.restore(turned_off_names(), router.query("family"), router.query("use") else "")
-  tray.restore(listed("pins"))
+  if given_query() is some(query) { open(query) }
   @is_restored = true
 }
 
-fn is_link() -> Bool {
-  ["look", "label", "without", "family", "use", "pins", "catalog"].any(
-    name => router.query(name) is not none
-  )
+// It's none if the address isn't a link.
+fn given_query() -> Query? {
+  var query = Query()
+  for parameter in Parameter.all {
+    if router.query(parameter.name) is some(value) { query[parameter] = value }
+  }
+
+  if query.is_empty() { none } else { query }
 }
 
-// The made-up catalog's links are as they always were. They don't name their catalog, and have its
-// families in lower case.
-fn turned_off_names() -> List<Text> {
-  names = listed("without")
-  if router.query("catalog") is not none { return names }
-  source.built_in.families.map(family => family.name).filter(name => names.has(name.lower_ascii()))
-}
+fn open(query: Query) {
+  if link.is_damaged(query) {
+    toasts.show("That link is damaged, so this is the first sample.", kind: :warning)
+  }
 
-fn listed(name: Str) -> List<Text> {
-  (router.query(name) else "").split('~').list().map(item => Text(item))
+  if link.catalog_code_in(query) != @catalog_code {
+    toasts.show("This link was made with another catalog.", kind: :warning)
+  }
+
+  Link { look, label, turned_off, weighting, pinned_ids, home } = link.read(query, first_visit)
+  sample.restore(Sample { look, label })
+  search.restore(turned_off, home, weighting)
+  tray.restore(pinned_ids)
 }
 
 task follow {
   run while @is_restored
-  restart on sample.current,
-    search.turned_off_in_order,
-    search.home,
-    search.weighting,
-    tray.pinned_ids
+  restart on @current
 
   await sleep(delay)
   catch_up()
 }
 
+// The address stays bare until there's something to keep in it.
 pub fn catch_up() {
-  is_untouched = sample.current == sample.first
-    and search.turned_off_in_order.is_empty()
-    and search.home is none
-    and search.weighting == search.first_weighting
-    and tray.pinned_ids.is_empty()
-  if not is_untouched or is_link() { update() }
+  if @current != first_visit or given_query() is not none { update() }
 }
 
-fn update() {
-  (look, label) = (link.write(sample.look), sample.current.label)
-  (without, use) = (search.turned_off_in_order.join("~"), search.weighting.name)
-  pins = tray.pinned_ids.join("~")
-  query: Href = if @catalog_code == @made_up_code {
-    "?look={look}&label={label}&without={without.lower_ascii()}&use={use}&pins={pins}"
-  } else {
-    "?look={look}&label={label}&without={without}&use={use}&pins={pins}&catalog={@catalog_code}"
-  }
-
-  router.replace(if search.home is some(name) { "{query}&family={name}" } else { query })
-}
+fn update() { router.replace(link.write(@current, @catalog_code)) }
 
 pub action copy_link() {
   skip if running

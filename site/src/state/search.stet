@@ -35,10 +35,10 @@ pub fn set_home(name: Text?) { @home = name }
 
 pub fn set_weighting(next: Weighting) { @weighting = next }
 
-// The names come from a link, so any that's unknown or missing is as it was at first.
-pub fn restore(turned_off_names: [Text], home_name: Text?, weighting_name: Str) {
+// The names come from a link, so any that the catalog lacks is dropped.
+pub fn restore(turned_off_names: [Text], home_name: Text?, weighting: Weighting) {
   @turned_off = Set.of(turned_off_names)
   @home = home_name
   forget_lost_families()
-  @weighting = Weighting.from_name(weighting_name) else first_weighting
+  @weighting = weighting
 }

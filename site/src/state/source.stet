@@ -10,7 +10,7 @@ pub type Own = absent | in_use(Catalog) | unusable(Text)
 pub var own = saved()
 pub var has_failed_to_save = false
 
-pub live built_in = made_up.read()
+live built_in = made_up.read()
 pub live current = if @own is :in_use(mine) { mine } else { @built_in }
 
 fn saved() -> Own {

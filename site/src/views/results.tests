@@ -61,7 +61,7 @@ test "no retired button leads its supported lookalike, even when the sample is t
 
     twin = twins.last() else continue
     tried += 1
-    look = link.write(retired.look).replace("#", "%23")
+    look = link.write_look(retired.look).replace("#", "%23")
     tab.visit("/?look={look}&pins={retired.id}~{twin.id}")
     lead = tab.texts(css(".result h3"))[0]
     expect twins.any(it => it.title() == lead)
