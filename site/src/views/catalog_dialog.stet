@@ -10,6 +10,7 @@ import ../state/drafting
 import ../state/source
 import ../state/switching
 import ./reference { Reference }
+import ./undoing
 
 // A file may start with one, which is no part of its text.
 const byte_order_mark_size = 3
@@ -22,9 +23,9 @@ fn reading_of(text: Str) -> Reading {
 
 pub view CatalogDialog(first_text: Str) {
   var text = first_text
-  var files_opened = 0
   var follows_escape = false
   var file_trouble: Text? = none
+  live field = undoing.renewable_field()
   live reading = reading_of(@text)
 
   action open_file(file: File) {
@@ -36,7 +37,7 @@ pub view CatalogDialog(first_text: Str) {
       @file_trouble = "{refusal} {catalog.too_long.sentence()}"
     } else if await Files.read_text(file) is some(contents) and not contents.has(0) {
       @text = contents
-      @files_opened += 1
+      @field.renew()
     } else {
       @file_trouble = "{refusal} It couldn't be read as UTF-8 text."
     }
@@ -76,13 +77,12 @@ pub view CatalogDialog(first_text: Str) {
       if @file_trouble is some(trouble) {
         <p class="trouble alert danger" role="alert">{trouble}</p>
       }
-      // Each file gets a new field, or the browser's undo would apply the old text's steps to it.
       <code_view.CodeField
-        key={@files_opened}
+        key={@field.key}
         value={edit @text}
         aria-label="Catalog text"
         aria-describedby="catalog-keys"
-        autofocus={@files_opened == 0}
+        autofocus={@field.autofocus}
         on.input={@file_trouble = none}
         on.keydown={
           // The field keeps Tab until Escape is pressed, so it takes a second to close the dialog.

@@ -4,6 +4,7 @@ import ../rules/pasted_css/applying
 import ../rules/pasted_css/css_reader { Reading }
 import ../state/sample { Sample }
 import ./specimen { Specimen }
+import ./undoing
 import ./values { ValueText }
 
 pub const example = """
@@ -19,14 +20,13 @@ pub const example = """
 var css = ""
 
 pub view PasteDialog(on.close) {
-  var examples_tried = 0
+  live field = undoing.renewable_field()
   live reading = css_reader.read(@css)
   live look = applying.with_pasted(sample.look, @reading.values)
 
-  // It gets a new field, or the browser's undo would apply the old text's steps to it.
   fn try_example() {
     @css = example
-    @examples_tried += 1
+    @field.renew()
   }
 
   fn finish() {
@@ -50,11 +50,11 @@ pub view PasteDialog(on.close) {
       </p>
       // A CodeField would keep Tab until Escape is pressed, and Escape closes the dialog.
       <textarea
-        key={@examples_tried}
+        key={@field.key}
         value={edit @css}
         aria-label="CSS"
         spellcheck="false"
-        autofocus={@examples_tried == 0}
+        autofocus={@field.autofocus}
       ></textarea>
       <div class="artboard"><Specimen look={@look}/></div>
       <Findings reading={@reading}/>

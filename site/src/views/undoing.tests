@@ -1,4 +1,3 @@
-// The browser's own undo, in the fields whose whole text the page can replace.
 import random
 import test_tabs { BrowserTab, open_tab }
 import ../rules/catalog_text/examples { harbor, plain }
@@ -37,6 +36,26 @@ test "undo adds nothing that was deleted to the example" {
   tab.click("Try an example")
   tab.press_in("CSS", "ctrl+z")
   expect tab.value("CSS") == example
+}
+
+test "the catalog's text takes the focus as its dialog opens, but not when a file replaces it" {
+  tab = open_tab("/")
+  edit_catalog(tab)
+  expect tab.is_focused("Catalog text")
+  tab.focus("Download")
+  choose_file(tab, admin)
+  expect tab.value("Catalog text") == admin and not tab.is_focused("Catalog text")
+}
+
+test "the paste's text takes the focus as its dialog opens, but not when the example replaces it" {
+  tab = open_tab("/")
+  for _ in 0..2 {
+    tab.click("Paste CSS")
+    expect tab.is_focused("CSS")
+    tab.click("Try an example")
+    expect tab.value("CSS") == example and not tab.is_focused("CSS")
+    tab.click("Cancel")
+  }
 }
 
 // Each ends with at most one change to the text.
