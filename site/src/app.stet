@@ -60,7 +60,7 @@ view Page() {
       <Tray/>
     </main>
     if inspection.inspected is some(variant) { <Inspector variant={variant}/> }
-    if drafting.opened is some(draft) { <CatalogDialog first_text={draft.text}/> }
+    if drafting.is_open { <CatalogDialog/> }
     <dialog.ConfirmDialog/>
     <toasts.ToastList/>
     <tooltips.Tooltips/>

@@ -1,31 +1,43 @@
 // The text that's being edited as a catalog.
+import extra/code_view
 import ./source
 
-// `text` is `original` with her edits, if she has made any.
-pub data Draft { original: Text, text: Text }
+// `text` is `original` with her edits, if she has made any. Edits outlast the dialog, which Escape
+// or a stray click can close.
+pub var text = ""
+var original = ""
 
-// What the dialog opens with. It's none while the dialog is closed.
-pub var opened: Draft? = none
+pub var is_open = false
 
-// Edits outlast the dialog, which Escape or a stray click can close.
-var set_aside: Draft? = none
+// The dialog's field is here because only a var's own file can tie a field to it.
+pub view Field(...code_view.CodeField) {<code_view.CodeField value={edit @text} .../>}
 
-pub fn open() { @opened = @set_aside else unedited(source.current.text) }
+pub fn open() {
+  if @text == @original { start_from(source.current.text) }
+  @is_open = true
+}
 
 // Edits to any other text give way, or using them would replace a saved text that she hasn't seen.
 pub fn mend(saved: Str) {
-  @opened = if @set_aside?.original == saved { @set_aside } else { unedited(saved) }
+  if @original != saved { start_from(saved) }
+  @is_open = true
 }
 
-fn unedited(text: Str) -> Draft { Draft { original: text, text } }
+fn start_from(next: Str) { (@original, @text) = (next, next) }
 
-pub fn put_aside(text: Str) {
-  draft = @opened else return
+pub fn set_text(next: Str) { @text = next }
 
-  // Another tab may have saved these very edits.
-  is_used = text == source.current.text and source.own is not :unusable(_)
-  @set_aside = if text == draft.original or is_used { none } else { Draft { ..draft, text } }
-  @opened = none
+// Closes the dialog and keeps her edits, unless another tab has already put these very edits to
+// use.
+pub fn put_aside() {
+  // While the saved text is unusable, the made-up catalog is searched only as a stand-in. Edits
+  // that happen to give its text haven't been saved, so they're kept.
+  is_standing_in = source.own is :unusable(_)
+  if @text == source.current.text and not is_standing_in { finish() } else { @is_open = false }
 }
 
-pub fn finish() { (@opened, @set_aside) = (none, none) }
+// Closes the dialog, and forgets her edits.
+pub fn finish() {
+  start_from("")
+  @is_open = false
+}

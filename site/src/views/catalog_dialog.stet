@@ -1,7 +1,6 @@
 // A dialog that edits the catalog as text.
 import icons { Icon }
 import uploads
-import extra/code_view
 import widgets/dialog
 import ../rules/catalog_text/catalog { Catalog }
 import ../rules/catalog_text/mistake { Mistake }
@@ -21,12 +20,13 @@ fn reading_of(text: Str) -> Reading {
   :accepted(catalog.read(text) catch refusal { return :refused(refusal.mistakes) })
 }
 
-pub view CatalogDialog(first_text: Str) {
-  var text = first_text
+pub view CatalogDialog() {
+  // It's only for the note that the dialog opened on another text, which her typing doesn't change.
+  var opened_with = drafting.text
   var follows_escape = false
   var file_trouble: Text? = none
   live field = undoing.renewable_field()
-  live reading = reading_of(@text)
+  live reading = reading_of(drafting.text)
 
   action open_file(file: File) {
     restart if running
@@ -36,7 +36,7 @@ pub view CatalogDialog(first_text: Str) {
     if Files.size(file) > catalog.max_bytes + byte_order_mark_size {
       @file_trouble = "{refusal} {catalog.too_long.sentence()}"
     } else if await Files.read_text(file) is some(contents) and not contents.has(0) {
-      @text = contents
+      drafting.set_text(contents)
       @field.renew()
     } else {
       @file_trouble = "{refusal} It couldn't be read as UTF-8 text."
@@ -47,11 +47,7 @@ pub view CatalogDialog(first_text: Str) {
     if @reading is :accepted(next) { switching.use(next) }
   }
 
-  <dialog.Dialog
-    class="catalog-dialog"
-    aria-label="Your catalog"
-    on.close={drafting.put_aside(@text)}
-  >
+  <dialog.Dialog class="catalog-dialog" aria-label="Your catalog" on.close={drafting.put_aside()}>
     <div class="stack">
       <header class="row">
         <h2>"Your catalog"</h2>
@@ -65,21 +61,20 @@ pub view CatalogDialog(first_text: Str) {
           </uploads.FileButton>
           <button
             class="small"
-            on.click={Files.download(Files.from_bytes("catalog.txt", "text/plain", @text))}
+            on.click={Files.download(Files.from_bytes("catalog.txt", "text/plain", drafting.text))}
           >
             <Icon name={icons.download}/>"Download"
           </button>
         </div>
       </header>
-      if first_text != source.current.text {
+      if @opened_with != source.current.text {
         <p class="muted">"This text isn't the one that's being searched."</p>
       }
       if @file_trouble is some(trouble) {
         <p class="trouble alert danger" role="alert">{trouble}</p>
       }
-      <code_view.CodeField
+      <drafting.Field
         key={@field.key}
-        value={edit @text}
         aria-label="Catalog text"
         aria-describedby="catalog-keys"
         autofocus={@field.autofocus}
