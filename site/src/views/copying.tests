@@ -1,6 +1,6 @@
 // The code that the details and the tray give to copy.
 import test_tabs { BrowserTab, css, open_tab, wait }
-import ./steps { enter, pasting }
+import ./steps { copied_code, enter, pasting }
 
 with test_tabs
 
@@ -19,8 +19,7 @@ fn class_of(tab: BrowserTab, title: Str) -> Text? {
 // How many overrides a variant's details list, and the CSS that they copy.
 fn overrides_of(tab: BrowserTab, title: Str) -> (Int, Text) {
   tab.click("Details of {title}")
-  tab.click(css(".topic :has(pre[aria-label=CSS]):not(:has(pre[aria-label=Markup])) button"))
-  (tab.count(css(".inspector .overrides li")), tab.copied() else panic("nothing was copied"))
+  (tab.count(css(".inspector .overrides li")), copied_code(tab, "CSS"))
 }
 
 test "a new fill, a new border and a ring's offset each bring what they need" {

@@ -51,6 +51,13 @@ pub fn finalists(tab: BrowserTab) -> List<Text> {
 // Those in the details that are open.
 pub fn lookalikes(tab: BrowserTab) -> List<Text> { tab.texts(css(".lookalikes .variant-name")) }
 
+// What the open details copy for "Markup" or "CSS". Reading it from the page would lose its
+// spacing.
+pub fn copied_code(tab: BrowserTab, title: Str) -> Text {
+  tab.click(css(".topic > section > :has(pre[aria-label={title}]) button"))
+  tab.copied() else panic("nothing was copied")
+}
+
 pub fn edit_catalog(tab: BrowserTab, text: Str? = none) {
   tab.click("Catalog")
   tab.click("Edit catalog")
